@@ -1,0 +1,60 @@
+// The state of the interface, and what the organizer can do through it.
+import ./club { Club, PlayerId }
+
+// The question that's being asked over the screen.
+pub type Dialog = closed | add_player | rename(PlayerId)
+
+// A line about the last action, which stays until the next key.
+pub data Notice { text: Text, is_problem: Bool }
+
+pub data App {
+  club: Club,
+  dialog: Dialog = :closed,
+  notice: Notice? = none,
+  typed_name: Text = "",
+  roster_row: Size = 0,
+}
+
+pub fn App.new(take club: Club) -> App { App { club } }
+
+pub fn App.report(edit self, text: Str) { @notice = Notice { text, is_problem: false } }
+
+pub fn App.refuse(edit self, text: Str) { @notice = Notice { text, is_problem: true } }
+
+pub fn App.toggle_present(edit self, player: PlayerId) {
+  @club.set_present(player, not @club.players[player].is_present)
+}
+
+pub fn App.ask_for_new_player(edit self) {
+  @typed_name.clear()
+  @dialog = :add_player
+}
+
+// The dialog stays open for the next name, until an empty one is entered.
+pub fn App.add_player(edit self) {
+  if @typed_name.is_empty() {
+    @dialog = :closed
+    return
+  }
+
+  player = @club.add_player(@typed_name) catch problem { return @refuse(problem.message) }
+  @club.set_present(player, true)
+  @typed_name.clear()
+  @select_player(player)
+  @report("Added {@club.name(player)}.")
+}
+
+pub fn App.ask_to_rename(edit self, player: PlayerId) {
+  @typed_name = @club.name(player)
+  @dialog = :rename(player)
+}
+
+pub fn App.rename(edit self, player: PlayerId) {
+  @club.rename(player, @typed_name) catch problem { return @refuse(problem.message) }
+  @dialog = :closed
+  @select_player(player)
+}
+
+fn App.select_player(edit self, player: PlayerId) {
+  @roster_row = @club.roster().find(player) else panic("the roster lists everyone")
+}

@@ -1,0 +1,48 @@
+// The roster, where the organizer adds players and marks who is here.
+import extra/term_ui as ui
+import ../app { App }
+import ../club { PlayerId }
+import ./styles
+
+pub fn show(edit app: App) {
+  roster = app.club.roster()
+  present = app.club.players.count(player => player.is_present)
+  ui.panel("{present} of {roster.size} here", height: :fill, padding: (1, 0), () => {
+    if roster.is_empty() {
+      return ui.text("Nobody is on the list yet. Press a to add players.")
+    }
+
+    app.roster_row = ui.list("roster", roster.size, app.roster_row, row => {
+      player = app.club.players[roster[row]]
+      if player.is_present {
+        ui.label("[x] {player.name}")
+      } else {
+        ui.label("[ ] {player.name}", style: styles.muted)
+      }
+    })
+  })
+
+  if ui.is_pressed(:char('a'), help: "add") { app.ask_for_new_player() }
+
+  selected = roster.get(app.roster_row) else return
+  if ui.is_pressed(:char(' '), help: "here/away") { app.toggle_present(selected) }
+  if ui.is_pressed(:char('r'), help: "rename") { app.ask_to_rename(selected) }
+}
+
+pub fn add_dialog(edit app: App) {
+  ui.dialog("add", "Add players", () => {
+    if ui.text_input("name", edit app.typed_name, placeholder: "Name") { app.add_player() }
+    styles.notice_line(app.notice)
+    ui.label("Enter adds each one. Esc when you're done.", style: styles.muted)
+    if ui.is_pressed(:escape) { app.dialog = :closed }
+  })
+}
+
+pub fn rename_dialog(edit app: App, player: PlayerId) {
+  ui.dialog("rename", "Rename {app.club.name(player)}", () => {
+    if ui.text_input("name", edit app.typed_name) { app.rename(player) }
+    styles.notice_line(app.notice)
+    ui.label("Enter renames. Esc cancels.", style: styles.muted)
+    if ui.is_pressed(:escape) { app.dialog = :closed }
+  })
+}

@@ -1,0 +1,27 @@
+// The frame around the screens, and the keys that work on all of them.
+import extra/term_ui as ui
+import ./app { App }
+import ./screens/players
+import ./screens/styles
+
+// This runs again after every key or timer, so change the state only inside a handler, such as
+// `if ui.is_pressed(…)`.
+pub fn show(edit app: App) {
+  ui.intercept_keys(_ => {
+    app.notice = none
+    false
+  })
+
+  players.show(edit app)
+  if ui.is_pressed(:char('q'), help: "quit") { ui.quit() }
+
+  // An open dialog shows the notice itself.
+  styles.notice_line(if app.dialog is :closed { app.notice } else { none })
+  ui.key_help()
+
+  match app.dialog {
+    :closed => {}
+    :add_player => players.add_dialog(edit app)
+    :rename(player) => players.rename_dialog(edit app, player)
+  }
+}
