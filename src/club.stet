@@ -1,13 +1,18 @@
-// The club's players, and all that the organizer can do to them. This module knows nothing about
-// the screen or the disk.
+// The club's players and their seats, and all that the organizer can do to them. This module knows
+// nothing about the screen or the disk.
 import unicode
-
-// A position in the club's list of players. Nobody is ever removed from it.
-pub type PlayerId = Size
+import ./lineups { PlayerId }
 
 pub data Player { name: Text, is_present: Bool = false }
 
-pub type Club { pub readonly players: List<Player> = [] }
+pub type Club {
+  pub readonly players: List<Player> = [],
+  // The lineup of the next round, which follows the attendance.
+  pub readonly next: List<PlayerId> = [],
+}
+  // Each player who is here has one place in the next round, and nobody else has any.
+  claim every player in @next { player < @players.size }
+  claim every id, player in @players { @next.count(each => each == id) == Int(player.is_present) }
 
 pub table NameProblem | message: Str {
   blank               | "Type a name first."
@@ -52,8 +57,24 @@ pub fn Club.rename(edit self, player: PlayerId, typed: Str) {
   @players[player].name = checked_name(@players, typed, player)
 }
 
+// Moves as few of the others as it can. Someone who arrives takes the last place, and whoever has
+// the last place takes that of someone who leaves.
 pub fn Club.set_present(edit self, player: PlayerId, is_present: Bool) {
   require player < @players.size
+  claim @players[player].is_present == is_present
+
+  if @players[player].is_present == is_present { return }
 
   @players[player].is_present = is_present
+  if is_present {
+    @next.push(player)
+  } else {
+    @next.swap_remove(@next.find(player) else panic("everyone who is here has a place"))
+  }
+}
+
+pub fn Club.swap_places(edit self, a: Size, b: Size) {
+  require a < @next.size, b < @next.size
+
+  @next.swap(a, b)
 }

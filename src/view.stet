@@ -1,7 +1,8 @@
 // The frame around the screens, and the keys that work on all of them.
 import extra/term_ui as ui
-import ./app { App }
+import ./app { App, Screen }
 import ./screens/players
+import ./screens/seats
 import ./screens/styles
 
 // This runs again after every key or timer, so change the state only inside a handler, such as
@@ -12,7 +13,12 @@ pub fn show(edit app: App) {
     false
   })
 
-  players.show(edit app)
+  screen_bar(edit app)
+  match app.screen {
+    :players => players.show(edit app)
+    :seats => seats.show(edit app)
+  }
+
   if ui.is_pressed(:char('q'), help: "quit") { ui.quit() }
 
   // An open dialog shows the notice itself.
@@ -24,4 +30,14 @@ pub fn show(edit app: App) {
     :add_player => players.add_dialog(edit app)
     :rename(player) => players.rename_dialog(edit app, player)
   }
+}
+
+fn screen_bar(edit app: App) {
+  ui.row(gap: 1, () => {
+    for screen in Screen.all {
+      style = if screen == app.screen { styles.selected } else { styles.plain }
+      ui.label(" {screen.key} {screen.title} ", style: style)
+      if ui.is_pressed(:char(screen.key)) { app.go_to(screen) }
+    }
+  })
 }

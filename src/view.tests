@@ -1,7 +1,10 @@
 // These tests type into the whole interface, with no terminal.
+import unicode
 import ./club { Club }
+import ./samples { club_of }
 
 const down = "\x1b[B"
+const right = "\x1b[C"
 const escape = "\x1b"
 
 type Desk { app: App, session: ui.Session }
@@ -10,11 +13,12 @@ fn Desk.new(take club: Club) -> Desk {
   Desk { app: App.new(club), session: ui.Session.new((80, 24)) }
 }
 
-// Returns the text on the screen after these keys are typed.
+// Returns the text on the screen after these keys are typed, with single spaces between its words.
 fn Desk.press(edit self, keys: Str) -> ignorable Text {
   @session.send_keys(keys)
   edit app = @app
-  @session.render((edit provider) => with ui.View = edit provider { show(edit app) }).text()
+  frame = @session.render((edit provider) => with ui.View = edit provider { show(edit app) })
+  frame.text().lines().map(line => unicode.words(line).join(" ")).join("\n")
 }
 
 test "players are added one after another, and marked here or away" {
@@ -37,4 +41,27 @@ test "a name that's taken is refused, and can be corrected" {
 test "the selection follows a renamed player" {
   var desk = Desk(Club.new())
   expect desk.press("aBeto\rAna\r\rr\x15Zoe\r ").contains("[ ] Zoe")
+}
+
+test "those who are here are seated in fours, and two of them can swap places" {
+  var desk = Desk(club_of(6))
+  screen = desk.press("2")
+  expect screen.contains("Table 1 Ana & Beto vs Caro & Dani")
+  expect screen.contains("Resting Elena Fela")
+
+  expect desk.press("{right}{right} ").contains("»Caro")
+  swapped = desk.press("{down} ")
+  expect swapped.contains("Table 1 Ana & Beto vs Fela & Dani")
+  expect swapped.contains("Resting Elena Caro")
+}
+
+test "Esc puts a picked player back" {
+  var desk = Desk(club_of(4))
+  desk.press("2 {right}{escape}")
+  expect desk.press(" ").contains("Ana & »Beto")
+}
+
+test "the seats scroll to the cursor" {
+  var desk = Desk(club_of(121))
+  expect desk.press("2{down.repeat(40)}").contains("Resting Player 121")
 }

@@ -1,7 +1,7 @@
 // The roster, where the organizer adds players and marks who is here.
 import extra/term_ui as ui
 import ../app { App }
-import ../club { PlayerId }
+import ../lineups { PlayerId }
 import ./styles
 
 pub fn show(edit app: App) {

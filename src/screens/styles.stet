@@ -5,6 +5,7 @@ import ../app { Notice }
 
 pub const plain = Style {}
 pub const muted = Style { dim: true }
+pub const selected = Style { reverse: true }
 pub const good = Style { color: :green }
 pub const bad = Style { color: :red, bold: true }
 

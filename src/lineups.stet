@@ -1,0 +1,33 @@
+// A lineup is a round's players in the order of their places. Each four are a table, at which the
+// first two are partners against the other two, and those who are left over rest. So no table can
+// have three or five, and changing seats is only a matter of reordering.
+
+// A position in the club's list of players. Nobody is ever removed from it.
+pub type PlayerId = Size
+
+pub type Table = [PlayerId; 4]
+
+pub fn table_count(lineup: [PlayerId]) -> Size { lineup.size / 4 }
+
+// The places below this are seats, and the others are rests.
+pub fn seat_count(lineup: [PlayerId]) -> Size { table_count(lineup) * 4 }
+
+pub fn table_at(lineup: [PlayerId], index: Size) -> Table {
+  require index < table_count(lineup)
+  claim every seat in 0..4 { result[seat] == lineup[index * 4 + seat] }
+
+  first = index * 4
+  [lineup[first], lineup[first + 1], lineup[first + 2], lineup[first + 3]]
+}
+
+pub fn resting(lineup: [PlayerId]) -> [PlayerId] {
+  // Everyone is at a table or resting, and there are too few resting for another table.
+  claim lineup[..table_count(lineup) * 4] + result == lineup
+  claim result.size < 4
+
+  lineup[seat_count(lineup)..]
+}
+
+expect table_at([9, 8, 7, 6, 5, 4, 3, 2, 1], 1) == [5, 4, 3, 2]
+expect resting([9, 8, 7, 6, 5, 4]) == [5, 4]
+expect resting([9, 8, 7, 6]).is_empty()
