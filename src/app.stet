@@ -93,6 +93,17 @@ pub fn App.pick_or_swap(edit self) {
 }
 
 fn App.swap_places(edit self, a: Size, b: Size) {
-  @club.swap_places(a, b)
+  @club.swap_places(a, b) catch _ {
+    seated = @club.name(@club.next[min(a, b)])
+    resting = @club.name(@club.next[max(a, b)])
+    return @refuse("{seated} has rested more than {resting}, so {resting} rests first.")
+  }
+
   @report("Swapped {@club.name(@club.next[b])} and {@club.name(@club.next[a])}.")
+}
+
+pub fn App.start_round(edit self) {
+  @club.start_round() catch _ { return @refuse("A round needs at least four players.") }
+  @go_to(:seats)
+  @report("Round {@club.rounds.size} has started.")
 }

@@ -2,17 +2,28 @@
 // nothing about the screen or the disk.
 import unicode
 import ./lineups { PlayerId }
+import ./rests
+import ./rounds { Round }
 
 pub data Player { name: Text, is_present: Bool = false }
 
 pub type Club {
   pub readonly players: List<Player> = [],
+  pub readonly rounds: List<Round> = [],
   // The lineup of the next round, which follows the attendance.
   pub readonly next: List<PlayerId> = [],
 }
   // Each player who is here has one place in the next round, and nobody else has any.
   claim every player in @next { player < @players.size }
   claim every id, player in @players { @next.count(each => each == id) == Int(player.is_present) }
+  // Its rests go to those who have rested least.
+  claim rests.are_fair(@rounds, @next)
+  // Only the club's players are in the rounds that have been started.
+  claim every round in @rounds {
+    every player in round.lineup { player < @players.size }
+  }
+  // Nothing that's done to the players or to the next round changes one that has been started.
+  claim every method except [start_round] { @rounds == old @rounds }
 
 pub table NameProblem | message: Str {
   blank               | "Type a name first."
@@ -58,7 +69,7 @@ pub fn Club.rename(edit self, player: PlayerId, typed: Str) {
 }
 
 // Moves as few of the others as it can. Someone who arrives takes the last place, and whoever has
-// the last place takes that of someone who leaves.
+// the last place takes that of someone who leaves. Then the rests are put right.
 pub fn Club.set_present(edit self, player: PlayerId, is_present: Bool) {
   require player < @players.size
   claim @players[player].is_present == is_present
@@ -71,10 +82,39 @@ pub fn Club.set_present(edit self, player: PlayerId, is_present: Bool) {
   } else {
     @next.swap_remove(@next.find(player) else panic("everyone who is here has a place"))
   }
+
+  rests.make_fair(@rounds, edit @next)
 }
+
+pub data RestOutOfTurn {}
 
 pub fn Club.swap_places(edit self, a: Size, b: Size) {
   require a < @next.size, b < @next.size
 
+  claim succeeds == rests.allow_swap(@rounds, old @next, a, b)
+  claim @next == if succeeds { lineups.swapped(old @next, a, b) } else { old @next }
+
+  if not rests.allow_swap(@rounds, @next, a, b) { fail RestOutOfTurn {} }
   @next.swap(a, b)
+}
+
+pub data TooFewPlayers {}
+
+// Fixes the seats of the next round, and plans the one after it.
+pub fn Club.start_round(edit self) {
+  claim succeeds == (old @next.size >= 4)
+  claim if fails { self == old self }
+  claim if succeeds {
+    @rounds.size == old @rounds.size + 1
+      and @rounds[..@rounds.size - 1] == old @rounds
+      and @rounds[@rounds.size - 1].lineup == old @next
+  }
+
+  if @next.size < 4 { fail TooFewPlayers {} }
+  prove every player in @next {
+    @next.count(each => each == player) == Int(@players[player].is_present)
+  }
+
+  @rounds.push(Round.new(@next))
+  rests.make_fair(@rounds, edit @next)
 }

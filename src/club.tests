@@ -34,3 +34,42 @@ test "the last player takes the seat of one who leaves, and nobody else moves" {
   club.set_present(1, true)
   expect club.next == [0, 8, 2, 3, 4, 5, 6, 7, 1]
 }
+
+test "a round needs four players" {
+  var club = club_of(each(0..4))
+  expect club.start_round() fails TooFewPlayers {}
+}
+
+test "everyone rests once before anyone rests twice" {
+  size = each(4..16)
+  var club = club_of(size), counts = List.filled(size, 0)
+  for _ in 0..2 * size {
+    for player in club.next[size - size % 4..] { counts[player] += 1 }
+    club.start_round()
+    expect counts.all(a => counts.all(b => a - b <= 1))
+  }
+}
+
+test "a rest can only be traded with someone who has rested as often" {
+  var club = club_of(5)
+  club.swap_places(0, 4)
+  club.start_round()
+  ana = club.next.find(0) else panic("Ana is here")
+  expect club.swap_places(ana, 4) fails RestOutOfTurn {}
+  club.swap_places((ana + 1) % 4, 4)
+}
+
+test "a latecomer has rested least, and someone who comes back keeps their rests" {
+  var club = club_of(5)
+  for _ in 0..5 { club.start_round() }
+  late = club.add_player("Late")
+  club.set_present(late, true)
+  expect lineups.resting(club.next).has(late)
+
+  club.start_round()
+  twice = lineups.resting(club.rounds[5].lineup).first_where(player => player != late)
+    else panic("two rested")
+  club.set_present(twice, false)
+  club.set_present(twice, true)
+  expect not lineups.resting(club.next).has(twice)
+}

@@ -28,6 +28,12 @@ pub fn resting(lineup: [PlayerId]) -> [PlayerId] {
   lineup[seat_count(lineup)..]
 }
 
+pub spec fn swapped(lineup: [PlayerId], a: Int, b: Int) -> [PlayerId] {
+  require 0 <= a < lineup.size, 0 <= b < lineup.size
+
+  lineup.with_item_at(a, lineup[b]).with_item_at(b, lineup[a])
+}
+
 expect table_at([9, 8, 7, 6, 5, 4, 3, 2, 1], 1) == [5, 4, 3, 2]
 expect resting([9, 8, 7, 6, 5, 4]) == [5, 4]
 expect resting([9, 8, 7, 6]).is_empty()

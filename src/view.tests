@@ -65,3 +65,16 @@ test "the seats scroll to the cursor" {
   var desk = Desk(club_of(121))
   expect desk.press("2{down.repeat(40)}").contains("Resting Player 121")
 }
+
+test "starting a round passes the rest on, and it can't be handed back" {
+  var desk = Desk(club_of(5))
+  screen = desk.press("2g")
+  expect screen.contains("Next: round 2") and screen.contains("Resting Ana")
+  expect desk.press(" {down} ").contains("Elena has rested more than Ana, so Ana rests first.")
+  expect desk.press("1").contains("[x] Elena 1 rest")
+}
+
+test "three players can't start a round" {
+  var desk = Desk(club_of(3))
+  expect desk.press("2g").contains("needs at least four")
+}

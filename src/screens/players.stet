@@ -2,6 +2,7 @@
 import extra/term_ui as ui
 import ../app { App }
 import ../lineups { PlayerId }
+import ../rests
 import ./styles
 
 pub fn show(edit app: App) {
@@ -14,11 +15,10 @@ pub fn show(edit app: App) {
 
     app.roster_row = ui.list("roster", roster.size, app.roster_row, row => {
       player = app.club.players[roster[row]]
-      if player.is_present {
-        ui.label("[x] {player.name}")
-      } else {
-        ui.label("[ ] {player.name}", style: styles.muted)
-      }
+      ui.row(gap: 2, style: if player.is_present { styles.plain } else { styles.muted }, () => {
+        ui.label("[{if player.is_present { "x" } else { " " }}] {player.name}", width: :fixed(34))
+        ui.label(rests.taken(app.club.rounds, roster[row]).with_noun("rest", "rests"))
+      })
     })
   })
 

@@ -6,7 +6,7 @@ import ../lineups
 import ./styles
 
 pub fn show(edit app: App) {
-  ui.panel("Next round", height: :fill, padding: (1, 0), () => {
+  ui.panel("Next: round {app.club.rounds.size + 1}", height: :fill, padding: (1, 0), () => {
     if app.club.next.is_empty() {
       return ui.text("Nobody is here. Press 1 to mark the players.")
     }
@@ -30,6 +30,7 @@ pub fn show(edit app: App) {
   pick_help = if app.picked is none { "pick to swap" } else { "swap here" }
   if ui.is_pressed(:char(' '), help: pick_help) { app.pick_or_swap() }
   if app.picked is not none and ui.is_pressed(:escape, help: "cancel") { app.picked = none }
+  if ui.is_pressed(:char('g'), help: "go: start the round") { app.start_round() }
 }
 
 // A table, or in the last row, those who rest.

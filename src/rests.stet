@@ -1,0 +1,44 @@
+// Rests go first to those who have rested least.
+import ./lineups { PlayerId, seat_count }
+import ./rounds { Round }
+
+// Being away for a round isn't a rest.
+pub fn taken(rounds: [Round], player: PlayerId) -> Size {
+  rounds.count(round => lineups.resting(round.lineup).has(player))
+}
+
+// Nobody rests while someone who has rested less has a seat.
+pub fn are_fair(rounds: [Round], lineup: [PlayerId]) -> Bool {
+  every rest in seat_count(lineup)..lineup.size {
+    every seat in 0..seat_count(lineup) {
+      taken(rounds, lineup[rest]) <= taken(rounds, lineup[seat])
+    }
+  }
+}
+
+// Whether a fair lineup stays fair when the players in these two places trade them.
+pub fn allow_swap(rounds: [Round], lineup: [PlayerId], a: Size, b: Size) -> Bool {
+  require a < lineup.size, b < lineup.size
+
+  (a < seat_count(lineup)) == (b < seat_count(lineup))
+    or taken(rounds, lineup[a]) == taken(rounds, lineup[b])
+}
+
+// Gives the seat of whoever has rested least to each player who would rest out of turn.
+pub fn make_fair(rounds: [Round], edit lineup: List<PlayerId>) {
+  claim are_fair(rounds, lineup)
+  claim is_permutation(lineup, old lineup)
+  claim if are_fair(rounds, old lineup) { lineup == old lineup }
+
+  seats = seat_count(lineup)
+  for rest in seats..lineup.size {
+    invariant lineup.size == old lineup.size and is_permutation(lineup, old lineup)
+    invariant if are_fair(rounds, old lineup) { lineup == old lineup }
+    invariant every done in seats..rest {
+      every seat in 0..seats { taken(rounds, lineup[done]) <= taken(rounds, lineup[seat]) }
+    }
+
+    least = lineup[..seats].find_min_by(player => taken(rounds, player)) else return
+    if taken(rounds, lineup[least]) < taken(rounds, lineup[rest]) { lineup.swap(least, rest) }
+  }
+}
