@@ -1,14 +1,16 @@
 // The state of the interface, and what the organizer can do through it.
 import ./club { Club }
-import ./lineups { PlayerId }
+import ./lineups { PlayerId, Side }
+import ./rounds { Points, Score }
 
 pub table Screen | key: Char | title: Str {
   players        | '1'       | "Players"
   seats          | '2'       | "Seats"
+  scores         | '3'       | "Scores"
 }
 
 // The question that's being asked over the screen.
-pub type Dialog = closed | add_player | rename(PlayerId)
+pub type Dialog = closed | add_player | rename(PlayerId) | score
 
 // A line about the last action, which stays until the next key.
 pub data Notice { text: Text, is_problem: Bool }
@@ -23,6 +25,10 @@ pub data App {
   // The cursor's place in the next round, and the place that has been picked to swap with it.
   place: Size = 0,
   picked: Size? = none,
+  // The game that's selected among the scores, and what has been typed for each of its pairs.
+  shown_round: Size = 0,
+  table: Size = 0,
+  typed_points: [Text; 2] = ["", ""],
 }
 
 pub fn App.new(take club: Club) -> App { App { club } }
@@ -31,11 +37,12 @@ pub fn App.report(edit self, text: Str) { @notice = Notice { text, is_problem: f
 
 pub fn App.refuse(edit self, text: Str) { @notice = Notice { text, is_problem: true } }
 
-// The lineup may have changed while the seats were out of sight, so their cursor starts again.
+// The club may have changed while a screen was out of sight, so its cursor starts again.
 pub fn App.go_to(edit self, screen: Screen) {
   @screen = screen
   @place = 0
   @picked = none
+  @show_round(@club.rounds.size - 1)
 }
 
 pub fn App.toggle_present(edit self, player: PlayerId) {
@@ -104,6 +111,61 @@ fn App.swap_places(edit self, a: Size, b: Size) {
 
 pub fn App.start_round(edit self) {
   @club.start_round() catch _ { return @refuse("A round needs at least four players.") }
+  @go_to(:scores)
+  @report("Round {@club.rounds.size} has started, so its seats are fixed.")
+}
+
+pub fn App.take_back_round(edit self) {
+  @club.take_back_round() catch _ {
+    return @refuse("A round that has scores can't be taken back.")
+  }
+
   @go_to(:seats)
-  @report("Round {@club.rounds.size} has started.")
+  @report("Round {@club.rounds.size + 1} is taken back, so its seats can be changed.")
+}
+
+// Selects the round's first table that has no score. It does nothing if there's no such round.
+pub fn App.show_round(edit self, index: Int) {
+  if not 0 <= index < @club.rounds.size { return }
+  @shown_round = index
+  @table = @club.rounds[index].scores.find_where(score => score is none) else 0
+}
+
+pub fn App.shown_score(self) -> Score? { @club.rounds[@shown_round].scores[@table] }
+
+pub fn App.ask_for_score(edit self) {
+  @typed_points = ["", ""]
+  @dialog = :score
+}
+
+// When a score is being corrected, a pair that has nothing typed for it keeps its points.
+fn App.points_for(self, side: Side) -> Points? {
+  typed = @typed_points[side].trim()
+  if typed.is_empty() { return (try @shown_score())[side] }
+  Points.of(try typed.parse_digits(10))
+}
+
+// Returns the side whose points have to be typed again, if either does.
+pub fn App.enter_score(edit self) -> Side? {
+  var score: Score = [0, 0]
+  for side in 0..2 {
+    score[side] = @points_for(side) else {
+      @refuse("Type the points as a whole number, such as 150.")
+      @typed_points[side].clear()
+      return side
+    }
+  }
+
+  @club.set_score(@shown_round, @table, score)
+  @dialog = :closed
+  @report("Table {@table + 1} is scored {score[0]} - {score[1]}.")
+  scores = @club.rounds[@shown_round].scores
+  @table = scores.find_where(each => each is none) else @table
+  none
+}
+
+pub fn App.erase_score(edit self) {
+  if @shown_score() is none { return }
+  @club.set_score(@shown_round, @table, none)
+  @report("Erased the score of table {@table + 1}.")
 }

@@ -1,9 +1,9 @@
 // The club's players and their seats, and all that the organizer can do to them. This module knows
 // nothing about the screen or the disk.
 import unicode
-import ./lineups { PlayerId }
+import ./lineups { PlayerId, Side }
 import ./rests
-import ./rounds { Round }
+import ./rounds { Round, Score }
 
 pub data Player { name: Text, is_present: Bool = false }
 
@@ -23,7 +23,7 @@ pub type Club {
     every player in round.lineup { player < @players.size }
   }
   // Nothing that's done to the players or to the next round changes one that has been started.
-  claim every method except [start_round] { @rounds == old @rounds }
+  claim every method except [start_round, set_score, take_back_round] { @rounds == old @rounds }
 
 pub table NameProblem | message: Str {
   blank               | "Type a name first."
@@ -34,6 +34,11 @@ pub table NameProblem | message: Str {
 pub fn Club.new() -> Club { Club {} }
 
 pub fn Club.name(self, player: PlayerId) -> Str { @players[player].name }
+
+pub fn Club.pair_name(self, lineup: [PlayerId], table: Size, side: Side) -> Text {
+  seats = lineups.table_at(lineup, table)
+  "{@name(seats[side * 2])} & {@name(seats[side * 2 + 1])}"
+}
 
 // Everyone in alphabetical order. Splitting off the accents puts Ángel among the As.
 pub fn Club.roster(self) -> List<PlayerId> {
@@ -116,5 +121,35 @@ pub fn Club.start_round(edit self) {
   }
 
   @rounds.push(Round.new(@next))
+  rests.make_fair(@rounds, edit @next)
+}
+
+// Enters, corrects or erases the score of one table.
+pub fn Club.set_score(edit self, round: Size, table: Size, score: Score?) {
+  require round < @rounds.size, table < @rounds[round].scores.size
+  claim @next == old @next and @rounds.size == old @rounds.size
+  claim every index, was in old @rounds {
+    @rounds[index].lineup == was.lineup
+      and @rounds[index].scores
+        == if index == round { was.scores.with_item_at(table, score) } else { was.scores }
+  }
+
+  @rounds[round].set_score(table, score)
+}
+
+pub data AlreadyScored {}
+
+// Makes the last round the next one again, if it was started by mistake. Those who are still here
+// get their places back, as far as the rests allow.
+pub fn Club.take_back_round(edit self) {
+  require @rounds.size > 0
+
+  // A round that has a score is never taken back.
+  claim succeeds == every score in (old @rounds)[old @rounds.size - 1].scores { score is none }
+  claim @rounds == if succeeds { (old @rounds)[..old @rounds.size - 1] } else { old @rounds }
+
+  if @rounds[@rounds.size - 1].scored_count() > 0 { fail AlreadyScored {} }
+  round = @rounds.remove(@rounds.size - 1)
+  lineups.restore_places(edit @next, round.lineup)
   rests.make_fair(@rounds, edit @next)
 }

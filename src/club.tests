@@ -73,3 +73,23 @@ test "a latecomer has rested least, and someone who comes back keeps their rests
   club.set_present(twice, true)
   expect not lineups.resting(club.next).has(twice)
 }
+
+test "a round that's taken back keeps its seats, and follows who has come and gone since" {
+  var club = club_of(9)
+  club.start_round()
+  club.take_back_round()
+  expect club == club_of(9)
+
+  club.start_round()
+  club.set_present(2, false)
+  club.set_present(club.add_player("Late"), true)
+  club.take_back_round()
+  expect club.next == [0, 1, 9, 3, 4, 5, 6, 7, 8]
+}
+
+test "a round with a score can't be taken back" {
+  var club = club_of(8)
+  club.start_round()
+  club.set_score(0, 1, [0, 0])
+  expect club.take_back_round() fails AlreadyScored {}
+}

@@ -7,6 +7,9 @@ pub type PlayerId = Size
 
 pub type Table = [PlayerId; 4]
 
+// A table's first pair, or its second.
+pub type Side = Int where 0 <= it <= 1
+
 pub fn table_count(lineup: [PlayerId]) -> Size { lineup.size / 4 }
 
 // The places below this are seats, and the others are rests.
@@ -26,6 +29,15 @@ pub fn resting(lineup: [PlayerId]) -> [PlayerId] {
   claim result.size < 4
 
   lineup[seat_count(lineup)..]
+}
+
+// Puts each player back in the place that they had in `earlier`, if there's still such a place.
+pub fn restore_places(edit lineup: [PlayerId], earlier: [PlayerId]) {
+  claim is_permutation(lineup, old lineup)
+
+  for place, player in earlier {
+    if place < lineup.size and lineup.find(player) is some(now) { lineup.swap(place, now) }
+  }
 }
 
 pub spec fn swapped(lineup: [PlayerId], a: Int, b: Int) -> [PlayerId] {

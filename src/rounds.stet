@@ -1,14 +1,30 @@
-// A round that has been started. Its seats are fixed from then on.
+// A round that has been started. Its seats are fixed from then on, and only its scores change.
 import ./lineups { PlayerId }
 
-pub type Round { pub readonly lineup: List<PlayerId> }
+pub type Points = u32
+
+// The points of a table's first pair, and of its second.
+pub type Score = [Points; 2]
+
+pub type Round { pub readonly lineup: List<PlayerId>, pub readonly scores: List<Score?> }
   // It has a table, and nobody has two places in it.
   claim @lineup.size >= 4
   claim every player in @lineup { @lineup.count(each => each == player) == 1 }
+  // Each table has a score, or is waiting for one.
+  claim @scores.size == lineups.table_count(@lineup)
 
 pub fn Round.new(take lineup: List<PlayerId>) -> Round {
   proved require lineup.size >= 4
   proved require every player in lineup { lineup.count(each => each == player) == 1 }
 
-  Round { lineup }
+  scores = List<Score?>.filled(lineups.table_count(lineup), none)
+  Round { lineup, scores }
 }
+
+pub fn Round.set_score(edit self, table: Size, score: Score?) {
+  require table < @scores.size
+
+  @scores[table] = score
+}
+
+pub fn Round.scored_count(self) -> Size { @scores.count(score => score is not none) }

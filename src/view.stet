@@ -2,6 +2,7 @@
 import extra/term_ui as ui
 import ./app { App, Screen }
 import ./screens/players
+import ./screens/scores
 import ./screens/seats
 import ./screens/styles
 
@@ -17,6 +18,7 @@ pub fn show(edit app: App) {
   match app.screen {
     :players => players.show(edit app)
     :seats => seats.show(edit app)
+    :scores => scores.show(edit app)
   }
 
   if ui.is_pressed(:char('q'), help: "quit") { ui.quit() }
@@ -29,6 +31,7 @@ pub fn show(edit app: App) {
     :closed => {}
     :add_player => players.add_dialog(edit app)
     :rename(player) => players.rename_dialog(edit app, player)
+    :score => scores.score_dialog(edit app)
   }
 }
 

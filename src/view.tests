@@ -4,6 +4,7 @@ import ./club { Club }
 import ./samples { club_of }
 
 const down = "\x1b[B"
+const left = "\x1b[D"
 const right = "\x1b[C"
 const escape = "\x1b"
 
@@ -68,7 +69,7 @@ test "the seats scroll to the cursor" {
 
 test "starting a round passes the rest on, and it can't be handed back" {
   var desk = Desk(club_of(5))
-  screen = desk.press("2g")
+  screen = desk.press("2g2")
   expect screen.contains("Next: round 2") and screen.contains("Resting Ana")
   expect desk.press(" {down} ").contains("Elena has rested more than Ana, so Ana rests first.")
   expect desk.press("1").contains("[x] Elena 1 rest")
@@ -77,4 +78,34 @@ test "starting a round passes the rest on, and it can't be handed back" {
 test "three players can't start a round" {
   var desk = Desk(club_of(3))
   expect desk.press("2g").contains("needs at least four")
+}
+
+test "scores are entered table after table, corrected and erased" {
+  var desk = Desk(club_of(9))
+  expect desk.press("3").contains("No round has started")
+  expect desk.press("2g").contains("Rested: Iván")
+
+  screen = desk.press("\r150\r87\r\r0\r163\r")
+  expect screen.contains("Round 1 of 1: 2 of 2 scored")
+  expect screen.contains("Table 1 Ana & Beto 150 - 87 Caro & Dani")
+  expect screen.contains("Table 2 Elena & Fela 0 - 163 Goyo & Hilda")
+
+  expect desk.press("\r\r153\r").contains("Fela 0 - 153 Goyo")
+  expect desk.press("x").contains("Fela - Goyo")
+}
+
+test "points that aren't a whole number are asked for again" {
+  var desk = Desk(club_of(4))
+  typed = each("", "-1", "1.5", "ten", "4294967296", "99999999999999999999999")
+  expect desk.press("2g\r{typed}\r87\r").contains("as a whole number")
+  expect desk.app.club.rounds[0].scores == [none]
+  expect desk.press("150\r\r").contains("150 - 87")
+}
+
+test "an earlier round can be scored, and only an unscored last one taken back" {
+  var desk = Desk(club_of(4))
+  expect desk.press("2g2g{left}{left}\r1\r2\r").contains("Round 1 of 2: 1 of 1 scored")
+  expect desk.press("b").contains("Round 1 of 2")
+  expect desk.press("{right}b").contains("Next: round 2")
+  expect desk.press("3b").contains("can't be taken back")
 }

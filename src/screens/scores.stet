@@ -1,0 +1,80 @@
+// The rounds that have been started, where the organizer enters each table's score.
+import extra/term_ui as ui
+import ../app { App }
+import ../lineups { Side }
+import ../rounds { Round, Score }
+import ./styles
+
+pub fn show(edit app: App) {
+  round = app.club.rounds.get(app.shown_round)
+    else return ui.panel("Scores", height: :fill, padding: (1, 0), () => {
+      ui.text("No round has started. Press 2 for the seats, and then g.")
+    })
+
+  title = "Round {app.shown_round + 1} of {app.club.rounds.size}: "
+    + "{round.scored_count()} of {round.scores.size} scored"
+  ui.panel(title, height: :fill, padding: (1, 0), () => {
+    app.table =
+      ui.list("tables", round.scores.size, app.table, table => game_row(app, round, table))
+    resting = lineups.resting(round.lineup)
+    if not resting.is_empty() {
+      ui.text("Rested: {resting.map(player => app.club.name(player)).join(", ")}")
+    }
+  })
+
+  if ui.is_pressed(:enter, help: "score") { app.ask_for_score() }
+  if ui.is_pressed(:char('x'), help: "erase") { app.erase_score() }
+  if ui.is_pressed(:left, help: "earlier") { app.show_round(app.shown_round - 1) }
+  if ui.is_pressed(:right, help: "later") { app.show_round(app.shown_round + 1) }
+  if app.shown_round == app.club.rounds.size - 1 and ui.is_pressed(:char('b'), help: "take back") {
+    app.take_back_round()
+  }
+}
+
+fn game_row(app: App, round: Round, table: Size) {
+  score = round.scores[table]
+  ui.row(gap: 2, () => {
+    ui.label("Table {table + 1}", width: :fixed(9))
+    pair_label(app, round, table, 0, :right)
+    ui.label(score_text(score))
+    pair_label(app, round, table, 1, :left)
+  })
+}
+
+fn pair_label(app: App, round: Round, table: Size, side: Side, align: ui.Align) {
+  has_won = round.scores[table] is some(points) and points[side] > points[1 - side]
+  style = if has_won { styles.good } else { styles.plain }
+  ui.label(app.club.pair_name(round.lineup, table, side), style: style, align: align, width: :fill)
+}
+
+fn score_text(score: Score?) -> Text {
+  [first, second] = score else return "    -    "
+  "{"{first}".pad_start(3)} - {"{second}".pad_end(3)}"
+}
+
+pub fn score_dialog(edit app: App) {
+  ui.dialog("score", "Round {app.shown_round + 1}, table {app.table + 1}", () => {
+    if points_input(edit app, 0) { ui.focus("points 1") }
+    if points_input(edit app, 1) and app.enter_score() is some(side) { ui.focus("points {side}") }
+    styles.notice_line(app.notice)
+    ui.label("Enter after each pair's points. Esc cancels.", style: styles.muted)
+    if ui.is_pressed(:escape) { app.dialog = :closed }
+  })
+}
+
+// Returns true when Enter is pressed in it.
+fn points_input(edit app: App, side: Side) -> Bool {
+  var is_entered = false
+  ui.row(gap: 2, () => {
+    lineup = app.club.rounds[app.shown_round].lineup
+    ui.label(app.club.pair_name(lineup, app.table, side), width: :fill)
+    is_entered = ui.text_input(
+      "points {side}",
+      edit app.typed_points[side],
+      placeholder: if app.shown_score() is some(points) { "{points[side]}" } else { "points" },
+      width: :fixed(11),
+    )
+  })
+
+  is_entered
+}
