@@ -109,3 +109,15 @@ test "an earlier round can be scored, and only an unscored last one taken back" 
   expect desk.press("{right}b").contains("Next: round 2")
   expect desk.press("3b").contains("can't be taken back")
 }
+
+test "repeated partners and opponents are marked, until they're parted" {
+  var desk = Desk(club_of(4))
+  screen = desk.press("2g2")
+  expect screen.contains("Table 1 Ana ×2 Beto vs* Caro ×2 Dani")
+  expect screen.contains("Repeated partnerships: 2 Repeated opponents (*): 4")
+  expect screen.contains("Ana: 0 rests, 1 game with Beto, 1 game against Caro, 1 game against Dani")
+
+  parted = desk.press("{right} {right} ")
+  expect parted.contains("Table 1 Ana & Caro vs* Beto & Dani")
+  expect parted.contains("Repeated partnerships: 0 Repeated opponents (*): 2")
+}

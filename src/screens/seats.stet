@@ -3,6 +3,8 @@ import extra/term_ui as ui
 import extra/tui { Style }
 import ../app { App }
 import ../lineups
+import ../repeats { History, Repeats }
+import ../rests
 import ./styles
 
 pub fn show(edit app: App) {
@@ -11,14 +13,11 @@ pub fn show(edit app: App) {
       return ui.text("Nobody is here. Press 1 to mark the players.")
     }
 
-    // The rows that are shown are the page that has the cursor.
-    ui.with_size((_, height) => {
-      page_size = max(height, 1)
-      first = app.place / 4 / page_size * page_size
-      for row in first..min(first + page_size, app.club.next.size.ceil_div(4)) {
-        lineup_row(app, row)
-      }
-    })
+    history = History.of(app.club.rounds)
+    lineup_rows(app, history)
+    ui.label(describe_place(app, history), style: styles.muted)
+    ui.separator()
+    totals(history.repeats_in(app.club.next))
   })
 
   if app.club.next.is_empty() { return }
@@ -33,27 +32,98 @@ pub fn show(edit app: App) {
   if ui.is_pressed(:char('g'), help: "go: start the round") { app.start_round() }
 }
 
-// A table, or in the last row, those who rest.
-fn lineup_row(app: App, row: Size) {
-  is_table = row < lineups.table_count(app.club.next)
-  joiners = if is_table { ["", "&", "vs", "&"] } else { ["", " ", "  ", " "] }
-  ui.row(gap: 1, () => {
-    ui.label(if is_table { "Table {row + 1}" } else { "Resting" }, width: :fixed(9))
-    for column, joiner in joiners {
-      if column > 0 { ui.label(joiner, style: styles.muted) }
-      place_cell(app, row * 4 + column)
+// Shows the page of rows that has the cursor.
+fn lineup_rows(app: App, history: History) {
+  ui.with_size((_, height) => {
+    row_count = app.club.next.size.ceil_div(4)
+    page_size = max(if row_count <= height { height } else { height - 1 }, 1)
+    page = app.place / 4 / page_size
+    for row in page * page_size..min((page + 1) * page_size, row_count) {
+      if row < lineups.table_count(app.club.next) {
+        table_row(app, history, row)
+      } else {
+        rest_row(app)
+      }
+    }
+
+    if row_count > page_size {
+      ui.label("Page {page + 1} of {row_count.ceil_div(page_size)}", style: styles.muted)
     }
   })
 }
 
-fn place_cell(app: App, place: Size) {
+fn table_row(app: App, history: History, table: Size) {
+  have_met = history.repeats_at(lineups.table_at(app.club.next, table)).opponents > 0
+  ui.row(gap: 1, () => {
+    ui.label("Table {table + 1}", width: :fixed(9))
+    pair_cells(app, history, table * 4)
+    if have_met { joiner("vs*", styles.repeated_opponents) } else { joiner("vs", styles.muted) }
+    pair_cells(app, history, table * 4 + 2)
+  })
+}
+
+// A repeated pair lights up, and its & says which game of theirs this would be, for terminals that
+// have no color.
+fn pair_cells(app: App, history: History, first: Size) {
+  times = history.times_partnered(app.club.next[first], app.club.next[first + 1])
+  style = if times > 0 { styles.repeated_partners } else { styles.plain }
+  place_cell(app, first, style)
+  if times > 0 { joiner("×{times + 1}", style) } else { joiner("&", styles.muted) }
+  place_cell(app, first + 1, style)
+}
+
+fn rest_row(app: App) {
+  ui.row(gap: 1, () => {
+    ui.label("Resting", width: :fixed(9))
+    for column in 0..4 {
+      if column > 0 { joiner("", styles.plain) }
+      place_cell(app, lineups.seat_count(app.club.next) + column, styles.plain)
+    }
+  })
+}
+
+fn joiner(text: Str, style: Style) { ui.label(text.pad_end(3), style: style) }
+
+fn place_cell(app: App, place: Size, base: Style) {
   player = app.club.next.get(place) else return ui.label("", width: :fill)
   is_picked = app.picked == some(place)
-  style = Style {
-    color: if is_picked { :cyan } else { :usual },
-    bold: is_picked,
-    reverse: place == app.place,
+  style = Style { ..if is_picked { styles.picked } else { base }, reverse: place == app.place }
+  mark = if is_picked { "»" } else { " " }
+  ui.label("{mark}{app.club.name(player)}", style: style, width: :fill)
+}
+
+// What the player at the cursor has done so far.
+fn describe_place(app: App, history: History) -> Text {
+  player = app.club.next[app.place]
+  rested = rests.taken(app.club.rounds, player).with_noun("rest", "rests")
+  var text = "{app.club.name(player)}: {rested}"
+  if app.place >= lineups.seat_count(app.club.next) { return text }
+
+  for seat, other in lineups.table_at(app.club.next, app.place / 4) {
+    is_partner = seat / 2 == app.place % 4 / 2
+    times = if is_partner {
+      history.times_partnered(player, other)
+    } else {
+      history.times_opposed(player, other)
+    }
+
+    if times == 0 { continue }
+    games = times.with_noun("game", "games")
+    text.add(", {games} {if is_partner { "with" } else { "against" }} {app.club.name(other)}")
   }
 
-  ui.label("{if is_picked { "»" } else { " " }}{app.club.name(player)}", style: style, width: :fill)
+  text
+}
+
+fn totals(repeats: Repeats) {
+  ui.row(gap: 3, () => {
+    ui.label(
+      "Repeated partnerships: {repeats.partners}",
+      style: if repeats.partners > 0 { styles.repeated_partners } else { styles.good },
+    )
+    ui.label(
+      "Repeated opponents (*): {repeats.opponents}",
+      style: if repeats.opponents > 0 { styles.repeated_opponents } else { styles.good },
+    )
+  })
 }
