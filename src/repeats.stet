@@ -97,6 +97,15 @@ pub fn Repeats.plus(self, other: Repeats) -> Repeats {
   }
 }
 
+pub fn Repeats.minus(self, other: Repeats) -> Repeats {
+  Repeats {
+    partners: @partners - other.partners,
+    partner_games: @partner_games - other.partner_games,
+    opponents: @opponents - other.opponents,
+    opponent_games: @opponent_games - other.opponent_games,
+  }
+}
+
 pub fn History.repeats_at(self, table: Table) -> Repeats {
   claim result.partners
     == Int(@times_partnered(table[0], table[1]) > 0) + Int(@times_partnered(table[2], table[3]) > 0)

@@ -7,6 +7,10 @@ pub fn taken(rounds: [Round], player: PlayerId) -> Size {
   rounds.count(round => lineups.resting(round.lineup).has(player))
 }
 
+pub fn has_just_rested(rounds: [Round], player: PlayerId) -> Bool {
+  rounds.last() is some(round) and lineups.resting(round.lineup).has(player)
+}
+
 // Nobody rests while someone who has rested less has a seat.
 pub fn are_fair(rounds: [Round], lineup: [PlayerId]) -> Bool {
   every rest in seat_count(lineup)..lineup.size {

@@ -1,0 +1,177 @@
+// Finds the swaps of two places that leave the next round with fewer repeats.
+import ./lineups { PlayerId, seat_count, swapped, table_at, table_count }
+import ./repeats { History, Repeats, have_partnered }
+import ./rests
+import ./rounds { Round }
+
+// `change` is what swapping places `a` and `b` adds to the round's repeats.
+pub data Suggestion { a: Size, b: Size, change: Repeats }
+
+spec fn repeated_at(rounds: [Round], lineup: [PlayerId], table: Int) -> Int {
+  if not 0 <= table < lineup.size / 4 { return 0 }
+  Int(have_partnered(rounds, lineup[table * 4], lineup[table * 4 + 1]))
+    + Int(have_partnered(rounds, lineup[table * 4 + 2], lineup[table * 4 + 3]))
+}
+
+// How many of the lineup's pairs have been partners in one of the rounds.
+pub spec fn repeated_partnerships(rounds: [Round], lineup: [PlayerId]) -> Int {
+  range_list(0, lineup.size / 4).sum(table => repeated_at(rounds, lineup, table))
+}
+
+// A swap changes only the tables of its two places.
+proof fn swap_is_local(rounds: [Round], lineup: [PlayerId], a: Int, b: Int) {
+  require 0 <= a < b < lineup.size
+
+  spec after = swapped(lineup, a, b)
+  claim repeated_partnerships(rounds, after) - repeated_partnerships(rounds, lineup)
+    == repeated_at(rounds, after, a / 4)
+      - repeated_at(rounds, lineup, a / 4)
+      + if a / 4 == b / 4 {
+        0
+      } else {
+        repeated_at(rounds, after, b / 4) - repeated_at(rounds, lineup, b / 4)
+      }
+
+  tables = range_list(0, lineup.size / 4)
+  if a / 4 < tables.size {
+    sum_differs_at(
+      tables,
+      a / 4,
+      table => repeated_at(rounds, lineup, table),
+      table => repeated_at(rounds, if table == a / 4 { after } else { lineup }, table),
+    )
+  }
+
+  if a / 4 < b / 4 < tables.size {
+    sum_differs_at(
+      tables,
+      b / 4,
+      table => repeated_at(rounds, if table == a / 4 { after } else { lineup }, table),
+      table => repeated_at(rounds, after, table),
+    )
+  } else if a / 4 < tables.size {
+    sum_same(
+      tables,
+      table => repeated_at(rounds, if table == a / 4 { after } else { lineup }, table),
+      table => repeated_at(rounds, after, table),
+    )
+  } else {
+    sum_same(
+      tables,
+      table => repeated_at(rounds, lineup, table),
+      table => repeated_at(rounds, after, table),
+    )
+  }
+}
+
+// What swapping places `a` and `b` adds to the repeats at one table. The rests count as a table
+// past the last, which has none.
+fn change_at(
+  rounds: [Round],
+  history: History,
+  lineup: [PlayerId],
+  table: Size,
+  a: Size,
+  b: Size,
+) -> Repeats {
+  require a < b < lineup.size
+  proved require history.is_of(rounds)
+  claim result.partners
+    == repeated_at(rounds, swapped(lineup, a, b), table) - repeated_at(rounds, lineup, table)
+
+  if table >= table_count(lineup) { return Repeats {} }
+
+  before = table_at(lineup, table)
+  var after = copy before
+  if a / 4 == table { after[a % 4] = lineup[b] }
+  if b / 4 == table { after[b % 4] = lineup[a] }
+  history.repeats_at(after).minus(history.repeats_at(before))
+}
+
+// Returns what the swap would change, if it's worth suggesting.
+fn benefit(rounds: [Round], history: History, lineup: [PlayerId], a: Size, b: Size) -> Repeats? {
+  require a < b < lineup.size
+  proved require history.is_of(rounds)
+  claim if result is some(change) { is_sound(rounds, lineup, Suggestion { a, b, change }) }
+
+  // Two swaps give every way to pair a table, and any others there would be listed twice.
+  if a / 4 == b / 4 and a % 4 != 1 { return none }
+  if b >= seat_count(lineup) {
+    if not rests.allow_swap(rounds, lineup, a, b) { return none }
+    if rests.has_just_rested(rounds, lineup[a]) { return none }
+  }
+
+  proof swap_is_local(rounds, lineup, a, b)
+  var change = change_at(rounds, history, lineup, a / 4, a, b)
+  if a / 4 != b / 4 {
+    change = change.plus(change_at(rounds, history, lineup, b / 4, a, b))
+  }
+
+  // Parting two pairs isn't worth a third that has been together more than both of them.
+  if change < Repeats {} and change.partner_games <= 0 { change } else { none }
+}
+
+// The swap keeps the rests in turn, and doesn't add to the repeated partnerships. It says exactly
+// how many it removes.
+pub spec fn is_sound(rounds: [Round], lineup: [PlayerId], swap: Suggestion) -> Bool {
+  swap.a < swap.b < lineup.size
+    and rests.allow_swap(rounds, lineup, swap.a, swap.b)
+    and swap.change.partners <= 0
+    and repeated_partnerships(rounds, swapped(lineup, swap.a, swap.b))
+      == repeated_partnerships(rounds, lineup) + swap.change.partners
+}
+
+// Returns the best swaps, up to `count` of them, with the best first. Each is for the lineup as it
+// is, and not as another would leave it.
+pub fn suggest(rounds: [Round], lineup: [PlayerId], count: Size) -> List<Suggestion> {
+  claim every swap in result { is_sound(rounds, lineup, swap) }
+
+  history = History.of(rounds)
+  var best = List<Suggestion>()
+  for a in 0..seat_count(lineup) {
+    invariant every swap in best { is_sound(rounds, lineup, swap) }
+
+    for b in a + 1..lineup.size {
+      invariant every swap in best { is_sound(rounds, lineup, swap) }
+
+      change = benefit(rounds, history, lineup, a, b) else continue
+      rank = best.find_where(swap => change < swap.change) else best.size
+      best.insert(rank, Suggestion { a, b, change })
+      best.truncate(count)
+    }
+  }
+
+  best
+}
+
+// Makes swaps that are worth suggesting, until there are none left.
+pub fn improve(rounds: [Round], history: History, edit lineup: List<PlayerId>) {
+  proved require history.is_of(rounds), rests.are_fair(rounds, lineup)
+  claim is_permutation(lineup, old lineup) and rests.are_fair(rounds, lineup)
+  claim repeated_partnerships(rounds, lineup) <= repeated_partnerships(rounds, old lineup)
+
+  var has_improved = true
+  while has_improved {
+    invariant is_no_worse(rounds, lineup, old lineup)
+
+    has_improved = false
+    for a in 0..seat_count(lineup) {
+      invariant is_no_worse(rounds, lineup, old lineup)
+
+      for b in a + 1..lineup.size {
+        invariant is_no_worse(rounds, lineup, old lineup)
+
+        if benefit(rounds, history, lineup, a, b) is none { continue }
+        lineup.swap(a, b)
+        has_improved = true
+      }
+    }
+  }
+}
+
+spec fn is_no_worse(rounds: [Round], lineup: [PlayerId], start: [PlayerId]) -> Bool {
+  lineup.size == start.size
+    and is_permutation(lineup, start)
+    and rests.are_fair(rounds, lineup)
+    and repeated_partnerships(rounds, lineup) <= repeated_partnerships(rounds, start)
+}
