@@ -2,6 +2,7 @@
 import ./club { Club }
 import ./lineups { PlayerId, Side }
 import ./rounds { Points, Score }
+import ./swaps { Suggestion }
 
 pub table Screen | key: Char | title: Str {
   players        | '1'       | "Players"
@@ -107,6 +108,17 @@ fn App.swap_places(edit self, a: Size, b: Size) {
   }
 
   @report("Swapped {@club.name(@club.next[b])} and {@club.name(@club.next[a])}.")
+}
+
+pub fn App.take_suggestion(edit self, swap: Suggestion) {
+  @picked = none
+  @swap_places(swap.a, swap.b)
+}
+
+pub fn App.take_all_suggestions(edit self) {
+  @picked = none
+  @club.improve_seats()
+  @report("Swapped until no swap would help.")
 }
 
 pub fn App.start_round(edit self) {

@@ -2,8 +2,10 @@
 // nothing about the screen or the disk.
 import unicode
 import ./lineups { PlayerId, Side }
+import ./repeats { History }
 import ./rests
 import ./rounds { Round, Score }
+import ./swaps { repeated_partnerships }
 
 pub data Player { name: Text, is_present: Bool = false }
 
@@ -101,6 +103,13 @@ pub fn Club.swap_places(edit self, a: Size, b: Size) {
 
   if not rests.allow_swap(@rounds, @next, a, b) { fail RestOutOfTurn {} }
   @next.swap(a, b)
+}
+
+// Makes suggested swaps until there are none left.
+pub fn Club.improve_seats(edit self) {
+  claim repeated_partnerships(@rounds, @next) <= repeated_partnerships(@rounds, old @next)
+
+  swaps.improve(@rounds, History.of(@rounds), edit @next)
 }
 
 pub data TooFewPlayers {}

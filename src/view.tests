@@ -110,6 +110,22 @@ test "an earlier round can be scored, and only an unscored last one taken back" 
   expect desk.press("3b").contains("can't be taken back")
 }
 
+test "a suggestion does what it says, and leaves the played round alone" {
+  var desk = Desk(club_of(8))
+  screen = desk.press("2g2")
+  expect screen.contains("Repeated partnerships: 4 Repeated opponents (*): 8")
+  expect screen.contains("a Swap Ana and Elena: partnerships -2, opponents -4")
+  expect desk.press("a").contains("Repeated partnerships: 2 Repeated opponents (*): 4")
+  expect desk.press("s").contains("Repeated partnerships: 0 Repeated opponents (*): 0")
+  expect desk.app.club.rounds[0].lineup == [0, 1, 2, 3, 4, 5, 6, 7]
+}
+
+test "it says so when the repeats can't be helped" {
+  var desk = Desk(club_of(4))
+  screen = desk.press("2g2sg2sg2")
+  expect screen.contains("Repeated partnerships: 2") and screen.contains("No single swap")
+}
+
 test "repeated partners and opponents are marked, until they're parted" {
   var desk = Desk(club_of(4))
   screen = desk.press("2g2")

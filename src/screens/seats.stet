@@ -5,9 +5,13 @@ import ../app { App }
 import ../lineups
 import ../repeats { History, Repeats }
 import ../rests
+import ../swaps { Suggestion }
 import ./styles
 
+const suggestion_keys: [Char; 3] = ['a', 'b', 'c']
+
 pub fn show(edit app: App) {
+  suggestions = swaps.suggest(app.club.rounds, app.club.next, suggestion_keys.size)
   ui.panel("Next: round {app.club.rounds.size + 1}", height: :fill, padding: (1, 0), () => {
     if app.club.next.is_empty() {
       return ui.text("Nobody is here. Press 1 to mark the players.")
@@ -17,7 +21,17 @@ pub fn show(edit app: App) {
     lineup_rows(app, history)
     ui.label(describe_place(app, history), style: styles.muted)
     ui.separator()
-    totals(history.repeats_in(app.club.next))
+    repeats = history.repeats_in(app.club.next)
+    totals(repeats)
+    ui.column(height: :fixed(suggestion_keys.size), () => {
+      for rank, swap in suggestions {
+        ui.label("{suggestion_keys[rank]}  {describe_swap(app, swap)}")
+      }
+
+      if suggestions.is_empty() and repeats != Repeats {} {
+        ui.label("No single swap would help.", style: styles.muted)
+      }
+    })
   })
 
   if app.club.next.is_empty() { return }
@@ -26,10 +40,18 @@ pub fn show(edit app: App) {
   if ui.is_pressed(:up) { app.move_cursor(-4) }
   if ui.is_pressed(:down) { app.move_cursor(4) }
 
-  pick_help = if app.picked is none { "pick to swap" } else { "swap here" }
+  pick_help = if app.picked is none { "pick" } else { "swap" }
   if ui.is_pressed(:char(' '), help: pick_help) { app.pick_or_swap() }
   if app.picked is not none and ui.is_pressed(:escape, help: "cancel") { app.picked = none }
-  if ui.is_pressed(:char('g'), help: "go: start the round") { app.start_round() }
+  for rank, swap in suggestions {
+    if ui.is_pressed(:char(suggestion_keys[rank])) { app.take_suggestion(swap) }
+  }
+
+  if not suggestions.is_empty() and ui.is_pressed(:char('s'), help: "all swaps") {
+    app.take_all_suggestions()
+  }
+
+  if ui.is_pressed(:char('g'), help: "start round") { app.start_round() }
 }
 
 // Shows the page of rows that has the cursor.
@@ -126,4 +148,24 @@ fn totals(repeats: Repeats) {
       style: if repeats.opponents > 0 { styles.repeated_opponents } else { styles.good },
     )
   })
+}
+
+fn describe_swap(app: App, swap: Suggestion) -> Text {
+  change = swap.change
+  var effects = List<Text>()
+  if change.partners != 0 {
+    effects.push("partnerships {signed(change.partners)}")
+  } else if change.partner_games < 0 {
+    effects.push("less frequent partners")
+  }
+
+  if change.opponents != 0 { effects.push("opponents {signed(change.opponents)}") }
+  if effects.is_empty() { effects.push("less frequent opponents") }
+
+  names = "{app.club.name(app.club.next[swap.a])} and {app.club.name(app.club.next[swap.b])}"
+  "Swap {names}: {effects.join(", ")}"
+}
+
+fn signed(number: Int) -> Text {
+  if number > 0 { "+{number}" } else { "{number}" }
 }
