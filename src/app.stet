@@ -1,4 +1,5 @@
 // The state of the interface, and what the organizer can do through it.
+import random { Rng }
 import ./club { Club }
 import ./lineups { PlayerId, Side }
 import ./rounds { Points, Score }
@@ -18,6 +19,7 @@ pub data Notice { text: Text, is_problem: Bool }
 
 pub data App {
   club: Club,
+  rng: Rng,
   screen: Screen = :players,
   dialog: Dialog = :closed,
   notice: Notice? = none,
@@ -32,7 +34,7 @@ pub data App {
   typed_points: [Text; 2] = ["", ""],
 }
 
-pub fn App.new(take club: Club) -> App { App { club } }
+pub fn App.new(take club: Club, seed: Int) -> App { App { club, rng: random.new(seed) } }
 
 pub fn App.report(edit self, text: Str) { @notice = Notice { text, is_problem: false } }
 
@@ -121,8 +123,15 @@ pub fn App.take_all_suggestions(edit self) {
   @report("Swapped until no swap would help.")
 }
 
+pub fn App.draw_seats(edit self) {
+  @picked = none
+  @club.draw_seats(edit @rng)
+  @report("Drew new seats.")
+}
+
 pub fn App.start_round(edit self) {
   @club.start_round() catch _ { return @refuse("A round needs at least four players.") }
+  @club.draw_seats(edit @rng)
   @go_to(:scores)
   @report("Round {@club.rounds.size} has started, so its seats are fixed.")
 }

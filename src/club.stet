@@ -1,6 +1,8 @@
 // The club's players and their seats, and all that the organizer can do to them. This module knows
 // nothing about the screen or the disk.
+import random { Rng }
 import unicode
+import ./draw
 import ./lineups { PlayerId, Side }
 import ./repeats { History }
 import ./rests
@@ -112,9 +114,14 @@ pub fn Club.improve_seats(edit self) {
   swaps.improve(@rounds, History.of(@rounds), edit @next)
 }
 
+pub fn Club.draw_seats(edit self, edit rng: Rng) {
+  @next = draw.best_lineup(@rounds, @next, edit rng)
+}
+
 pub data TooFewPlayers {}
 
-// Fixes the seats of the next round, and plans the one after it.
+// Fixes the seats of the next round, and passes the rests on. The other seats stay as they were,
+// until they're drawn again.
 pub fn Club.start_round(edit self) {
   claim succeeds == (old @next.size >= 4)
   claim if fails { self == old self }

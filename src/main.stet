@@ -31,7 +31,7 @@ fn run_on_screen(edit app: App) -> ui.Ending {
 
 fn main() -> u8 {
   _ = cli.read<Options>("dominoes") catch e { return cli.report(e) }
-  var app = App.new(Club.new())
+  var app = App.new(Club.new(), Random.below(1 << 62))
   ending = run_on_screen(edit app) catch e {
     return io.report(1, "dominoes: can't use the terminal: {e}")
   }

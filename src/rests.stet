@@ -42,7 +42,9 @@ pub fn make_fair(rounds: [Round], edit lineup: List<PlayerId>) {
       every seat in 0..seats { taken(rounds, lineup[done]) <= taken(rounds, lineup[seat]) }
     }
 
-    least = lineup[..seats].find_min_by(player => taken(rounds, player)) else return
+    least = lineup[..seats].find_min_by(
+      player => (taken(rounds, player), has_just_rested(rounds, player))
+    ) else return
     if taken(rounds, lineup[least]) < taken(rounds, lineup[rest]) { lineup.swap(least, rest) }
   }
 }

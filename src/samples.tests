@@ -13,3 +13,10 @@ pub fn club_of(size: Size) -> Club {
 
   club
 }
+
+// Has played so many rounds in the same seats, but for the rests.
+pub fn club_after(size: Size, round_count: Size) -> Club {
+  var club = club_of(size)
+  for _ in 0..round_count { club.start_round() }
+  club
+}

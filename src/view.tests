@@ -1,7 +1,7 @@
 // These tests type into the whole interface, with no terminal.
 import unicode
 import ./club { Club }
-import ./samples { club_of }
+import ./samples { club_after, club_of }
 
 const down = "\x1b[B"
 const left = "\x1b[D"
@@ -11,7 +11,7 @@ const escape = "\x1b"
 type Desk { app: App, session: ui.Session }
 
 fn Desk.new(take club: Club) -> Desk {
-  Desk { app: App.new(club), session: ui.Session.new((80, 24)) }
+  Desk { app: App.new(club, 1), session: ui.Session.new((80, 24)) }
 }
 
 // Returns the text on the screen after these keys are typed, with single spaces between its words.
@@ -68,8 +68,8 @@ test "the seats scroll to the cursor" {
 }
 
 test "starting a round passes the rest on, and it can't be handed back" {
-  var desk = Desk(club_of(5))
-  screen = desk.press("2g2")
+  var desk = Desk(club_after(5, 1))
+  screen = desk.press("2")
   expect screen.contains("Next: round 2") and screen.contains("Resting Ana")
   expect desk.press(" {down} ").contains("Elena has rested more than Ana, so Ana rests first.")
   expect desk.press("1").contains("[x] Elena 1 rest")
@@ -111,8 +111,8 @@ test "an earlier round can be scored, and only an unscored last one taken back" 
 }
 
 test "a suggestion does what it says, and leaves the played round alone" {
-  var desk = Desk(club_of(8))
-  screen = desk.press("2g2")
+  var desk = Desk(club_after(8, 1))
+  screen = desk.press("2")
   expect screen.contains("Repeated partnerships: 4 Repeated opponents (*): 8")
   expect screen.contains("a Swap Ana and Elena: partnerships -2, opponents -4")
   expect desk.press("a").contains("Repeated partnerships: 2 Repeated opponents (*): 4")
@@ -122,13 +122,13 @@ test "a suggestion does what it says, and leaves the played round alone" {
 
 test "it says so when the repeats can't be helped" {
   var desk = Desk(club_of(4))
-  screen = desk.press("2g2sg2sg2")
+  screen = desk.press("2g2g2g2")
   expect screen.contains("Repeated partnerships: 2") and screen.contains("No single swap")
 }
 
 test "repeated partners and opponents are marked, until they're parted" {
-  var desk = Desk(club_of(4))
-  screen = desk.press("2g2")
+  var desk = Desk(club_after(4, 1))
+  screen = desk.press("2")
   expect screen.contains("Table 1 Ana ×2 Beto vs* Caro ×2 Dani")
   expect screen.contains("Repeated partnerships: 2 Repeated opponents (*): 4")
   expect screen.contains("Ana: 0 rests, 1 game with Beto, 1 game against Caro, 1 game against Dani")
@@ -136,4 +136,13 @@ test "repeated partners and opponents are marked, until they're parted" {
   parted = desk.press("{right} {right} ")
   expect parted.contains("Table 1 Ana & Caro vs* Beto & Dani")
   expect parted.contains("Repeated partnerships: 0 Repeated opponents (*): 2")
+}
+
+test "the seats are drawn when a round starts, and again on request" {
+  var desk = Desk(club_of(8))
+  expect desk.press("2g2").contains("Repeated partnerships: 0 Repeated opponents (*): 0")
+
+  first = copy desk.app.club.next
+  expect desk.press("d").contains("Repeated partnerships: 0 Repeated opponents (*): 0")
+  expect desk.app.club.next != first
 }

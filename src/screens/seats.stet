@@ -51,6 +51,7 @@ pub fn show(edit app: App) {
     app.take_all_suggestions()
   }
 
+  if ui.is_pressed(:char('d'), help: "draw") { app.draw_seats() }
   if ui.is_pressed(:char('g'), help: "start round") { app.start_round() }
 }
 

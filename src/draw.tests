@@ -1,0 +1,41 @@
+fn drawn_rounds(crowd: Size, count: Size, seed: Int) -> List<Round> {
+  var rng = random.new(seed), rounds = List<Round>()
+  players = List.filled_by(crowd, id => PlayerId(id))
+  for _ in 0..count {
+    rounds.push(Round.new(best_lineup(rounds, players, edit rng)))
+  }
+
+  rounds
+}
+
+fn total_repeats(rounds: [Round]) -> Repeats {
+  var total = Repeats {}
+  for index, round in rounds {
+    total = total.plus(History.of(rounds[..index]).repeats_in(round.lineup))
+  }
+
+  total
+}
+
+test "nobody has the same partner twice in an ordinary night" {
+  (crowd, count) = each((4, 3), (5, 3), (6, 4), (7, 5), (8, 5), (11, 7), (14, 8), (21, 8))
+  expect total_repeats(drawn_rounds(crowd, count, each(1, 2))).partners == 0
+}
+
+test "a large crowd meets no opponent twice either" {
+  expect total_repeats(drawn_rounds(40, 5, 1)) == Repeats {}
+}
+
+test "nobody rests two rounds running, when there are enough others to rest" {
+  rounds = drawn_rounds(each(5, 6, 7, 11), 12, 1)
+  for index in 1..rounds.size {
+    earlier = lineups.resting(rounds[index - 1].lineup)
+    expect not lineups.resting(rounds[index].lineup).any(player => earlier.has(player))
+  }
+}
+
+test "too few for a table can still be drawn" {
+  var rng = random.new(1)
+  expect best_lineup([], [], edit rng).is_empty()
+  expect best_lineup([], [2, 0, 1], edit rng).sorted() == [0, 1, 2]
+}
