@@ -13,5 +13,5 @@
 3. I never rest while someone who has rested less than I have gets to play.
 4. A suggested swap never leaves us with more repeated partnerships.
 5. Nothing that's done to the next round changes a round that we've already played.
-6. Playing more games doesn't by itself put anyone above me in the standings.
+6. If I've won more than I've lost, I'm above everyone who hasn't, however many games they've played.
 7. The scores aren't lost when the program stops.

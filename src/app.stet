@@ -9,6 +9,7 @@ pub table Screen | key: Char | title: Str {
   players        | '1'       | "Players"
   seats          | '2'       | "Seats"
   scores         | '3'       | "Scores"
+  standings      | '4'       | "Standings"
 }
 
 // The question that's being asked over the screen.
@@ -32,6 +33,7 @@ pub data App {
   shown_round: Size = 0,
   table: Size = 0,
   typed_points: [Text; 2] = ["", ""],
+  standings_row: Size = 0,
 }
 
 pub fn App.new(take club: Club, seed: Int) -> App { App { club, rng: random.new(seed) } }

@@ -28,3 +28,12 @@ pub fn Round.set_score(edit self, table: Size, score: Score?) {
 }
 
 pub fn Round.scored_count(self) -> Size { @scores.count(score => score is not none) }
+
+// The points by which the player in this place won, or if it's negative, lost. It's none for a
+// rest, and for a table that has no score.
+pub fn Round.margin_at(self, place: Size) -> Int? {
+  if place >= lineups.seat_count(@lineup) { return none }
+  points = try @scores[place / 4]
+  side = place % 4 / 2
+  Int(points[side]) - points[1 - side]
+}

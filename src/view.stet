@@ -2,6 +2,7 @@
 import extra/term_ui as ui
 import ./app { App, Screen }
 import ./screens/players
+import ./screens/ranking
 import ./screens/scores
 import ./screens/seats
 import ./screens/styles
@@ -19,6 +20,7 @@ pub fn show(edit app: App) {
     :players => players.show(edit app)
     :seats => seats.show(edit app)
     :scores => scores.show(edit app)
+    :standings => ranking.show(edit app)
   }
 
   if ui.is_pressed(:char('q'), help: "quit") { ui.quit() }

@@ -146,3 +146,11 @@ test "the seats are drawn when a round starts, and again on request" {
   expect desk.press("d").contains("Repeated partnerships: 0 Repeated opponents (*): 0")
   expect desk.app.club.next != first
 }
+
+test "someone who leaves keeps their standing, and someone who hasn't played has none" {
+  var desk = Desk(club_after(5, 1))
+  screen = desk.press("3\r150\r87\r1 4")
+  expect screen.contains("1 Ana 1 1 0 0 66.7% +63.0") and screen.contains("1 Beto 1 1 0 0")
+  expect screen.contains("3 Caro 1 0 0 1 33.3% -63.0")
+  expect screen.contains("- Elena 0 0 0 0 - -")
+}

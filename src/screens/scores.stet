@@ -42,7 +42,7 @@ fn game_row(app: App, round: Round, table: Size) {
 }
 
 fn pair_label(app: App, round: Round, table: Size, side: Side, align: ui.Align) {
-  has_won = round.scores[table] is some(points) and points[side] > points[1 - side]
+  has_won = round.margin_at(table * 4 + side * 2) is some(margin) and margin > 0
   style = if has_won { styles.good } else { styles.plain }
   ui.label(app.club.pair_name(round.lineup, table, side), style: style, align: align, width: :fill)
 }

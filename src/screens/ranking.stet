@@ -1,0 +1,59 @@
+// The standings.
+import extra/term_ui as ui
+import ../app { App }
+import ../standings { Standing }
+import ./styles
+
+const columns = [
+  ui.TableColumn { title: "#", width: :fixed(4), align: :right },
+  ui.TableColumn { title: "Player" },
+  ui.TableColumn { title: "Games", width: :fixed(5), align: :right },
+  ui.TableColumn { title: "Won", width: :fixed(4), align: :right },
+  ui.TableColumn { title: "Tied", width: :fixed(4), align: :right },
+  ui.TableColumn { title: "Lost", width: :fixed(4), align: :right },
+  ui.TableColumn { title: "Rating", width: :fixed(7), align: :right },
+  ui.TableColumn { title: "Margin/game", width: :fixed(12), align: :right },
+]
+
+pub fn show(edit app: App) {
+  table = standings.of(app.club.roster(), app.club.rounds)
+  ui.panel("Standings", height: :fill, padding: (1, 0), () => {
+    app.standings_row = ui.table_list(
+      "standings",
+      columns,
+      table.size,
+      app.standings_row,
+      (row, column) => {
+        standing = table[row]
+        style = if app.club.players[standing.player].is_present {
+          styles.plain
+        } else {
+          styles.muted
+        }
+
+        ui.label(cell_text(app, standing, column), style: style, align: columns[column].align)
+      },
+    )
+    ui.label(
+      "Rating = (won + half of tied + 1) / (games + 2). Those who are away are dim.",
+      style: styles.muted,
+    )
+  })
+}
+
+fn cell_text(app: App, standing: Standing, column: Size) -> Text {
+  record = standing.record
+  match column {
+    0 => if standing.rank is some(rank) { "{rank}" } else { "-" }
+    1 => app.club.name(standing.player)
+    2 => "{record.games()}"
+    3 => "{record.wins}"
+    4 => "{record.ties}"
+    5 => "{record.losses}"
+    6 => if record.games() > 0 { "{record.rating_percent().to_fixed(1)}%" } else { "-" }
+    else => {
+      margin = record.margin_per_game() else return "-"
+      "{if margin > 0.0 { "+" } else { "" }}{margin.to_fixed(1)}"
+    }
+  }
+}
