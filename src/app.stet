@@ -10,6 +10,7 @@ pub table Screen | key: Char | title: Str {
   seats          | '2'       | "Seats"
   scores         | '3'       | "Scores"
   standings      | '4'       | "Standings"
+  overview       | '5'       | "Rounds"
 }
 
 // The question that's being asked over the screen.
@@ -34,6 +35,8 @@ pub data App {
   table: Size = 0,
   typed_points: [Text; 2] = ["", ""],
   standings_row: Size = 0,
+  // How far the overview has been scrolled from the latest rounds.
+  rounds_back: Size = 0,
 }
 
 pub fn App.new(take club: Club, seed: Int) -> App { App { club, rng: random.new(seed) } }
@@ -47,6 +50,7 @@ pub fn App.go_to(edit self, screen: Screen) {
   @screen = screen
   @place = 0
   @picked = none
+  @rounds_back = 0
   @show_round(@club.rounds.size - 1)
 }
 

@@ -1,6 +1,7 @@
 // The frame around the screens, and the keys that work on all of them.
 import extra/term_ui as ui
 import ./app { App, Screen }
+import ./screens/overview
 import ./screens/players
 import ./screens/ranking
 import ./screens/scores
@@ -21,6 +22,7 @@ pub fn show(edit app: App) {
     :seats => seats.show(edit app)
     :scores => scores.show(edit app)
     :standings => ranking.show(edit app)
+    :overview => overview.show(edit app)
   }
 
   if ui.is_pressed(:char('q'), help: "quit") { ui.quit() }

@@ -154,3 +154,23 @@ test "someone who leaves keeps their standing, and someone who hasn't played has
   expect screen.contains("3 Caro 1 0 0 1 33.3% -63.0")
   expect screen.contains("- Elena 0 0 0 0 - -")
 }
+
+test "the overview has each player's partners, results, rests and absences" {
+  var club = club_after(5, 2)
+  club.set_score(0, 0, [150, 87])
+  club.set_score(1, 0, [90, 90])
+  club.set_present(1, false)
+  var desk = Desk(club)
+  screen = desk.press("5")
+  expect screen.contains("Player Round 1 Round 2 Next")
+  expect screen.contains("Ana W Beto (rest) Elena")
+  expect screen.contains("Beto W Ana T Elena ·")
+  expect screen.contains("Caro L Dani T×Dani ×Dani")
+}
+
+test "the overview scrolls back to the first round" {
+  var desk = Desk(club_after(4, 7))
+  expect desk.press("5").contains("Player Round 4 Round 5 Round 6 Round 7 Next")
+  expect desk.press(left.repeat(9)).contains("Player Round 1 Round 2")
+  expect desk.press(right).contains("Player Round 2 Round 3")
+}
