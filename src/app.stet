@@ -14,7 +14,7 @@ pub table Screen | key: Char | title: Str {
 }
 
 // The question that's being asked over the screen.
-pub type Dialog = closed | add_player | rename(PlayerId) | score
+pub type Dialog = closed | add_player | rename(PlayerId) | score | new_night
 
 // A line about the last action, which stays until the next key.
 pub data Notice { text: Text, is_problem: Bool }
@@ -35,6 +35,8 @@ pub data App {
   table: Size = 0,
   typed_points: [Text; 2] = ["", ""],
   standings_row: Size = 0,
+  shows_all_nights: Bool = false,
+  overview_row: Size = 0,
   // How far the overview has been scrolled from the latest rounds.
   rounds_back: Size = 0,
 }
@@ -86,6 +88,17 @@ pub fn App.rename(edit self, player: PlayerId) {
   @club.rename(player, @typed_name) catch problem { return @refuse(problem.message) }
   @dialog = :closed
   @select_player(player)
+}
+
+pub fn App.ask_for_new_night(edit self) {
+  if @club.rounds.is_empty() { return @refuse("No round has started tonight.") }
+  @dialog = :new_night
+}
+
+pub fn App.start_night(edit self) {
+  @club.start_night()
+  @dialog = :closed
+  @report("Night {@club.earlier_nights.size + 1} has begun.")
 }
 
 fn App.select_player(edit self, player: PlayerId) {

@@ -11,8 +11,13 @@ import ./swaps { repeated_partnerships }
 
 pub data Player { name: Text, is_present: Bool = false }
 
+pub data Night { rounds: List<Round> }
+
 pub type Club {
   pub readonly players: List<Player> = [],
+  // These count only toward the standings.
+  pub readonly earlier_nights: List<Frozen<Night>> = [],
+  // Tonight's rounds, over which the rests and the repeats are counted.
   pub readonly rounds: List<Round> = [],
   // The lineup of the next round, which follows the attendance.
   pub readonly next: List<PlayerId> = [],
@@ -27,7 +32,10 @@ pub type Club {
     every player in round.lineup { player < @players.size }
   }
   // Nothing that's done to the players or to the next round changes one that has been started.
-  claim every method except [start_round, set_score, take_back_round] { @rounds == old @rounds }
+  claim every method except [start_round, set_score, take_back_round, start_night] {
+    @rounds == old @rounds
+  }
+  claim every method except [start_night] { @earlier_nights == old @earlier_nights }
 
 pub table NameProblem | message: Str {
   blank               | "Type a name first."
@@ -49,6 +57,15 @@ pub fn Club.roster(self) -> List<PlayerId> {
   List
     .filled_by(@players.size, player => PlayerId(player))
     .sorted_by(player => unicode.nfd(unicode.name_key(@name(player))))
+}
+
+// Those who are here or have been in one of tonight's rounds, in alphabetical order.
+pub fn Club.attendees(self) -> List<PlayerId> {
+  @roster().filter(player => @next.has(player) or @rounds.any(round => round.lineup.has(player)))
+}
+
+pub fn Club.rounds_of_all_nights(self) -> List<Round> {
+  @earlier_nights.flat_map(night => night.rounds) + @rounds
 }
 
 // Tidies a name's spaces, and checks that nobody but `owner` has it.
@@ -168,4 +185,15 @@ pub fn Club.take_back_round(edit self) {
   round = @rounds.remove(@rounds.size - 1)
   lineups.restore_places(edit @next, round.lineup)
   rests.make_fair(@rounds, edit @next)
+}
+
+// Puts tonight's rounds away, and marks everyone as away.
+pub fn Club.start_night(edit self) {
+  require @rounds.size > 0
+  claim @rounds.is_empty() and @next.is_empty()
+  claim @earlier_nights == old @earlier_nights + [Frozen.of(Night { rounds: old @rounds })]
+
+  @earlier_nights.push(Frozen.of(Night { rounds: replace(edit @rounds, []) }))
+  @next.clear()
+  for edit player in @players { player.is_present = false }
 }

@@ -35,6 +35,7 @@ pub fn show(edit app: App) {
     :closed => {}
     :add_player => players.add_dialog(edit app)
     :rename(player) => players.rename_dialog(edit app, player)
+    :new_night => players.new_night_dialog(edit app)
     :score => scores.score_dialog(edit app)
   }
 }

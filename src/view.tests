@@ -174,3 +174,21 @@ test "the overview scrolls back to the first round" {
   expect desk.press(left.repeat(9)).contains("Player Round 1 Round 2")
   expect desk.press(right).contains("Player Round 2 Round 3")
 }
+
+test "a new night keeps the players and the overall standings, and forgets rests and repeats" {
+  var desk = Desk(club_after(5, 2))
+  expect desk.press("3\r150\r87\r1n").contains("1 game has no score yet")
+  expect desk.press(escape).contains("Night 1: 5 of 5 here")
+
+  screen = desk.press("ny")
+  expect screen.contains("Night 2: 0 of 5 here") and screen.contains("[ ] Elena 0 rests")
+  expect desk.press("n").contains("No round has started tonight")
+
+  seats = desk.press(" {down} {down} {down} 2")
+  expect seats.contains("Next: round 1") and seats.contains("Repeated partnerships: 0")
+
+  tonight = desk.press("g\r150\r0\r4")
+  expect tonight.contains("1 Beto 1 1 0 0") and not tonight.contains("Elena")
+  overall = desk.press("t")
+  expect overall.contains("1 Beto 2 2 0 0") and overall.contains("Elena 1 1 0 0")
+}

@@ -33,14 +33,14 @@ fn grid(edit app: App, room: Size) {
   shown = min(room, column_count)
   first = max(column_count - shown - app.rounds_back, 0)
   columns = List.filled_by(shown, offset => Column(app.club, first + offset))
-  roster = app.club.roster()
+  roster = app.club.attendees()
 
   ui.row(gap: 1, style: Style { bold: true }, () => {
     ui.label("Player", width: :fixed(name_width))
     for column in columns { ui.label(column.title, width: :fixed(round_width)) }
   })
 
-  app.roster_row = ui.list("overview", roster.size, app.roster_row, row => {
+  app.overview_row = ui.list("overview", roster.size, app.overview_row, row => {
     player = roster[row]
     ui.row(gap: 1, () => {
       ui.label(app.club.name(player), width: :fixed(name_width))

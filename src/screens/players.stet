@@ -8,7 +8,8 @@ import ./styles
 pub fn show(edit app: App) {
   roster = app.club.roster()
   present = app.club.players.count(player => player.is_present)
-  ui.panel("{present} of {roster.size} here", height: :fill, padding: (1, 0), () => {
+  title = "Night {app.club.earlier_nights.size + 1}: {present} of {roster.size} here"
+  ui.panel(title, height: :fill, padding: (1, 0), () => {
     if roster.is_empty() {
       return ui.text("Nobody is on the list yet. Press a to add players.")
     }
@@ -27,6 +28,7 @@ pub fn show(edit app: App) {
   selected = roster.get(app.roster_row) else return
   if ui.is_pressed(:char(' '), help: "here/away") { app.toggle_present(selected) }
   if ui.is_pressed(:char('r'), help: "rename") { app.ask_to_rename(selected) }
+  if ui.is_pressed(:char('n'), help: "new night") { app.ask_for_new_night() }
 }
 
 pub fn add_dialog(edit app: App) {
@@ -44,5 +46,22 @@ pub fn rename_dialog(edit app: App, player: PlayerId) {
     styles.notice_line(app.notice)
     ui.label("Enter renames. Esc cancels.", style: styles.muted)
     if ui.is_pressed(:escape) { app.dialog = :closed }
+  })
+}
+
+pub fn new_night_dialog(edit app: App) {
+  unscored = app.club.rounds.sum(round => round.scores.size - round.scored_count())
+  ui.dialog("night", "Begin a new night?", gap: 1, () => {
+    ui.text(
+      "Everyone will be marked away, and rests and repeats will start from nothing. "
+        + "Tonight's scores stay in the standings for all nights, and can't be changed."
+    )
+    if unscored > 0 {
+      ui.text("{unscored.with_noun("game has", "games have")} no score yet.", style: styles.bad)
+    }
+
+    if ui.is_pressed(:char('y'), help: "begin") { app.start_night() }
+    if ui.is_pressed(:escape, help: "cancel") { app.dialog = :closed }
+    ui.key_help()
   })
 }

@@ -16,8 +16,13 @@ const columns = [
 ]
 
 pub fn show(edit app: App) {
-  table = standings.of(app.club.roster(), app.club.rounds)
-  ui.panel("Standings", height: :fill, padding: (1, 0), () => {
+  (title, table) = if app.shows_all_nights {
+    ("Standings for all nights", standings.of(app.club.roster(), app.club.rounds_of_all_nights()))
+  } else {
+    ("Tonight's standings", standings.of(app.club.attendees(), app.club.rounds))
+  }
+
+  ui.panel(title, height: :fill, padding: (1, 0), () => {
     app.standings_row = ui.table_list(
       "standings",
       columns,
@@ -39,6 +44,10 @@ pub fn show(edit app: App) {
       style: styles.muted,
     )
   })
+
+  if ui.is_pressed(:char('t'), help: if app.shows_all_nights { "tonight" } else { "all nights" }) {
+    app.shows_all_nights = not app.shows_all_nights
+  }
 }
 
 fn cell_text(app: App, standing: Standing, column: Size) -> Text {
