@@ -19,8 +19,13 @@ pub type Dialog = closed | add_player | rename(PlayerId) | score | new_night
 // A line about the last action, which stays until the next key.
 pub data Notice { text: Text, is_problem: Bool }
 
+// The club as a change left it, and what the organizer was told about that change.
+pub data Version { club: Frozen<Club>, description: Text }
+
 pub data App {
   club: Club,
+  // Every version since the program started. The last is the same as `club`.
+  versions: List<Version>,
   rng: Rng,
   screen: Screen = :players,
   dialog: Dialog = :closed,
@@ -41,11 +46,32 @@ pub data App {
   rounds_back: Size = 0,
 }
 
-pub fn App.new(take club: Club, seed: Int) -> App { App { club, rng: random.new(seed) } }
+pub fn App.new(take club: Club, seed: Int) -> App {
+  App {
+    club,
+    versions: [Version { club: Frozen.of(club), description: "" }],
+    rng: random.new(seed),
+  }
+}
 
 pub fn App.report(edit self, text: Str) { @notice = Notice { text, is_problem: false } }
 
 pub fn App.refuse(edit self, text: Str) { @notice = Notice { text, is_problem: true } }
+
+// Every change to the club ends with this, which lets it be undone.
+fn App.commit(edit self, description: Str) {
+  @versions.push(Version { club: Frozen.of(@club), description })
+  @report(description)
+}
+
+pub fn App.undo(edit self) {
+  if @versions.size == 1 { return @refuse("There's nothing to undo.") }
+
+  undone = @versions.remove(@versions.size - 1)
+  @club = @versions[@versions.size - 1].club.value
+  @go_to(@screen)
+  @report("Undone: {undone.description}")
+}
 
 // The club may have changed while a screen was out of sight, so its cursor starts again.
 pub fn App.go_to(edit self, screen: Screen) {
@@ -57,7 +83,9 @@ pub fn App.go_to(edit self, screen: Screen) {
 }
 
 pub fn App.toggle_present(edit self, player: PlayerId) {
-  @club.set_present(player, not @club.players[player].is_present)
+  is_present = not @club.players[player].is_present
+  @club.set_present(player, is_present)
+  @commit("{@club.name(player)} is {if is_present { "here" } else { "away" }}.")
 }
 
 pub fn App.ask_for_new_player(edit self) {
@@ -76,7 +104,7 @@ pub fn App.add_player(edit self) {
   @club.set_present(player, true)
   @typed_name.clear()
   @select_player(player)
-  @report("Added {@club.name(player)}.")
+  @commit("Added {@club.name(player)}.")
 }
 
 pub fn App.ask_to_rename(edit self, player: PlayerId) {
@@ -88,6 +116,7 @@ pub fn App.rename(edit self, player: PlayerId) {
   @club.rename(player, @typed_name) catch problem { return @refuse(problem.message) }
   @dialog = :closed
   @select_player(player)
+  @commit("Renamed to {@club.name(player)}.")
 }
 
 pub fn App.ask_for_new_night(edit self) {
@@ -98,7 +127,7 @@ pub fn App.ask_for_new_night(edit self) {
 pub fn App.start_night(edit self) {
   @club.start_night()
   @dialog = :closed
-  @report("Night {@club.earlier_nights.size + 1} has begun.")
+  @commit("Night {@club.earlier_nights.size + 1} has begun.")
 }
 
 fn App.select_player(edit self, player: PlayerId) {
@@ -128,7 +157,7 @@ fn App.swap_places(edit self, a: Size, b: Size) {
     return @refuse("{seated} has rested more than {resting}, so {resting} rests first.")
   }
 
-  @report("Swapped {@club.name(@club.next[b])} and {@club.name(@club.next[a])}.")
+  @commit("Swapped {@club.name(@club.next[b])} and {@club.name(@club.next[a])}.")
 }
 
 pub fn App.take_suggestion(edit self, swap: Suggestion) {
@@ -139,20 +168,20 @@ pub fn App.take_suggestion(edit self, swap: Suggestion) {
 pub fn App.take_all_suggestions(edit self) {
   @picked = none
   @club.improve_seats()
-  @report("Swapped until no swap would help.")
+  @commit("Swapped until no swap would help.")
 }
 
 pub fn App.draw_seats(edit self) {
   @picked = none
   @club.draw_seats(edit @rng)
-  @report("Drew new seats.")
+  @commit("Drew new seats.")
 }
 
 pub fn App.start_round(edit self) {
   @club.start_round() catch _ { return @refuse("A round needs at least four players.") }
   @club.draw_seats(edit @rng)
   @go_to(:scores)
-  @report("Round {@club.rounds.size} has started, so its seats are fixed.")
+  @commit("Round {@club.rounds.size} has started, so its seats are fixed.")
 }
 
 pub fn App.take_back_round(edit self) {
@@ -161,7 +190,7 @@ pub fn App.take_back_round(edit self) {
   }
 
   @go_to(:seats)
-  @report("Round {@club.rounds.size + 1} is taken back, so its seats can be changed.")
+  @commit("Round {@club.rounds.size + 1} is taken back, so its seats can be changed.")
 }
 
 // Selects the round's first table that has no score. It does nothing if there's no such round.
@@ -198,7 +227,7 @@ pub fn App.enter_score(edit self) -> Side? {
 
   @club.set_score(@shown_round, @table, score)
   @dialog = :closed
-  @report("Table {@table + 1} is scored {score[0]} - {score[1]}.")
+  @commit("Table {@table + 1} is scored {score[0]} - {score[1]}.")
   scores = @club.rounds[@shown_round].scores
   @table = scores.find_where(each => each is none) else @table
   none
@@ -207,5 +236,5 @@ pub fn App.enter_score(edit self) -> Side? {
 pub fn App.erase_score(edit self) {
   if @shown_score() is none { return }
   @club.set_score(@shown_round, @table, none)
-  @report("Erased the score of table {@table + 1}.")
+  @commit("Erased the score of table {@table + 1}.")
 }

@@ -25,6 +25,7 @@ pub fn show(edit app: App) {
     :overview => overview.show(edit app)
   }
 
+  if ui.is_pressed(:char('u'), help: "undo") { app.undo() }
   if ui.is_pressed(:char('q'), help: "quit") { ui.quit() }
 
   // An open dialog shows the notice itself.

@@ -192,3 +192,55 @@ test "a new night keeps the players and the overall standings, and forgets rests
   overall = desk.press("t")
   expect overall.contains("1 Beto 2 2 0 0") and overall.contains("Elena 1 1 0 0")
 }
+
+test "u undoes one change at a time" {
+  var desk = Desk(club_of(5))
+  expect desk.press("u").contains("nothing to undo")
+  desk.press("2g\r150\r87\r")
+  expect desk.press("u").contains("Undone: Table 1 is scored 150 - 87.")
+  expect desk.press("u").contains("No round has started")
+  expect desk.app.club == club_of(5)
+}
+
+// Each single key, and a few whole actions that random keys would seldom finish.
+const some_keys = "12345 \rabcdgnrstuxy".char_list().map(key => "{key}")
+  + ["\x1b[A", down, left, right, escape]
+  + ["1 ", "2g", "3\r150\r87\r", "2 {down} ", "1aZoe\r\r", "1ny"]
+
+type Crowd = Int where 0 <= it <= 14
+
+// The rules are worded afresh here, from the places alone.
+fn expect_rules_hold(club: Club) {
+  expect club.next.sorted()
+    == List.filled_by(club.players.size, id => id).filter(id => club.players[id].is_present)
+
+  var rested = List.filled(club.players.size, 0)
+  for round in club.rounds {
+    for player in round.lineup.last_items(round.lineup.size % 4) { rested[player] += 1 }
+  }
+
+  for resting in club.next.last_items(club.next.size % 4) {
+    for seated in club.next.first_items(club.next.size - club.next.size % 4) {
+      expect rested[resting] <= rested[seated]
+    }
+  }
+}
+
+test "any keys on any screen keep the rules, and can all be undone" (
+  crowd: Crowd,
+  choices: List<u8>,
+  columns: u8,
+  rows: u8,
+) {
+  var desk = Desk(club_of(crowd))
+  desk.session.resize((columns, rows % 40))
+  for choice in choices.first_items(60) {
+    desk.press(some_keys[choice % some_keys.size])
+    expect_rules_hold(desk.app.club)
+    expect desk.app.versions[desk.app.versions.size - 1].club.value == desk.app.club
+  }
+
+  desk.press(escape)
+  desk.press("u".repeat(desk.app.versions.size))
+  expect desk.app.club == club_of(crowd)
+}
