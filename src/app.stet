@@ -30,6 +30,8 @@ pub data App {
   screen: Screen = :players,
   dialog: Dialog = :closed,
   notice: Notice? = none,
+  // Why the last save failed, until one succeeds.
+  save_problem: Text? = none,
   typed_name: Text = "",
   roster_row: Size = 0,
   // The cursor's place in the next round, and the place that has been picked to swap with it.

@@ -1,5 +1,6 @@
 // The club's players and their seats, and all that the organizer can do to them. This module knows
 // nothing about the screen or the disk.
+import json { Json }
 import random { Rng }
 import unicode
 import ./draw
@@ -24,6 +25,7 @@ pub type Club {
 }
   // Each player who is here has one place in the next round, and nobody else has any.
   claim every player in @next { player < @players.size }
+  // allow(slow-guard): the file is the organizer's own, and a club has hundreds at most.
   claim every id, player in @players { @next.count(each => each == id) == Int(player.is_present) }
   // Its rests go to those who have rested least.
   claim rests.are_fair(@rounds, @next)
@@ -31,11 +33,18 @@ pub type Club {
   claim every round in @rounds {
     every player in round.lineup { player < @players.size }
   }
+  claim every night in @earlier_nights {
+    every round in night.rounds {
+      every player in round.lineup { player < @players.size }
+    }
+  }
   // Nothing that's done to the players or to the next round changes one that has been started.
   claim every method except [start_round, set_score, take_back_round, start_night] {
     @rounds == old @rounds
   }
   claim every method except [start_night] { @earlier_nights == old @earlier_nights }
+
+pub Club is Json { is_saved = true }
 
 pub table NameProblem | message: Str {
   blank               | "Type a name first."

@@ -1,4 +1,4 @@
-import ./samples { club_of }
+import ./samples { club_after, club_of }
 
 test "a name is tidied, and can't be blank, unprintable or someone else's" {
   var club = Club.new()
@@ -92,4 +92,13 @@ test "a round with a score can't be taken back" {
   club.start_round()
   club.set_score(0, 1, [0, 0])
   expect club.take_back_round() fails AlreadyScored {}
+}
+
+test "a club reads back as it was saved" {
+  var club = club_after(9, 2)
+  club.set_score(1, 1, [0, 4_294_967_295])
+  club.start_night()
+  for player in 2..7 { club.set_present(player, true) }
+  club.start_round()
+  expect json.decode_saved<Club>(json.encode(club)) == club
 }

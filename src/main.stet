@@ -1,26 +1,57 @@
-// dominoes
+// dominoes [FOLDER]
 //
-// Runs a domino night on the terminal, until the organizer quits.
+// Runs a domino night on the terminal, and saves the club in FOLDER after every change.
 import cli
 import io
+import json
 import screen_io { ScreenIo }
 import terminal
 import extra/term_ui as ui
 import ./app { App }
 import ./club { Club }
+import ./storage
 import ./view
 
 // Seats the rounds of a domino night, and keeps the standings.
-data Options is cli.Cli {}
+data Options {
+  folder: cli.File?,  // where the club is kept (default: domino-club)
+}
+
+Options is cli.Cli { folder as "FOLDER" }
 
 // How long the program has to finish after a signal such as SIGTERM.
 const time_to_stop = 5s
+const retry_interval = 1s
+
+type Failure { message: LogLine }
+
+// `saved` is the club that the folder holds.
+type State { app: App, saved: Club }
+
+fn load(folder: Path) -> Club {
+  storage.load(folder) catch e { fail Failure { message: "can't read the saved club: {e}" } }
+}
+
+// Saves a change before the screen shows it. The night goes on if that fails, under a warning.
+fn autosave(folder: Path, edit state: State) {
+  if state.app.save_problem is none and state.app.club == state.saved { return }
+  if state.app.save_problem is not none and not ui.every("retry", retry_interval) { return }
+
+  storage.save(folder, state.app.club) catch e {
+    state.app.save_problem = "{e}"
+    return
+  }
+
+  state.saved = state.app.club
+  state.app.save_problem = none
+}
 
 // Takes over the terminal, runs the view until it ends, and then puts the terminal back.
-fn run_on_screen(edit app: App) -> ui.Ending {
+fn run_on_screen(folder: Path, edit state: State) -> ui.Ending {
   (ending, received) = terminal.full_screen(time_to_stop, screen => with ScreenIo = screen.io() {
-    ui.run(edit app, (edit draft, edit provider) => with ui.View = edit provider {
-      view.show(edit draft)
+    ui.run(edit state, (edit draft, edit provider) => with ui.View = edit provider {
+      view.show(edit draft.app)
+      autosave(folder, edit draft)
     })
   })
 
@@ -29,13 +60,40 @@ fn run_on_screen(edit app: App) -> ui.Ending {
   ending
 }
 
-fn main() -> u8 {
-  _ = cli.read<Options>("dominoes") catch e { return cli.report(e) }
-  var app = App.new(Club.new(), Random.below(1 << 62))
-  ending = run_on_screen(edit app) catch e {
-    return io.report(1, "dominoes: can't use the terminal: {e}")
+// If the last save failed, this tries once more, and otherwise prints the club so it isn't lost.
+fn save_at_exit(folder: Path, state: State) {
+  if state.app.save_problem is none and state.app.club == state.saved { return }
+
+  storage.save(folder, state.app.club) catch e {
+    Console.print(json.encode(state.app.club))
+    fail Failure { message: "can't save, so copy the line above into club.json: {e}" }
+  }
+}
+
+fn run(folder: Path) -> ui.Ending {
+  _lock = storage.lock(folder) catch e {
+    if e.reason is :busy {
+      fail Failure { message: "this club is already open somewhere else" }
+    }
+
+    fail Failure { message: "can't use the club's folder: {e}" }
   }
 
+  saved = load(folder)
+  var state = State { app: App.new(saved, Random.below(1 << 62)), saved }
+  ending = run_on_screen(folder, edit state) catch e {
+    save_at_exit(folder, state)
+    fail Failure { message: "can't use the terminal: {e}" }
+  }
+
+  save_at_exit(folder, state)
+  ending
+}
+
+fn main() -> u8 {
+  options = cli.read<Options>("dominoes") catch e { return cli.report(e) }
+  folder: Path = if options.folder is some(named) { named.path() } else { "domino-club" }
+  ending = run(folder) catch failure { return io.report(1, "dominoes: {failure.message}") }
   match ending {
     :quit => 0
     :interrupted => 130  // as a shell reports Ctrl-C

@@ -1,38 +1,125 @@
-// These tests run the real main on a fake terminal. Time is simulated, so waiting takes no time.
-import sockets { FakeSignals }
-import system { FakeEnv, FakeLog, FakeStdin, FakeStdout }
-import unix { FakeTerminal }
+// These tests run the real main on a simulated machine, with its own disk and terminals.
+import extra/tui
+import server/scenarios {
+  HostProcess, becomes_true, power_loss, read_file, run_command, set_disk_fault, start_command,
+  write_file,
+}
+import ./samples { club_after }
 
-with Env = FakeEnv.new(),
-  Log = FakeLog.new(),
-  Signals = FakeSignals.new(),
-  Stdin = FakeStdin { input: [], stays_open: true },
-  Stdout, Console = FakeStdout.new(),
-  Terminal = FakeTerminal.new()
+const five_players = "aAna\rBeto\rCaro\rDani\rElena\r\r"
 
-test "q quits, and the terminal is put back" {
-  // If the q were lost, the program would rightly keep running.
-  run_as_written()
-  Stdin.after(1s, "aAna\r\r")
-  Stdin.after(2s, "q")
-  expect main() == 0 and Terminal.mode is :normal
-  expect Stdout.out.contains("Ana")
+fn screen(app: HostProcess) -> Text {
+  var pane = tui.Pane.new(80, 24, 0)
+  _ = pane.push(app.terminal_output().bytes)
+  pane.frame(0).text()
 }
 
-test "Ctrl-C isn't a success" {
-  run_as_written()
-  Stdin.after(1s, "\x03")
-  expect main() == 130
+// Types the keys, and waits for the screen to show the text.
+fn press(app: HostProcess, keys: Str, expected: Str) {
+  app.type_text(keys)
+  expect becomes_true(5s, () => screen(app).contains(expected))
 }
 
-test "the terminal is put back after SIGTERM" {
-  run_as_written()  // If the signal were lost, the program would rightly keep running.
-  Signals.after(1s, :term)
-  _ = main()
-  expect Terminal.mode is :normal and Signals.exit_signal == :term
+fn open(folder: Str = "club") -> HostProcess {
+  app = start_command(folder, has_terminal: true)
+  press(app, "", "Players")
+  app
 }
 
-test "it says so if there's no terminal" {
-  Terminal.attached = false
-  expect main() == 1 and Log.lines.any(line => line.contains("can't use the terminal"))
+fn has_left_full_screen(app: HostProcess) -> Bool { app.terminal_output().contains("\x1b[?1049l") }
+
+test "q quits, and the terminal is put back" with scenarios {
+  scenarios.run(main, autostart: false, () => {
+    app = open("")
+    app.type_text("aAna\r\rq")
+    expect app.wait_for_exit(1s) == 0 and has_left_full_screen(app)
+    expect read_file("domino-club/club.json") is some(saved) and saved.contains("Ana")
+  })
+}
+
+test "Ctrl-C isn't a success" with scenarios {
+  scenarios.run(main, autostart: false, () => {
+    app = open()
+    app.type_text("\x03")
+    expect app.wait_for_exit(1s) == 130
+  })
+}
+
+test "the terminal is put back after SIGTERM" with scenarios {
+  scenarios.run(main, autostart: false, () => {
+    app = open()
+    app.signal(:term)
+    expect app.wait_for_exit(6s) == 143 and has_left_full_screen(app)
+  })
+}
+
+test "it says so if there's no terminal" with scenarios {
+  scenarios.run(main, autostart: false, () => {
+    ended = run_command("club")
+    expect ended.exit_code == 1 and ended.stderr.contains("can't use the terminal")
+  })
+}
+
+test "a score that's on the screen survives a kill or a power cut" with scenarios {
+  scenarios.run(main, autostart: false, () => {
+    app = open()
+    press(app, "{five_players}2g\r150\r87\r", "1 of 1 scored")
+    if each(true, false) { power_loss() } else { app.signal(:kill) }
+    expect app.wait_for_exit(1s) is not none
+    press(open(), "3", "150 - 87")
+  })
+}
+
+test "a second copy can't open the same club" with scenarios {
+  scenarios.run(main, autostart: false, () => {
+    first = open()
+    second = run_command("club")
+    expect second.exit_code == 1 and second.stderr.contains("already open")
+    press(first, five_players, "5 of 5 here")
+    press(open("other"), "", "0 of 0 here")
+  })
+}
+
+test "a full disk is shown until a save succeeds" with scenarios {
+  scenarios.run(main, autostart: false, () => {
+    app = open()
+    set_disk_fault(:full)
+    press(app, five_players, "NOT SAVED")
+    set_disk_fault(:ok)
+    expect becomes_true(2s, () => not screen(app).contains("NOT SAVED"))
+    expect read_file("club/club.json") is some(saved) and saved.contains("Elena")
+  })
+}
+
+test "a club that can't be saved is printed at the end" with scenarios {
+  scenarios.run(main, autostart: false, () => {
+    app = open()
+    set_disk_fault(:full)
+    app.type_text("{five_players}q")
+    expect app.wait_for_exit(1s) == 1 and app.terminal_output().contains(`"name":"Elena"`)
+  })
+}
+
+test "a file that breaks a rule is refused, and left alone" with scenarios {
+  good = json.encode(club_after(5, 1))
+  next = `"next":[4,1,2,3,0]`
+  bad = each(
+    "shopping list",
+    good.replace(next, `"next":[4,1,2,3]`),
+    good.replace(next, `"next":[4,1,2,3,0,0]`),
+    good.replace(next, `"next":[4,1,2,3,0,5]`),
+    good.replace(next, `"next":[0,1,2,3,4]`),
+    good.replace("[0,1,2,3,4]", "[9,1,2,3,4]"),
+    good.replace("[0,1,2,3,4]", "[1,1,2,3,4]"),
+    good.replace("[null]", "[]"),
+    good.replace("[null]", "[[-1,150]]"),
+  )
+  expect bad != good
+
+  scenarios.run(main, autostart: false, () => {
+    write_file("club/club.json", bad)
+    ended = run_command("club")
+    expect ended.exit_code == 1 and ended.stderr.contains("can't read the saved club")
+    expect read_file("club/club.json") == bad
+  })
 }

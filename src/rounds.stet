@@ -1,4 +1,5 @@
 // A round that has been started. Its seats are fixed from then on, and only its scores change.
+import json { Json }
 import ./lineups { PlayerId }
 
 pub type Points = u32
@@ -9,9 +10,12 @@ pub type Score = [Points; 2]
 pub type Round { pub readonly lineup: List<PlayerId>, pub readonly scores: List<Score?> }
   // It has a table, and nobody has two places in it.
   claim @lineup.size >= 4
+  // allow(slow-guard): the file is the organizer's own, and a round has hundreds at most.
   claim every player in @lineup { @lineup.count(each => each == player) == 1 }
   // Each table has a score, or is waiting for one.
   claim @scores.size == lineups.table_count(@lineup)
+
+pub Round is Json
 
 pub fn Round.new(take lineup: List<PlayerId>) -> Round {
   proved require lineup.size >= 4

@@ -17,6 +17,7 @@ pub fn show(edit app: App) {
   })
 
   screen_bar(edit app)
+  if app.save_problem is some(problem) { ui.label("NOT SAVED: {problem}", style: styles.bad) }
   match app.screen {
     :players => players.show(edit app)
     :seats => seats.show(edit app)

@@ -1,0 +1,23 @@
+// The club's folder on the disk.
+import io
+import json
+import ./club { Club }
+
+// A club that has never been saved is empty. One that breaks the club's rules, as it might after an
+// edit by hand, is refused.
+pub fn load(folder: Path) -> Club {
+  saved = io.read("{folder}/club.json") catch io.Error { reason: :missing, .. } {
+    return Club.new()
+  }
+
+  json.decode_saved<Club>(saved)
+}
+
+pub fn save(folder: Path, club: Club) { io.save("{folder}/club.json", json.encode(club) + "\n") }
+
+// Makes the folder if it's new, and keeps out another copy of the program, whose saves would
+// overwrite this one's.
+pub fn lock(folder: Path) -> io.Lock {
+  io.make_folders(folder)
+  io.lock("{folder}/", wait: 0s)
+}
