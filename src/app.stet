@@ -3,7 +3,10 @@ import random { Rng }
 import ./club { Club }
 import ./lineups { PlayerId, Side }
 import ./rounds { Points, Score }
+import ./sheet
 import ./swaps { Suggestion }
+
+const too_few_players = "A round needs at least four players."
 
 pub table Screen | key: Char | title: Str {
   players        | '1'       | "Players"
@@ -32,6 +35,8 @@ pub data App {
   notice: Notice? = none,
   // Why the last save failed, until one succeeds.
   save_problem: Text? = none,
+  // A table list that's waiting for main to write it.
+  sheet_to_print: Text? = none,
   typed_name: Text = "",
   roster_row: Size = 0,
   // The cursor's place in the next round, and the place that has been picked to swap with it.
@@ -179,8 +184,16 @@ pub fn App.draw_seats(edit self) {
   @commit("Drew new seats.")
 }
 
+pub fn App.print_next_round(edit self) {
+  @sheet_to_print = sheet.of_next_round(@club) else return @refuse(too_few_players)
+}
+
+pub fn App.print_shown_round(edit self) {
+  @sheet_to_print = sheet.of_started_round(@club, @shown_round)
+}
+
 pub fn App.start_round(edit self) {
-  @club.start_round() catch _ { return @refuse("A round needs at least four players.") }
+  @club.start_round() catch _ { return @refuse(too_few_players) }
   @club.draw_seats(edit @rng)
   @go_to(:scores)
   @commit("Round {@club.rounds.size} has started, so its seats are fixed.")

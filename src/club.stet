@@ -56,6 +56,10 @@ pub fn Club.new() -> Club { Club {} }
 
 pub fn Club.name(self, player: PlayerId) -> Str { @players[player].name }
 
+pub fn Club.names(self, players: [PlayerId]) -> Text {
+  players.map(player => @name(player)).join(", ")
+}
+
 pub fn Club.pair_name(self, lineup: [PlayerId], table: Size, side: Side) -> Text {
   seats = lineups.table_at(lineup, table)
   "{@name(seats[side * 2])} & {@name(seats[side * 2 + 1])}"

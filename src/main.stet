@@ -1,4 +1,4 @@
-// dominoes [FOLDER]
+// dominoes [FOLDER] [--print]
 //
 // Runs a domino night on the terminal, and saves the club in FOLDER after every change.
 import cli
@@ -9,12 +9,14 @@ import terminal
 import extra/term_ui as ui
 import ./app { App }
 import ./club { Club }
+import ./sheet
 import ./storage
 import ./view
 
 // Seats the rounds of a domino night, and keeps the standings.
 data Options {
   folder: cli.File?,  // where the club is kept (default: domino-club)
+  print: Bool,        // print the next round's table list, and exit
 }
 
 Options is cli.Cli { folder as "FOLDER" }
@@ -27,6 +29,8 @@ type Failure { message: LogLine }
 
 // `saved` is the club that the folder holds.
 type State { app: App, saved: Club }
+
+fn report(failure: Failure) -> u8 { io.report(1, "dominoes: {failure.message}") }
 
 fn load(folder: Path) -> Club {
   storage.load(folder) catch e { fail Failure { message: "can't read the saved club: {e}" } }
@@ -46,12 +50,19 @@ fn autosave(folder: Path, edit state: State) {
   state.app.save_problem = none
 }
 
+fn write_sheet(folder: Path, edit app: App) {
+  text = app.sheet_to_print.take() else return
+  file = storage.save_sheet(folder, text) catch e { return app.refuse("Can't write the list: {e}") }
+  app.report("The table list is ready to print in {file.display()}")
+}
+
 // Takes over the terminal, runs the view until it ends, and then puts the terminal back.
 fn run_on_screen(folder: Path, edit state: State) -> ui.Ending {
   (ending, received) = terminal.full_screen(time_to_stop, screen => with ScreenIo = screen.io() {
     ui.run(edit state, (edit draft, edit provider) => with ui.View = edit provider {
       view.show(edit draft.app)
       autosave(folder, edit draft)
+      write_sheet(folder, edit draft.app)
     })
   })
 
@@ -90,10 +101,22 @@ fn run(folder: Path) -> ui.Ending {
   ending
 }
 
+// It takes no lock, so it works while the club is open in another terminal.
+fn print_next_round(folder: Path) {
+  text = sheet.of_next_round(load(folder))
+    else fail Failure { message: "a round needs at least four players" }
+  io.write_stdout(text) catch e { fail Failure { message: "can't print the list: {e}" } }
+}
+
 fn main() -> u8 {
   options = cli.read<Options>("dominoes") catch e { return cli.report(e) }
   folder: Path = if options.folder is some(named) { named.path() } else { "domino-club" }
-  ending = run(folder) catch failure { return io.report(1, "dominoes: {failure.message}") }
+  if options.print {
+    print_next_round(folder) catch failure { return report(failure) }
+    return 0
+  }
+
+  ending = run(folder) catch failure { return report(failure) }
   match ending {
     :quit => 0
     :interrupted => 130  // as a shell reports Ctrl-C

@@ -123,3 +123,25 @@ test "a file that breaks a rule is refused, and left alone" with scenarios {
     expect read_file("club/club.json") == bad
   })
 }
+
+test "p writes the table list, and --print prints the same" with scenarios {
+  scenarios.run(main, autostart: false, () => {
+    too_few = run_command("club --print")
+    expect too_few.exit_code == 1 and too_few.stderr.contains("at least four")
+
+    app = open()
+    press(app, "{five_players}2p", "club/tables.txt")
+    printed = run_command("club --print")
+    expect printed.exit_code == 0 and printed.stdout.contains("Table 1  Ana & Beto")
+    expect read_file("club/tables.txt") == printed.stdout
+
+    // The round that was printed is no longer the next, but its scores screen still prints it.
+    press(app, "g", "has started")
+    press(app, "p", "club/tables.txt")
+    expect read_file("club/tables.txt") == printed.stdout
+    expect run_command("club --print").stdout.contains("round 2")
+
+    set_disk_fault(:full)
+    press(app, "2p", "Can't write the list")
+  })
+}

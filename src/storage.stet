@@ -15,6 +15,13 @@ pub fn load(folder: Path) -> Club {
 
 pub fn save(folder: Path, club: Club) { io.save("{folder}/club.json", json.encode(club) + "\n") }
 
+// Returns the file that it wrote.
+pub fn save_sheet(folder: Path, text: Str) -> Path {
+  file: Path = "{folder}/tables.txt"
+  io.save(file, text)
+  file
+}
+
 // Makes the folder if it's new, and keeps out another copy of the program, whose saves would
 // overwrite this one's.
 pub fn lock(folder: Path) -> io.Lock {

@@ -17,13 +17,12 @@ pub fn show(edit app: App) {
     app.table =
       ui.list("tables", round.scores.size, app.table, table => game_row(app, round, table))
     resting = lineups.resting(round.lineup)
-    if not resting.is_empty() {
-      ui.text("Rested: {resting.map(player => app.club.name(player)).join(", ")}")
-    }
+    if not resting.is_empty() { ui.text("Rested: {app.club.names(resting)}") }
   })
 
   if ui.is_pressed(:enter, help: "score") { app.ask_for_score() }
   if ui.is_pressed(:char('x'), help: "erase") { app.erase_score() }
+  if ui.is_pressed(:char('p'), help: "print") { app.print_shown_round() }
   if ui.is_pressed(:left, help: "earlier") { app.show_round(app.shown_round - 1) }
   if ui.is_pressed(:right, help: "later") { app.show_round(app.shown_round + 1) }
   if app.shown_round == app.club.rounds.size - 1 and ui.is_pressed(:char('b'), help: "take back") {

@@ -52,6 +52,7 @@ pub fn show(edit app: App) {
   }
 
   if ui.is_pressed(:char('d'), help: "draw") { app.draw_seats() }
+  if ui.is_pressed(:char('p'), help: "print") { app.print_next_round() }
   if ui.is_pressed(:char('g'), help: "start round") { app.start_round() }
 }
 

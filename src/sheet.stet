@@ -1,0 +1,34 @@
+// A round's table list as plain text, to print and pin up.
+import unicode
+import ./club { Club }
+import ./lineups { PlayerId }
+
+// Each table has blanks for its score.
+fn table_list(club: Club, number: Size, lineup: [PlayerId]) -> Text {
+  rows = List.filled_by(lineups.table_count(lineup), table => {
+    row: List<Text> = [
+      "Table {table + 1}",
+      club.pair_name(lineup, table, 0),
+      "____ - ____",
+      club.pair_name(lineup, table, 1),
+    ]
+    row
+  })
+
+  var text = "Domino night {club.earlier_nights.size + 1}, round {number}\n\n"
+  text.add(unicode.format_table(rows, []))
+
+  resting = lineups.resting(lineup)
+  if not resting.is_empty() { text.add("\nResting: {club.names(resting)}\n") }
+  text
+}
+
+// It's none if there are too few players for a table.
+pub fn of_next_round(club: Club) -> Text? {
+  if lineups.table_count(club.next) == 0 { return none }
+  table_list(club, club.rounds.size + 1, club.next)
+}
+
+pub fn of_started_round(club: Club, index: Size) -> Text {
+  table_list(club, index + 1, club.rounds[index].lineup)
+}
