@@ -244,3 +244,9 @@ test "any keys on any screen keep the rules, and can all be undone" (
   desk.press("u".repeat(desk.app.versions.size))
   expect desk.app.club == club_of(crowd)
 }
+
+test "every screen's keys fit on one row" {
+  var desk = Desk(club_after(9, 7))
+  help = desk.press(each("1", "2", "2 ", "3", "4", "5{left}")).lines()[23]
+  expect help.ends_with(" u undo q quit")
+}

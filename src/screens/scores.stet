@@ -11,8 +11,10 @@ pub fn show(edit app: App) {
       ui.text("No round has started. Press 2 for the seats, and then g.")
     })
 
+  is_last = app.shown_round == app.club.rounds.size - 1
   title = "Round {app.shown_round + 1} of {app.club.rounds.size}: "
     + "{round.scored_count()} of {round.scores.size} scored"
+    + if app.club.rounds.size > 1 { " (← → for the others)" } else { "" }
   ui.panel(title, height: :fill, padding: (1, 0), () => {
     app.table =
       ui.list("tables", round.scores.size, app.table, table => game_row(app, round, table))
@@ -23,11 +25,9 @@ pub fn show(edit app: App) {
   if ui.is_pressed(:enter, help: "score") { app.ask_for_score() }
   if ui.is_pressed(:char('x'), help: "erase") { app.erase_score() }
   if ui.is_pressed(:char('p'), help: "print") { app.print_shown_round() }
-  if ui.is_pressed(:left, help: "earlier") { app.show_round(app.shown_round - 1) }
-  if ui.is_pressed(:right, help: "later") { app.show_round(app.shown_round + 1) }
-  if app.shown_round == app.club.rounds.size - 1 and ui.is_pressed(:char('b'), help: "take back") {
-    app.take_back_round()
-  }
+  if ui.is_pressed(:left) { app.show_round(app.shown_round - 1) }
+  if ui.is_pressed(:right) { app.show_round(app.shown_round + 1) }
+  if is_last and ui.is_pressed(:char('b'), help: "take back") { app.take_back_round() }
 }
 
 fn game_row(app: App, round: Round, table: Size) {

@@ -42,7 +42,7 @@ pub fn show(edit app: App) {
 
   pick_help = if app.picked is none { "pick" } else { "swap" }
   if ui.is_pressed(:char(' '), help: pick_help) { app.pick_or_swap() }
-  if app.picked is not none and ui.is_pressed(:escape, help: "cancel") { app.picked = none }
+  if app.picked is not none and ui.is_pressed(:escape) { app.picked = none }
   for rank, swap in suggestions {
     if ui.is_pressed(:char(suggestion_keys[rank])) { app.take_suggestion(swap) }
   }
