@@ -38,6 +38,10 @@ pub type Club {
       every player in round.lineup { player < @players.size }
     }
   }
+  // Changing the seats never marks anyone here or away.
+  claim every method except [add_player, rename, set_present, start_night] {
+    @players == old @players
+  }
   // Nothing that's done to the players or to the next round changes one that has been started.
   claim every method except [start_round, set_score, take_back_round, start_night] {
     @rounds == old @rounds
@@ -111,7 +115,10 @@ pub fn Club.rename(edit self, player: PlayerId, typed: Str) {
 // the last place takes that of someone who leaves. Then the rests are put right.
 pub fn Club.set_present(edit self, player: PlayerId, is_present: Bool) {
   require player < @players.size
-  claim @players[player].is_present == is_present
+  claim @players.size == old @players.size
+  claim every id, was in old @players {
+    @players[id].is_present == if id == player { is_present } else { was.is_present }
+  }
 
   if @players[player].is_present == is_present { return }
 

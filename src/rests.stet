@@ -2,8 +2,15 @@
 import ./lineups { PlayerId, seat_count }
 import ./rounds { Round }
 
+spec fn is_left_over(lineup: [PlayerId], player: PlayerId) -> Bool {
+  any place in lineup.size - lineup.size % 4..lineup.size { lineup[place] == player }
+}
+
 // Being away for a round isn't a rest.
 pub fn taken(rounds: [Round], player: PlayerId) -> Size {
+  // The rules about rests all rely on this count, so it's stated again from the places alone.
+  claim result == rounds.count(round => is_left_over(round.lineup, player))
+
   rounds.count(round => lineups.resting(round.lineup).has(player))
 }
 
