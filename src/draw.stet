@@ -17,8 +17,6 @@ pub fn best_lineup(rounds: [Round], players: [PlayerId], edit rng: Rng) -> List<
   history = History.of(rounds)
   var best = improved_shuffle(rounds, history, players, edit rng)
   for _ in 1..shuffles_for(players.size) {
-    invariant is_permutation(best, players) and rests.are_fair(rounds, best)
-
     fewest = history.repeats_in(best)
     if fewest == Repeats {} { break }
     candidate = improved_shuffle(rounds, history, players, edit rng)

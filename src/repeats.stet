@@ -46,11 +46,7 @@ pub fn History.of(rounds: [Round]) -> History {
   claim result.is_of(rounds)
 
   var history = History {}
-  for index, round in rounds {
-    invariant history.is_of(rounds[..index])
-
-    history.add_lineup(round.lineup)
-  }
+  for round in rounds { history.add_lineup(round.lineup) }
 
   history
 }

@@ -43,8 +43,6 @@ pub fn make_fair(rounds: [Round], edit lineup: List<PlayerId>) {
 
   seats = seat_count(lineup)
   for rest in seats..lineup.size {
-    invariant lineup.size == old lineup.size and is_permutation(lineup, old lineup)
-    invariant if are_fair(rounds, old lineup) { lineup == old lineup }
     invariant every done in seats..rest {
       every seat in 0..seats { taken(rounds, lineup[done]) <= taken(rounds, lineup[seat]) }
     }

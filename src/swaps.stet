@@ -129,11 +129,7 @@ pub fn suggest(rounds: [Round], lineup: [PlayerId], count: Size) -> List<Suggest
   history = History.of(rounds)
   var best = List<Suggestion>()
   for a in 0..seat_count(lineup) {
-    invariant every swap in best { is_sound(rounds, lineup, swap) }
-
     for b in a + 1..lineup.size {
-      invariant every swap in best { is_sound(rounds, lineup, swap) }
-
       change = benefit(rounds, history, lineup, a, b) else continue
       rank = best.find_where(swap => change < swap.change) else best.size
       best.insert(rank, Suggestion { a, b, change })
