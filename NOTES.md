@@ -6,6 +6,10 @@
   rest more than one round running, until level with the others.
 - **May the organizer overrule the order of rests?** It's taken as a rule, so a swap that breaks it
   is refused. A player who wants to sit out can be marked away for that round.
+- **Over what time are rests and repeats counted?** One night. Over a season, a new member would
+  have to rest for weeks to catch up.
+- **How should the standings allow for games played?** README.md gives the rating that was chosen.
+  There's no least number of games to be ranked.
 
 ## Rules that always hold
 1. If I'm here, I have one seat or one rest in the round. If I'm away, I have neither.
@@ -13,5 +17,24 @@
 3. I never rest while someone who has rested less than I have gets to play.
 4. A suggested swap never leaves us with more repeated partnerships.
 5. Nothing that's done to the next round changes a round that we've already played.
-6. If I've won more than I've lost, I'm above everyone who hasn't, however many games they've played.
+6. If I've won more than I've lost, I'm above everyone who hasn't, however much they've played.
 7. The scores aren't lost when the program stops.
+
+## Other rules
+- A round counts toward rests and repeats from when it starts, and a game counts toward the
+  standings once it has a score. A round can start before the last one is scored.
+- Being away isn't a rest. Someone who leaves and comes back that night keeps their rests.
+- Someone who arrives rests or completes a table, and the last in the lineup takes the seat of
+  someone who leaves. Anyone else moves only to keep the rests in turn.
+- Swaps are ranked by repeated partnerships, then by how often those pairs have played, and then by
+  the same two for opponents. One that raises how often the pairs have played isn't suggested.
+- A suggestion never rests someone who rested in the last round, and the draw does so only if the
+  order of rests forces it. The organizer may, among those who have rested equally.
+- The pair with more points wins, whatever the target, and equal points are a tie. Points are whole
+  numbers from 0 to 4,294,967,295. In a correction, a pair that's left blank keeps its points.
+- Players who are level on rating and margin share a rank. One with no scored game has none.
+- Names must differ by more than case and spacing. A player can be renamed but not removed.
+- Undo goes back as far as the program's start. Otherwise an earlier night can't be changed.
+- Only one copy of the program can have a club open, though `--print` works beside it.
+- If a save fails, the screen says so and it's retried every second. If it still fails on quitting,
+  the club is printed instead, and the exit code is 1.
