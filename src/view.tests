@@ -1,5 +1,6 @@
 // These tests type into the whole interface, with no terminal.
 import unicode
+import extra/tui
 import ./club { Club }
 import ./samples { club_after, club_of }
 
@@ -14,12 +15,24 @@ fn Desk.new(take club: Club) -> Desk {
   Desk { app: App.new(club, 1), session: ui.Session.new((80, 24)) }
 }
 
-// Returns the text on the screen after these keys are typed, with single spaces between its words.
-fn Desk.press(edit self, keys: Str) -> ignorable Text {
+fn Desk.frame_after(edit self, keys: Str) -> tui.Frame {
   @session.send_keys(keys)
   edit app = @app
-  frame = @session.render((edit provider) => with ui.View = edit provider { show(edit app) })
-  frame.text().lines().map(line => unicode.words(line).join(" ")).join("\n")
+  @session.render((edit provider) => with ui.View = edit provider { show(edit app) })
+}
+
+// Returns the text on the screen after these keys are typed, with single spaces between its words.
+fn Desk.press(edit self, keys: Str) -> ignorable Text {
+  @frame_after(keys).text().lines().map(line => unicode.words(line).join(" ")).join("\n")
+}
+
+// Returns the words that have this color after these keys are typed, for each row that has any.
+fn Desk.words_in(edit self, color: tui.Color, keys: Str) -> List<Text> {
+  @frame_after(keys)
+    .runs()
+    .map(row => row.filter(run => run.style.color == color).map(run => run.text).join(" "))
+    .map(line => unicode.words(line).join(" "))
+    .filter(line => not line.is_empty())
 }
 
 test "players are added one after another, and marked here or away" {
@@ -136,6 +149,41 @@ test "repeated partners and opponents are marked, until they're parted" {
   parted = desk.press("{right} {right} ")
   expect parted.contains("Table 1 Ana & Caro vs* Beto & Dani")
   expect parted.contains("Repeated partnerships: 0 Repeated opponents (*): 2")
+}
+
+test "a repeated partnership is yellow on the seats screen, and nobody else is" {
+  var desk = Desk(club_of(9))
+  expect desk.words_in(:yellow, "2").is_empty()
+
+  // Iván has taken Ana's seat, and the cursor is on him.
+  desk = Desk(club_after(9, 1))
+  lit: List<Text> = ["Caro ×2 Dani", "Elena ×2 Fela Goyo ×2 Hilda", "Repeated partnerships: 3"]
+  expect desk.words_in(:yellow, "2") == lit
+
+  // The cursor doesn't hide the color, and a picked player gives it up only while picked.
+  expect desk.words_in(:yellow, "{right}{right}") == lit
+  expect desk.words_in(:yellow, " ")[0] == "×2 Dani" and desk.words_in(:cyan, "") == ["»Caro"]
+  expect desk.words_in(:yellow, "{down} ") == ["Elena ×2 Fela", "Repeated partnerships: 1"]
+  expect desk.words_in(:yellow, "s").is_empty()
+}
+
+test "repeated opponents have a color of their own" {
+  var desk = Desk(club_after(4, 1))
+  expect desk.words_in(:magenta, "2{right} {right} ") == ["vs*", "Repeated opponents (*): 2"]
+  expect desk.words_in(:yellow, "").is_empty()
+}
+
+test "a partnership is yellow on the rounds screen from its second game on" {
+  var club = club_after(5, 2)
+  club.set_score(1, 0, [150, 87])
+  club.swap_places(0, 2)
+  var desk = Desk(club)
+  expect desk.press("5").contains("Caro Dani L×Dani Ana")
+
+  // Caro and Dani repeat in round 2, and are parted in the next until they're swapped back.
+  expect desk.words_in(:yellow, "") == ["L×Dani", "L×Caro"]
+  expect desk.words_in(:yellow, "2 {right}{right} 5") == ["L×Dani ×Dani", "L×Caro ×Caro"]
+  expect desk.words_in(:yellow, down.repeat(2)) == ["L×Dani ×Dani", "L×Caro ×Caro"]
 }
 
 test "the seats are drawn when a round starts, and again on request" {
