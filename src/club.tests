@@ -1,4 +1,4 @@
-import ./samples { club_after, club_of }
+import ./samples { Crowd, at_tables, club_after, club_of, left_over, play_busy_round, rest_counts }
 
 test "a name is tidied, and can't be blank, unprintable or someone else's" {
   var club = Club.new()
@@ -33,6 +33,44 @@ test "the last player takes the seat of one who leaves, and nobody else moves" {
   club.set_present(1, true)
   club.set_present(1, true)
   expect club.next == [0, 8, 2, 3, 4, 5, 6, 7, 1]
+}
+
+// The fewest players who have to move from these places, to put the rests in turn.
+fn fewest_moves(club: Club, lineup: [PlayerId]) -> Int {
+  counts = rest_counts(club)
+  resting = left_over(lineup).map(player => counts[player]).sorted().reversed()
+  seated = at_tables(lineup).map(player => counts[player]).sorted()
+  var moves = 0
+  for index in 0..min(resting.size, seated.size) {
+    if seated[index] < resting[index] { moves += 2 }
+  }
+
+  moves
+}
+
+fn moves_between(before: [PlayerId], after: [PlayerId]) -> Int {
+  before.count(player => before.find(player) != after.find(player))
+}
+
+test "as few as possible move when someone comes or goes, or a round starts" (
+  crowd: Crowd,
+  seed: u32,
+) {
+  var club = club_of(crowd), rng = random.new(seed)
+  for _ in 0..12 {
+    play_busy_round(edit club, edit rng)
+    for _ in 0..crowd {
+      player = rng.below(crowd)
+      var plain = copy club.next
+      if plain.find(player) is some(place) { plain.swap_remove(place) } else { plain.push(player) }
+      club.set_present(player, plain.has(player))
+      expect moves_between(plain, club.next) == fewest_moves(club, plain)
+    }
+
+    started = copy club.next
+    club.start_round() catch _ { continue }
+    expect moves_between(started, club.next) == fewest_moves(club, started)
+  }
 }
 
 test "a round needs four players" {

@@ -18,6 +18,11 @@ pub fn has_just_rested(rounds: [Round], player: PlayerId) -> Bool {
   rounds.last() is some(round) and lineups.resting(round.lineup).has(player)
 }
 
+// The lowest is the first to rest. Among equals, whoever has just rested is the last.
+fn turn_of(rounds: [Round], player: PlayerId) -> (Size, Bool) {
+  (taken(rounds, player), has_just_rested(rounds, player))
+}
+
 // Nobody rests while someone who has rested less has a seat.
 pub fn are_fair(rounds: [Round], lineup: [PlayerId]) -> Bool {
   every rest in seat_count(lineup)..lineup.size {
@@ -35,21 +40,18 @@ pub fn allow_swap(rounds: [Round], lineup: [PlayerId], a: Size, b: Size) -> Bool
     or taken(rounds, lineup[a]) == taken(rounds, lineup[b])
 }
 
-// Gives the seat of whoever has rested least to each player who would rest out of turn.
+// Gives the seat of whoever has rested least to the resting player who has rested most, until the
+// rests are in turn. In any other order, someone might get a seat and then have to give it up.
 pub fn make_fair(rounds: [Round], edit lineup: List<PlayerId>) {
   claim are_fair(rounds, lineup)
   claim is_permutation(lineup, old lineup)
   claim if are_fair(rounds, old lineup) { lineup == old lineup }
 
   seats = seat_count(lineup)
-  for rest in seats..lineup.size {
-    invariant every done in seats..rest {
-      every seat in 0..seats { taken(rounds, lineup[done]) <= taken(rounds, lineup[seat]) }
-    }
-
-    least = lineup[..seats].find_min_by(
-      player => (taken(rounds, player), has_just_rested(rounds, player))
-    ) else return
-    if taken(rounds, lineup[least]) < taken(rounds, lineup[rest]) { lineup.swap(least, rest) }
+  loop {
+    least = lineup[..seats].find_min_by(player => turn_of(rounds, player)) else return
+    most = seats + (lineup[seats..].find_max_by(player => turn_of(rounds, player)) else return)
+    if taken(rounds, lineup[least]) >= taken(rounds, lineup[most]) { return }
+    lineup.swap(least, most)
   }
 }

@@ -1,5 +1,7 @@
 // Clubs for the tests to start from.
+import random { Rng }
 import ./club { Club }
+import ./lineups { PlayerId }
 
 const names = ["Ana", "Beto", "Caro", "Dani", "Elena", "Fela", "Goyo", "Hilda", "Iván", "Juana"]
 
@@ -20,3 +22,35 @@ pub fn club_after(size: Size, round_count: Size) -> Club {
   for _ in 0..round_count { club.start_round() }
   club
 }
+
+pub type Crowd = Int where 4 <= it <= 14
+
+// Plays a round after some have come and gone. Those with the lowest ids are away least, so the
+// counts of rests drift apart.
+pub fn play_busy_round(edit club: Club, edit rng: Rng) {
+  for player in 0..club.players.size {
+    club.set_present(player, rng.below(club.players.size + 3) >= player)
+  }
+
+  club.draw_seats(edit rng)
+  if club.next.size < 4 { return }
+  club.start_round()
+  for table in 0..club.next.size / 4 {
+    if rng.below(4) == 0 { continue }
+    club.set_score(club.rounds.size - 1, table, [u32(rng.below(3)), u32(rng.below(3))])
+  }
+}
+
+// How often each player has rested tonight, from the places alone.
+pub fn rest_counts(club: Club) -> List<Int> {
+  var counts = List.filled(club.players.size, 0)
+  for round in club.rounds {
+    for player in left_over(round.lineup) { counts[player] += 1 }
+  }
+
+  counts
+}
+
+pub fn at_tables(lineup: [PlayerId]) -> [PlayerId] { lineup[..lineup.size - lineup.size % 4] }
+
+pub fn left_over(lineup: [PlayerId]) -> [PlayerId] { lineup.last_items(lineup.size % 4) }
