@@ -46,6 +46,16 @@ pub type Club {
   claim every method except [start_round, set_score, take_back_round, start_night] {
     @rounds == old @rounds
   }
+  // Adding a player, renaming one or entering a score moves nobody.
+  claim every method except [
+    set_present,
+    swap_places,
+    improve_seats,
+    draw_seats,
+    start_round,
+    take_back_round,
+    start_night,
+  ] { @next == old @next }
   claim every method except [start_night] { @earlier_nights == old @earlier_nights }
 
 pub Club is Json { is_saved = true }
@@ -111,13 +121,24 @@ pub fn Club.rename(edit self, player: PlayerId, typed: Str) {
   @players[player].name = checked_name(@players, typed, player)
 }
 
-// Moves as few of the others as it can. Someone who arrives takes the last place, and whoever has
-// the last place takes that of someone who leaves. Then the rests are put right.
+// Moves as few of the others as it can.
 pub fn Club.set_present(edit self, player: PlayerId, is_present: Bool) {
   require player < @players.size
   claim @players.size == old @players.size
   claim every id, was in old @players {
-    @players[id].is_present == if id == player { is_present } else { was.is_present }
+    @players[id] == if id == player { Player { ..was, is_present } } else { was }
+  }
+
+  claim if (old @next).has(player) == is_present { @next == old @next }
+
+  // Someone who arrives takes the last place, and whoever has the last place takes that of someone
+  // who leaves. Anyone else moves only to keep the rests in turn.
+  claim if is_present and not (old @next).has(player) {
+    rests.moved_only_for_turns(@rounds, old @next + [player], @next)
+  }
+
+  claim if not is_present and (old @next).find(player) is some(place) {
+    rests.moved_only_for_turns(@rounds, (old @next).swap_removed(place), @next)
   }
 
   if @players[player].is_present == is_present { return }
@@ -166,7 +187,10 @@ pub fn Club.start_round(edit self) {
     @rounds.size == old @rounds.size + 1
       and @rounds[..@rounds.size - 1] == old @rounds
       and @rounds[@rounds.size - 1].lineup == old @next
+      and @rounds[@rounds.size - 1].scores.all(score => score is none)
   }
+
+  claim rests.moved_only_for_turns(@rounds, old @next, @next)
 
   if @next.size < 4 { fail TooFewPlayers {} }
   prove every player in @next {

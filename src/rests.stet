@@ -40,15 +40,52 @@ pub fn allow_swap(rounds: [Round], lineup: [PlayerId], a: Size, b: Size) -> Bool
     or taken(rounds, lineup[a]) == taken(rounds, lineup[b])
 }
 
+// Whoever has another place in `after` has gone from a seat to a rest or from a rest to a seat, and
+// each who lost a seat has rested less than each who got one. So no move could have been spared.
+pub spec fn moved_only_for_turns(rounds: [Round], before: [PlayerId], after: [PlayerId]) -> Bool {
+  seats = before.size - before.size % 4
+  after.size == before.size
+    and is_permutation(after, before)
+    and (every seat in 0..seats {
+      after[seat] == before[seat] or before[seats..].has(after[seat])
+    })
+    and (every rest in seats..before.size {
+      after[rest] == before[rest] or before[..seats].has(after[rest])
+    })
+    and every seat in 0..seats {
+      every rest in seats..before.size {
+        after[seat] == before[seat]
+          or after[rest] == before[rest]
+          or taken(rounds, after[rest]) < taken(rounds, after[seat])
+      }
+    }
+}
+
 // Gives the seat of whoever has rested least to the resting player who has rested most, until the
 // rests are in turn. In any other order, someone might get a seat and then have to give it up.
 pub fn make_fair(rounds: [Round], edit lineup: List<PlayerId>) {
   claim are_fair(rounds, lineup)
   claim is_permutation(lineup, old lineup)
+  claim moved_only_for_turns(rounds, old lineup, lineup)
   claim if are_fair(rounds, old lineup) { lineup == old lineup }
 
   seats = seat_count(lineup)
   loop {
+    invariant moved_only_for_turns(rounds, old lineup, lineup)
+    invariant if are_fair(rounds, old lineup) { lineup == old lineup }
+
+    // Whoever has moved is on the right side already, and so won't move again.
+    invariant every moved in 0..seats {
+      lineup[moved] == (old lineup)[moved] or every rest in seats..lineup.size {
+        taken(rounds, lineup[rest]) <= taken(rounds, lineup[moved])
+      }
+    }
+
+    invariant every moved in seats..lineup.size {
+      lineup[moved] == (old lineup)[moved]
+        or every seat in 0..seats { taken(rounds, lineup[moved]) <= taken(rounds, lineup[seat]) }
+    }
+
     least = lineup[..seats].find_min_by(player => turn_of(rounds, player)) else return
     most = seats + (lineup[seats..].find_max_by(player => turn_of(rounds, player)) else return)
     if taken(rounds, lineup[least]) >= taken(rounds, lineup[most]) { return }
