@@ -29,6 +29,9 @@ pub type Club {
   claim every id, player in @players { @next.count(each => each == id) == Int(player.is_present) }
   // Its rests go to those who have rested least.
   claim rests.are_fair(@rounds, @next)
+  // So did those of every round that has been started, on any night.
+  claim rests.were_fair(@rounds)
+  claim every night in @earlier_nights { rests.were_fair(night.rounds) }
   // Only the club's players are in the rounds that have been started.
   claim every round in @rounds {
     every player in round.lineup { player < @players.size }

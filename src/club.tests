@@ -140,3 +140,12 @@ test "a club reads back as it was saved" {
   club.start_round()
   expect json.decode_saved<Club>(json.encode(club)) == club
 }
+
+test "a club reads back after nights on which people came and went" (crowd: Crowd, seed: u32) {
+  var club = club_of(crowd), rng = random.new(seed)
+  for _ in 0..3 {
+    for _ in 0..6 { play_busy_round(edit club, edit rng) }
+    expect json.decode_saved<Club>(json.encode(club)) == club
+    if not club.rounds.is_empty() { club.start_night() }
+  }
+}

@@ -124,6 +124,42 @@ test "a file that breaks a rule is refused, and left alone" with scenarios {
   })
 }
 
+// A file for five players, of whom Elena rests in each of these rounds, and Ana in the next.
+fn file_where_elena_rests(earlier_rounds: Size, rounds: Size) -> Text {
+  round = `{"lineup":[0,1,2,3,4],"scores":[null]}`
+  players = ["Ana", "Beto", "Caro", "Dani", "Elena"].map(
+    name => `{"name":"` + name + `","is_present":true}`
+  )
+  `{"players":[`
+    + players.join(",")
+    + `],"earlier_nights":[{"rounds":[`
+    + List.filled(earlier_rounds, round).join(",")
+    + `]}],"rounds":[`
+    + List.filled(rounds, round).join(",")
+    + `],"next":[4,1,2,3,0]}`
+}
+
+// Opening the club and printing its list both refuse the file, say why and leave it alone.
+fn expect_refused(file: Str, reason: Str) {
+  write_file("club/club.json", file)
+  for command in ["club", "club --print"] {
+    ended = run_command(command)
+    expect ended.exit_code == 1 and ended.stdout.is_empty() and ended.stderr.contains(reason)
+    expect read_file("club/club.json") == file
+  }
+}
+
+test "a file is refused if someone rested out of turn in any round" with scenarios {
+  scenarios.run(main, autostart: false, () => {
+    write_file("club/club.json", file_where_elena_rests(1, 1))
+    expect run_command("club --print").stdout.contains("Resting: Ana")
+
+    expect_refused(file_where_elena_rests(1, 2), `breaks a rule on "rounds"`)
+    expect_refused(file_where_elena_rests(1, 3), `breaks a rule on "rounds"`)
+    expect_refused(file_where_elena_rests(2, 1), `breaks a rule on "earlier_nights"`)
+  })
+}
+
 test "p writes the table list, and --print prints the same" with scenarios {
   scenarios.run(main, autostart: false, () => {
     too_few = run_command("club --print")

@@ -32,6 +32,11 @@ pub fn are_fair(rounds: [Round], lineup: [PlayerId]) -> Bool {
   }
 }
 
+// Each of a night's rounds was fair, given the ones before it.
+pub fn were_fair(rounds: [Round]) -> Bool {
+  every index, round in rounds { are_fair(rounds[..index], round.lineup) }
+}
+
 // Whether a fair lineup stays fair when the players in these two places trade them.
 pub fn allow_swap(rounds: [Round], lineup: [PlayerId], a: Size, b: Size) -> Bool {
   require a < lineup.size, b < lineup.size
