@@ -41,6 +41,12 @@ pub type Club {
       every player in round.lineup { player < @players.size }
     }
   }
+  // No change gives two players the same name. A saved club's names are checked by storage.load.
+  claim every method {
+    if names_differ(old @players) { names_differ(@players) }
+  }
+  // Nobody is ever removed.
+  claim every method { @players.size >= old @players.size }
   // Changing the seats never marks anyone here or away.
   claim every method except [add_player, rename, set_present, start_night] {
     @players == old @players
@@ -98,15 +104,59 @@ pub fn Club.rounds_of_all_nights(self) -> List<Round> {
   @earlier_nights.flat_map(night => night.rounds) + @rounds
 }
 
+fn tidy(name: Str) -> Text { unicode.words(name).join(" ") }
+
+// Names that differ only in case and spacing have the same key. One that was saved may have been
+// edited by hand, so it isn't taken to be tidy.
+fn name_key(name: Str) -> Text { unicode.name_key(tidy(name)) }
+
+// This is false only if memory would run out.
+spec fn has_key(name: Str) -> Bool { name_key(name) returns _ }
+
+spec fn are_alike(a: Str, b: Str) -> Bool {
+  has_key(a) and has_key(b) and name_key(a) == name_key(b)
+}
+
+pub spec fn names_differ(players: [Player]) -> Bool {
+  every later in 0..players.size {
+    every earlier in 0..later { not are_alike(players[earlier].name, players[later].name) }
+  }
+}
+
+// Returns the first player who has the name of an earlier one.
+pub fn Club.find_namesake(self) -> PlayerId? {
+  claim (result is none) == names_differ(@players)
+
+  var keys = Set<Text>()
+  for id, player in @players {
+    invariant names_differ(@players[..id])
+    invariant every earlier in 0..id {
+      has_key(@players[earlier].name) and keys.has(name_key(@players[earlier].name))
+    }
+
+    invariant every key in keys {
+      any earlier in 0..id { name_key(@players[earlier].name) == key }
+    }
+
+    if not keys.add(name_key(player.name)) { return id }
+  }
+
+  none
+}
+
 // Tidies a name's spaces, and checks that nobody but `owner` has it.
 fn checked_name(players: [Player], typed: Str, owner: PlayerId?) -> Text {
-  name = unicode.words(typed).join(" ")
+  claim if succeeds {
+    every id, player in players { owner == some(id) or not are_alike(player.name, result) }
+  }
+
+  name = tidy(typed)
   if unicode.display_width(name) == 0 { fail NameProblem.blank }
   if name.char_list().any(char => char.is_unsafe_to_print()) { fail NameProblem.unprintable }
 
-  key = unicode.name_key(name)
+  key = name_key(name)
   for id, player in players {
-    if owner != some(id) and unicode.name_key(player.name) == key { fail NameProblem.taken }
+    if owner != some(id) and name_key(player.name) == key { fail NameProblem.taken }
   }
 
   name

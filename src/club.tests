@@ -19,6 +19,11 @@ test "a player can be renamed to anything but another's name" {
   expect club.name(ana) == "Ana"
 }
 
+test "a saved name is taken, however it's spaced" {
+  var club = json.decode_saved<Club>(`{"players":[{"name":"José   Luis"}]}`)
+  expect club.add_player("José Luis") fails NameProblem.taken
+}
+
 test "the roster is alphabetical, whatever the case and accents" {
   var club = Club.new()
   for name in ["Zoe", "beto", "Ángel"] { _ = club.add_player(name) }

@@ -160,6 +160,17 @@ test "a file is refused if someone rested out of turn in any round" with scenari
   })
 }
 
+test "a file is refused if two names differ only in case and spacing" with scenarios {
+  good = file_where_elena_rests(1, 1).replace("Ana", "Ana María")
+  twin = each("Ana María", "ana maría", " Ana  María ", "Ana\u{a0}Mari\u{301}a")
+  scenarios.run(main, autostart: false, () => {
+    write_file("club/club.json", good.replace("Elena", "Ana Maria"))
+    expect run_command("club --print").stdout.contains("Ana Maria & Beto")
+
+    expect_refused(good.replace(each("Beto", "Elena"), twin), "two players have the name")
+  })
+}
+
 test "p writes the table list, and --print prints the same" with scenarios {
   scenarios.run(main, autostart: false, () => {
     too_few = run_command("club --print")

@@ -1,16 +1,26 @@
 // The club's folder on the disk.
 import io
 import json
-import ./club { Club }
+import ./club { Club, names_differ }
+
+pub data SharedName { name: Text }
+
+pub SharedName is Shown {
+  fn text(self) -> LogLine { "two players have the name {@name}" }
+}
 
 // A club that has never been saved is empty. One that breaks the club's rules, as it might after an
 // edit by hand, is refused.
 pub fn load(folder: Path) -> Club {
+  claim if succeeds { names_differ(result.players) }
+
   saved = io.read("{folder}/club.json") catch io.Error { reason: :missing, .. } {
     return Club.new()
   }
 
-  json.decode_saved<Club>(saved)
+  club = json.decode_saved<Club>(saved)
+  if club.find_namesake() is some(player) { fail SharedName { name: club.name(player) } }
+  club
 }
 
 pub fn save(folder: Path, club: Club) { io.save("{folder}/club.json", json.encode(club) + "\n") }
