@@ -275,12 +275,26 @@ pub fn Club.take_back_round(edit self) {
   require @rounds.size > 0
 
   // A round that has a score is never taken back.
-  claim succeeds == every score in (old @rounds)[old @rounds.size - 1].scores { score is none }
+  spec last = (old @rounds)[old @rounds.size - 1]
+  claim succeeds == every score in last.scores { score is none }
   claim @rounds == if succeeds { (old @rounds)[..old @rounds.size - 1] } else { old @rounds }
+  claim if fails { @next == old @next }
+
+  // If the same players are here, the round comes back just as it was.
+  claim if succeeds and is_permutation(old @next, last.lineup) { @next == last.lineup }
+
+  // Otherwise they get their places back, and then move only to keep the rests in turn.
+  claim if succeeds {
+    rests.moved_only_for_turns(@rounds, lineups.restored(old @next, last.lineup), @next)
+  }
 
   if @rounds[@rounds.size - 1].scored_count() > 0 { fail AlreadyScored {} }
   round = @rounds.remove(@rounds.size - 1)
-  lineups.restore_places(edit @next, round.lineup)
+  @next = lineups.restored(@next, round.lineup)
+
+  // The round was fair when it started, so its own seats need no change.
+  prove rests.are_fair(@rounds, round.lineup)
+  prove if is_permutation(old @next, round.lineup) { @next == round.lineup }
   rests.make_fair(@rounds, edit @next)
 }
 

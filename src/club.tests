@@ -130,6 +130,33 @@ test "a round that's taken back keeps its seats, and follows who has come and go
   expect club.next == [0, 1, 9, 3, 4, 5, 6, 7, 8]
 }
 
+test "those who are still here get their places back, unless the rests move them" (
+  crowd: Crowd,
+  seed: u32,
+) {
+  var club = club_of(crowd), rng = random.new(seed)
+  for _ in 0..8 {
+    play_busy_round(edit club, edit rng)
+    lineup = copy club.next
+    club.start_round() catch _ { continue }
+    club.draw_seats(edit rng)
+    for _ in 0..rng.below(3) { club.set_present(rng.below(crowd), rng.below(2) == 0) }
+    club.take_back_round()
+
+    if club.next.sorted() == lineup.sorted() { expect club.next == lineup }
+
+    // Anyone who is elsewhere has lost or gained a seat, which went to one who has rested more.
+    counts = rest_counts(club)
+    seats = at_tables(club.next).size
+    for place, player in lineup.first_items(club.next.size) {
+      now = club.next.find(player) else continue
+      if now == place { continue }
+      expect (now < seats) != (place < seats)
+      expect counts[club.next[min(now, place)]] > counts[club.next[max(now, place)]]
+    }
+  }
+}
+
 test "a round with a score can't be taken back" {
   var club = club_of(8)
   club.start_round()

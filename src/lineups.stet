@@ -32,12 +32,24 @@ pub fn resting(lineup: [PlayerId]) -> [PlayerId] {
 }
 
 // Puts each player back in the place that they had in `earlier`, if there's still such a place.
-pub fn restore_places(edit lineup: [PlayerId], earlier: [PlayerId]) {
-  claim is_permutation(lineup, old lineup)
-
-  for place, player in earlier {
-    if place < lineup.size and lineup.find(player) is some(now) { lineup.swap(place, now) }
+pub fn restored(lineup: [PlayerId], earlier: [PlayerId]) -> List<PlayerId> {
+  proved require every player in earlier { earlier.count(each => each == player) == 1 }
+  claim is_permutation(result, lineup)
+  claim every place in 0..min(earlier.size, lineup.size) {
+    if lineup.has(earlier[place]) { result[place] == earlier[place] }
   }
+
+  var places = copy lineup
+  for place, player in earlier {
+    invariant is_permutation(places, lineup) and places.size == lineup.size
+    invariant every done in 0..min(place, lineup.size) {
+      if lineup.has(earlier[done]) { places[done] == earlier[done] }
+    }
+
+    if place < places.size and places.find(player) is some(now) { places.swap(place, now) }
+  }
+
+  places
 }
 
 pub spec fn swapped(lineup: [PlayerId], a: Int, b: Int) -> [PlayerId] {
