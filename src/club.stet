@@ -221,11 +221,14 @@ pub fn Club.swap_places(edit self, a: Size, b: Size) {
 // Makes suggested swaps until there are none left.
 pub fn Club.improve_seats(edit self) {
   claim repeated_partnerships(@rounds, @next) <= repeated_partnerships(@rounds, old @next)
+  claim rests.adds_no_second_rest(@rounds, old @next, @next)
 
   swaps.improve(@rounds, History.of(@rounds), edit @next)
 }
 
 pub fn Club.draw_seats(edit self, edit rng: Rng) {
+  claim rests.repeat_only_if_forced(@rounds, @next)
+
   @next = draw.best_lineup(@rounds, @next, edit rng)
 }
 

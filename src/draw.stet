@@ -13,6 +13,7 @@ fn shuffles_for(crowd: Size) -> Int { (200_000 / max(crowd * crowd, 1)).clamp(1,
 
 pub fn best_lineup(rounds: [Round], players: [PlayerId], edit rng: Rng) -> List<PlayerId> {
   claim is_permutation(result, players) and rests.are_fair(rounds, result)
+  claim rests.repeat_only_if_forced(rounds, result)
 
   history = History.of(rounds)
   var best = improved_shuffle(rounds, history, players, edit rng)
@@ -34,6 +35,7 @@ fn improved_shuffle(
 ) -> List<PlayerId> {
   proved require history.is_of(rounds)
   claim is_permutation(result, players) and rests.are_fair(rounds, result)
+  claim rests.repeat_only_if_forced(rounds, result)
 
   var lineup = copy players
   rng.shuffle(edit lineup)

@@ -15,6 +15,8 @@ pub fn taken(rounds: [Round], player: PlayerId) -> Size {
 }
 
 pub fn has_just_rested(rounds: [Round], player: PlayerId) -> Bool {
+  claim result == (rounds.size > 0 and is_left_over(rounds[rounds.size - 1].lineup, player))
+
   rounds.last() is some(round) and lineups.resting(round.lineup).has(player)
 }
 
@@ -35,6 +37,25 @@ pub fn are_fair(rounds: [Round], lineup: [PlayerId]) -> Bool {
 // Each of a night's rounds was fair, given the ones before it.
 pub fn were_fair(rounds: [Round]) -> Bool {
   every index, round in rounds { are_fair(rounds[..index], round.lineup) }
+}
+
+// Whoever rests a second round running has rested less than every seated player who wouldn't be
+// doing so, and so none of those could take the rest instead.
+pub spec fn repeat_only_if_forced(rounds: [Round], lineup: [PlayerId]) -> Bool {
+  every rest in seat_count(lineup)..lineup.size {
+    every seat in 0..seat_count(lineup) {
+      if has_just_rested(rounds, lineup[rest]) and not has_just_rested(rounds, lineup[seat]) {
+        taken(rounds, lineup[rest]) < taken(rounds, lineup[seat])
+      }
+    }
+  }
+}
+
+// Nobody who rested in the last round is given a rest in `after` that they didn't have in `before`.
+pub spec fn adds_no_second_rest(rounds: [Round], before: [PlayerId], after: [PlayerId]) -> Bool {
+  after.size == before.size and every rest in before.size - before.size % 4..before.size {
+    after[rest] == before[rest] or not has_just_rested(rounds, after[rest])
+  }
 }
 
 // Whether a fair lineup stays fair when the players in these two places trade them.

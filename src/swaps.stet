@@ -90,7 +90,7 @@ fn change_at(
 
 // Returns what the swap would change, if it's worth suggesting.
 fn benefit(rounds: [Round], history: History, lineup: [PlayerId], a: Size, b: Size) -> Repeats? {
-  require a < b < lineup.size
+  require a < b < lineup.size, a < seat_count(lineup)
   proved require history.is_of(rounds)
   claim if result is some(change) { is_sound(rounds, lineup, Suggestion { a, b, change }) }
 
@@ -111,11 +111,12 @@ fn benefit(rounds: [Round], history: History, lineup: [PlayerId], a: Size, b: Si
   if change < Repeats {} and change.partner_games <= 0 { change } else { none }
 }
 
-// The swap keeps the rests in turn, and doesn't add to the repeated partnerships. It says exactly
-// how many it removes.
+// The swap keeps the rests in turn, rests nobody who has just rested, and doesn't add to the
+// repeated partnerships. It says exactly how many it removes.
 pub spec fn is_sound(rounds: [Round], lineup: [PlayerId], swap: Suggestion) -> Bool {
   swap.a < swap.b < lineup.size
     and rests.allow_swap(rounds, lineup, swap.a, swap.b)
+    and rests.adds_no_second_rest(rounds, lineup, swapped(lineup, swap.a, swap.b))
     and swap.change.partners <= 0
     and repeated_partnerships(rounds, swapped(lineup, swap.a, swap.b))
       == repeated_partnerships(rounds, lineup) + swap.change.partners
@@ -145,6 +146,10 @@ pub fn improve(rounds: [Round], history: History, edit lineup: List<PlayerId>) {
   proved require history.is_of(rounds), rests.are_fair(rounds, lineup)
   claim is_permutation(lineup, old lineup) and rests.are_fair(rounds, lineup)
   claim repeated_partnerships(rounds, lineup) <= repeated_partnerships(rounds, old lineup)
+  claim rests.adds_no_second_rest(rounds, old lineup, lineup)
+  claim if rests.repeat_only_if_forced(rounds, old lineup) {
+    rests.repeat_only_if_forced(rounds, lineup)
+  }
 
   var has_improved = true
   while has_improved {
@@ -170,4 +175,8 @@ spec fn is_no_worse(rounds: [Round], lineup: [PlayerId], start: [PlayerId]) -> B
     and is_permutation(lineup, start)
     and rests.are_fair(rounds, lineup)
     and repeated_partnerships(rounds, lineup) <= repeated_partnerships(rounds, start)
+    and rests.adds_no_second_rest(rounds, start, lineup)
+    and if rests.repeat_only_if_forced(rounds, start) {
+      rests.repeat_only_if_forced(rounds, lineup)
+    }
 }

@@ -1,8 +1,9 @@
 // These tests type into the whole interface, with no terminal.
+import random
 import unicode
 import extra/tui
 import ./club { Club }
-import ./samples { club_after, club_of }
+import ./samples { at_tables, club_after, club_of, left_over, play_busy_round, rest_counts }
 
 const down = "\x1b[B"
 const left = "\x1b[D"
@@ -193,6 +194,51 @@ test "the seats are drawn when a round starts, and again on request" {
   first = copy desk.app.club.next
   expect desk.press("d").contains("Repeated partnerships: 0 Repeated opponents (*): 0")
   expect desk.app.club.next != first
+}
+
+// Whoever rests again could only hand the rest to someone who has rested more, or has just rested.
+fn expect_second_rests_are_forced(club: Club) {
+  last = club.rounds.last() else return
+  just_rested = left_over(last.lineup)
+  counts = rest_counts(club)
+  for again in left_over(club.next).filter(player => just_rested.has(player)) {
+    for seated in at_tables(club.next) {
+      expect just_rested.has(seated) or counts[seated] > counts[again]
+    }
+  }
+}
+
+test "a draw rests someone two rounds running only if it must, as people come and go" (
+  crowd: samples.Crowd,
+  seed: u32,
+) {
+  var club = club_of(crowd), rng = random.new(seed)
+  for _ in 0..8 {
+    play_busy_round(edit club, edit rng)
+    club.set_present(rng.below(crowd), rng.below(2) == 0)
+
+    var desk = Desk(club)
+    for keys in ["2d", "g"] {
+      desk.press(keys)
+      expect_second_rests_are_forced(desk.app.club)
+    }
+  }
+}
+
+test "a latecomer rests until level, and then isn't drawn to rest again" {
+  var club = club_after(6, 6)
+  club.set_present(5, false)
+  late = club.add_player("Late")
+  club.set_present(late, true)
+  expect rest_counts(club) == [2, 2, 2, 2, 2, 2, 0]
+
+  var desk = Desk(club)
+  for _ in 0..2 { desk.press("2g") }
+  expect desk.app.club.rounds.last_items(2).all(round => left_over(round.lineup).has(late))
+  for _ in 0..10 {
+    expect not left_over(desk.app.club.next).has(late)
+    desk.press("2d")
+  }
 }
 
 test "someone who leaves keeps their standing, and someone who hasn't played has none" {
