@@ -55,23 +55,89 @@ fn Record.add_game(edit self, margin: Int) {
   if margin > 0 { @wins += 1 } else if margin < 0 { @losses += 1 } else { @ties += 1 }
 }
 
-// Lists each player, from the first down. Those who are level stay in the order of `roster`.
-pub fn of(roster: [PlayerId], rounds: [Round]) -> List<Standing> {
-  var records = Map<PlayerId, Record>()
-  for round in rounds {
-    for place, player in round.lineup {
-      if round.margin_at(place) is some(margin) {
-        records.get_or_insert(player, Record {}).add_game(margin)
-      }
-    }
+// The points by which the player's pair won their game in the round, or if it's negative, lost it.
+// It's none if they were away, if they rested, or if the game has no score.
+spec fn margin_in(round: Round, player: PlayerId) -> Int? {
+  place = try round.lineup.find(player)
+  if place / 4 >= round.scores.size { return none }
+  [first, second] = try round.scores[place / 4]
+  if place % 4 < 2 { first - second } else { second - first }
+}
+
+pub spec fn games_won(rounds: [Round], player: PlayerId) -> Int {
+  rounds.count(round => margin_in(round, player) is some(margin) and margin > 0)
+}
+
+pub spec fn games_tied(rounds: [Round], player: PlayerId) -> Int {
+  rounds.count(round => margin_in(round, player) is some(margin) and margin == 0)
+}
+
+pub spec fn games_lost(rounds: [Round], player: PlayerId) -> Int {
+  rounds.count(round => margin_in(round, player) is some(margin) and margin < 0)
+}
+
+pub spec fn Record.is_of(self, rounds: [Round], player: PlayerId) -> Bool {
+  @wins == games_won(rounds, player)
+    and @ties == games_tied(rounds, player)
+    and @losses == games_lost(rounds, player)
+    and @margin == rounds.sum(round => margin_in(round, player) else 0)
+}
+
+// Each player's record, for those who have a scored game.
+type Records { by_player: Map<PlayerId, Record> = Map() }
+
+fn Records.get(self, player: PlayerId) -> Record { @by_player.get(player) else Record {} }
+
+fn Records.of(rounds: [Round]) -> Records {
+  claim every player: PlayerId { result.get(player).is_of(rounds, player) }
+
+  var records = Records {}
+  for index, round in rounds {
+    invariant every player: PlayerId { records.get(player).is_of(rounds[..index], player) }
+
+    records.add_round(round)
   }
 
-  var table = roster.map(player => Standing {
-    player,
-    record: records.get(player) else Record {},
-    rank: none,
-  })
+  records
+}
 
+spec fn Record.is_after(self, before: Record, margin: Int?) -> Bool {
+  points = margin else return self == before
+  @wins == before.wins + Int(points > 0)
+    and @ties == before.ties + Int(points == 0)
+    and @losses == before.losses + Int(points < 0)
+    and @margin == before.margin + points
+}
+
+fn Records.add_round(edit self, round: Round) {
+  claim every player: PlayerId {
+    @get(player).is_after((old self).get(player), margin_in(round, player))
+  }
+
+  for place, player in round.lineup {
+    invariant every each: PlayerId {
+      @get(each).is_after(
+        (old self).get(each),
+        if round.lineup[..place].has(each) { margin_in(round, each) } else { none },
+      )
+    }
+
+    prove not round.lineup[..place].has(player)
+    prove round.lineup.find(player) == some(place)
+    prove round.margin_at(place) == margin_in(round, player)
+    if round.margin_at(place) is some(margin) {
+      @by_player.get_or_insert(player, Record {}).add_game(margin)
+    }
+  }
+}
+
+// Lists each player, from the first down. Those who are level stay in the order of `roster`.
+pub fn of(roster: [PlayerId], rounds: [Round]) -> List<Standing> {
+  claim is_permutation(result.map(row => row.player), roster)
+  claim every row in result { row.record.is_of(rounds, row.player) }
+
+  records = Records.of(rounds)
+  var table = roster.map(player => Standing { player, record: records.get(player), rank: none })
   table.sort_with((a, b) => a.record.outranks(b.record))
   for row in 0..table.size {
     if table[row].record.games() == 0 { break }
