@@ -1,4 +1,6 @@
 // Individual standings, which go by the share of games won and not by their number.
+part proofs/standings
+
 import ./lineups { PlayerId }
 import ./rounds { Round }
 
@@ -23,8 +25,23 @@ pub fn Record.margin_per_game(self) -> F64? {
   if @games() == 0 { none } else { F64(@margin) / F64(@games()) }
 }
 
+// The order that README.md gives: by (won + half of tied + 1) / (games + 2), and then by the margin
+// per game. Those who have no game come last.
+pub spec fn is_better(a: Record, b: Record) -> Bool {
+  a_games = a.wins + a.ties + a.losses
+  b_games = b.wins + b.ties + b.losses
+  if a_games == 0 { return false }
+  if b_games == 0 { return true }
+
+  a_share = (2 * a.wins + a.ties + 2) * (b_games + 2)
+  b_share = (2 * b.wins + b.ties + 2) * (a_games + 2)
+  a_share > b_share or (a_share == b_share and a.margin * b_games > b.margin * a_games)
+}
+
 // Goes by the rating, and then by the margin per game. The fractions are compared exactly.
 fn Record.outranks(self, other: Record) -> Bool {
+  claim result == is_better(self, other)
+
   if @games() == 0 or other.games() == 0 { return @games() > other.games() }
 
   (won, played) = @rating()
@@ -131,13 +148,22 @@ fn Records.add_round(edit self, round: Round) {
   }
 }
 
+// Nobody is listed below someone whose record is worse.
+pub spec fn is_best_first(table: [Standing]) -> Bool {
+  every lower in 0..table.size {
+    every upper in 0..lower { not is_better(table[lower].record, table[upper].record) }
+  }
+}
+
 // Lists each player, from the first down. Those who are level stay in the order of `roster`.
 pub fn of(roster: [PlayerId], rounds: [Round]) -> List<Standing> {
   claim is_permutation(result.map(row => row.player), roster)
   claim every row in result { row.record.is_of(rounds, row.player) }
+  claim is_best_first(result)
 
   records = Records.of(rounds)
   var table = roster.map(player => Standing { player, record: records.get(player), rank: none })
+  proof rows_can_be_sorted(table)
   table.sort_with((a, b) => a.record.outranks(b.record))
   for row in 0..table.size {
     if table[row].record.games() == 0 { break }
