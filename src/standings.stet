@@ -81,15 +81,15 @@ spec fn margin_in(round: Round, player: PlayerId) -> Int? {
   if place % 4 < 2 { first - second } else { second - first }
 }
 
-pub spec fn games_won(rounds: [Round], player: PlayerId) -> Int {
+spec fn games_won(rounds: [Round], player: PlayerId) -> Int {
   rounds.count(round => margin_in(round, player) is some(margin) and margin > 0)
 }
 
-pub spec fn games_tied(rounds: [Round], player: PlayerId) -> Int {
+spec fn games_tied(rounds: [Round], player: PlayerId) -> Int {
   rounds.count(round => margin_in(round, player) is some(margin) and margin == 0)
 }
 
-pub spec fn games_lost(rounds: [Round], player: PlayerId) -> Int {
+spec fn games_lost(rounds: [Round], player: PlayerId) -> Int {
   rounds.count(round => margin_in(round, player) is some(margin) and margin < 0)
 }
 
@@ -155,21 +155,72 @@ pub spec fn is_best_first(table: [Standing]) -> Bool {
   }
 }
 
+spec fn count_better(table: [Standing], record: Record) -> Int {
+  table.count(row => is_better(row.record, record))
+}
+
+// A rank is one more than the number who did better, so those who are level share one.
+pub spec fn Standing.has_its_rank(self, table: [Standing]) -> Bool {
+  if @record.wins + @record.ties + @record.losses == 0 { return @rank is none }
+  @rank is some(rank) and rank == count_better(table, @record) + 1
+}
+
+spec fn Standing.ranks_above(self, other: Standing) -> Bool {
+  rank = @rank else return false
+  other_rank = other.rank else return true
+  rank < other_rank
+}
+
+// Whoever has won more than they've lost is above everyone who hasn't, in the list and by rank.
+pub spec fn winners_lead(table: [Standing]) -> Bool {
+  every upper, winner in table {
+    every lower, other in table {
+      if winner.record.wins > winner.record.losses and other.record.wins <= other.record.losses {
+        upper < lower and winner.ranks_above(other)
+      }
+    }
+  }
+}
+
 // Lists each player, from the first down. Those who are level stay in the order of `roster`.
 pub fn of(roster: [PlayerId], rounds: [Round]) -> List<Standing> {
   claim is_permutation(result.map(row => row.player), roster)
   claim every row in result { row.record.is_of(rounds, row.player) }
   claim is_best_first(result)
+  claim every row in result { row.has_its_rank(result) }
+  claim winners_lead(result)
 
   records = Records.of(rounds)
   var table = roster.map(player => Standing { player, record: records.get(player), rank: none })
   proof rows_can_be_sorted(table)
   table.sort_with((a, b) => a.record.outranks(b.record))
-  for row in 0..table.size {
-    if table[row].record.games() == 0 { break }
-    is_level = row > 0 and not table[row - 1].record.outranks(table[row].record)
-    table[row].rank = if is_level { table[row - 1].rank } else { row + 1 }
+  add_ranks(edit table)
+  proof ranks_put_winners_first(table)
+  table
+}
+
+fn add_ranks(edit table: [Standing]) {
+  proved require is_best_first(table), every row in table { row.rank is none }
+  claim every index, row in table {
+    row.player == (old table)[index].player and row.record == (old table)[index].record
   }
 
-  table
+  claim every row in table { row.has_its_rank(table) }
+
+  for row in 0..table.size {
+    invariant every index, each in table {
+      each.player == (old table)[index].player and each.record == (old table)[index].record
+    }
+
+    invariant every done in 0..row {
+      table[done].has_its_rank(old table) and table[done].record.games() > 0
+    }
+
+    invariant every left in row..table.size { table[left].rank is none }
+
+    if table[row].record.games() == 0 { break }
+    is_level = row > 0 and not table[row - 1].record.outranks(table[row].record)
+    proof count_of_better(old table, row)
+    table[row].rank = if is_level { table[row - 1].rank } else { row + 1 }
+  }
 }
