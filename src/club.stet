@@ -90,6 +90,9 @@ pub fn Club.pair_name(self, lineup: [PlayerId], table: Size, side: Side) -> Text
 
 // Everyone in alphabetical order. Splitting off the accents puts Ángel among the As.
 pub fn Club.roster(self) -> List<PlayerId> {
+  claim every player in result { player < @players.size }
+  claim every player in 0..@players.size { result.count_of(player) == 1 }
+
   List
     .filled_by(@players.size, player => PlayerId(player))
     .sorted_by(player => unicode.nfd(unicode.name_key(@name(player))))
@@ -97,6 +100,11 @@ pub fn Club.roster(self) -> List<PlayerId> {
 
 // Those who are here or have been in one of tonight's rounds, in alphabetical order.
 pub fn Club.attendees(self) -> List<PlayerId> {
+  claim every player in result { player < @players.size }
+  claim every id, player in @players {
+    result.count_of(id) == Int(player.is_present or any round in @rounds { round.lineup.has(id) })
+  }
+
   @roster().filter(player => @next.has(player) or @rounds.any(round => round.lineup.has(player)))
 }
 
@@ -306,6 +314,9 @@ pub fn Club.start_night(edit self) {
   require @rounds.size > 0
   claim @rounds.is_empty() and @next.is_empty()
   claim @earlier_nights == old @earlier_nights + [Frozen.of(Night { rounds: old @rounds })]
+
+  // The standings for all nights lose no game.
+  claim @rounds_of_all_nights() == (old self).rounds_of_all_nights()
 
   @earlier_nights.push(Frozen.of(Night { rounds: replace(edit @rounds, []) }))
   @next.clear()

@@ -3,6 +3,7 @@ import random
 import unicode
 import extra/tui
 import ./club { Club }
+import ./rounds { Round }
 import ./samples { at_tables, club_after, club_of, left_over, play_busy_round, rest_counts }
 
 const down = "\x1b[B"
@@ -247,6 +248,79 @@ test "someone who leaves keeps their standing, and someone who hasn't played has
   expect screen.contains("1 Ana 1 1 0 0 66.7% +63.0") and screen.contains("1 Beto 1 1 0 0")
   expect screen.contains("3 Caro 1 0 0 1 33.3% -63.0")
   expect screen.contains("- Elena 0 0 0 0 - -")
+}
+
+// A player's results, added up from the scores alone.
+data Tally { name: Text, won: Int = 0, tied: Int = 0, lost: Int = 0, margin: Int = 0 }
+
+fn Tally.of(club: Club, player: Size, rounds: [Round]) -> Tally {
+  var tally = Tally { name: club.name(player) }
+  for round in rounds {
+    place = at_tables(round.lineup).find(player) else continue
+    [first, second] = round.scores[place / 4] else continue
+    margin = if place % 4 < 2 { Int(first) - second } else { Int(second) - first }
+    tally.margin += margin
+    if margin > 0 { tally.won += 1 } else if margin < 0 { tally.lost += 1 } else { tally.tied += 1 }
+  }
+
+  tally
+}
+
+fn Tally.games(self) -> Int { @won + @tied + @lost }
+
+// The rating as a percentage, and the margin per game.
+fn Tally.figures(self) -> (F64, F64) {
+  if @games() == 0 { return (-1.0, 0.0) }
+  (F64(100 * @won + 50 * @tied + 100) / F64(@games() + 2), F64(@margin) / F64(@games()))
+}
+
+fn plain_standings(tallies: [Tally]) -> List<Text> {
+  tallies
+    .sorted_by(tally => (-tally.figures().0, -tally.figures().1, tally.name[..]))
+    .map(tally => {
+      if tally.games() == 0 { return "- {tally.name} 0 0 0 0 - -" }
+      (rating, margin) = tally.figures()
+      rank = tallies.count(other => other.figures() > tally.figures()) + 1
+      "{rank} {tally.name} {tally.games()} {tally.won} {tally.tied} {tally.lost} "
+        + "{rating.to_fixed(1)}% {if margin > 0.0 { "+" } else { "" }}{margin.to_fixed(1)}"
+    })
+}
+
+// The rows between the table's heading and the note below it.
+fn standings_rows(screen: Str) -> List<Text> {
+  rows = screen.lines()
+    .map(line => unicode.words(line.replace("│", "")).join(" "))
+    .filter(row => not row.is_empty())
+  heading = rows.find("# Player Games Won Tied Lost Rating Margin/game") else panic("no heading")
+  note = rows.find_where(row => row.starts_with("Rating =")) else panic("no note")
+  copy rows[heading + 1..note]
+}
+
+test "the standings on the screen are those of a plain count, tonight and over all nights" (
+  crowd: samples.Crowd,
+  seed: u32,
+) {
+  var club = club_of(crowd), rng = random.new(seed), earlier = List<Round>()
+  for _ in 0..rng.below(3) {
+    for _ in 0..3 { play_busy_round(edit club, edit rng) }
+    earlier.extend(club.rounds)
+    if not club.rounds.is_empty() { club.start_night() }
+  }
+
+  for _ in 0..=rng.below(5) { play_busy_round(edit club, edit rng) }
+  club.set_present(rng.below(crowd), rng.below(2) == 0)
+
+  var tonight = List<Tally>(), overall = List<Tally>()
+  for id, player in club.players {
+    overall.push(Tally.of(club, id, earlier + club.rounds))
+    if player.is_present or club.rounds.any(round => round.lineup.has(id)) {
+      tonight.push(Tally.of(club, id, club.rounds))
+    }
+  }
+
+  var desk = Desk(club)
+  expect standings_rows(desk.press("4")) == plain_standings(tonight)
+  expect standings_rows(desk.press("t")) == plain_standings(overall)
 }
 
 test "the overview has each player's partners, results, rests and absences" {
