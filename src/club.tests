@@ -1,4 +1,6 @@
-import ./samples { Crowd, at_tables, club_after, club_of, left_over, play_busy_round, rest_counts }
+import ./samples {
+  Crowd, at_tables, club_after, club_of, left_over, mix_seats, play_busy_round, rest_counts,
+}
 
 test "a name is tidied, and can't be blank, unprintable or someone else's" {
   var club = Club.new()
@@ -139,7 +141,7 @@ test "those who are still here get their places back, unless the rests move them
     play_busy_round(edit club, edit rng)
     lineup = copy club.next
     club.start_round() catch _ { continue }
-    club.draw_seats(edit rng)
+    mix_seats(edit club, edit rng)
     for _ in 0..rng.below(3) { club.set_present(rng.below(crowd), rng.below(2) == 0) }
     club.take_back_round()
 
@@ -177,6 +179,7 @@ test "a club reads back after nights on which people came and went" (crowd: Crow
   var club = club_of(crowd), rng = random.new(seed)
   for _ in 0..3 {
     for _ in 0..6 { play_busy_round(edit club, edit rng) }
+    club.draw_seats(edit rng)
     expect json.decode_saved<Club>(json.encode(club)) == club
     if not club.rounds.is_empty() { club.start_night() }
   }

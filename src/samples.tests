@@ -25,6 +25,14 @@ pub fn club_after(size: Size, round_count: Size) -> Club {
 
 pub type Crowd = Int where 4 <= it <= 14
 
+// Makes random swaps, which is far quicker than a draw. Those that rest someone out of turn fail.
+pub fn mix_seats(edit club: Club, edit rng: Rng) {
+  size = club.next.size
+  for place in 0..size {
+    club.swap_places(place, rng.below(size)) catch _ {}
+  }
+}
+
 // Plays a round after some have come and gone. Those with the lowest ids are away least, so the
 // counts of rests drift apart.
 pub fn play_busy_round(edit club: Club, edit rng: Rng) {
@@ -32,7 +40,7 @@ pub fn play_busy_round(edit club: Club, edit rng: Rng) {
     club.set_present(player, rng.below(club.players.size + 3) >= player)
   }
 
-  club.draw_seats(edit rng)
+  mix_seats(edit club, edit rng)
   if club.next.size < 4 { return }
   club.start_round()
   for table in 0..club.next.size / 4 {
