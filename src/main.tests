@@ -2,7 +2,7 @@
 import extra/tui
 import server/scenarios {
   HostProcess, becomes_true, power_loss, read_file, run_command, set_disk_fault, start_command,
-  write_file,
+  wait, write_file,
 }
 import ./samples { club_after }
 
@@ -67,6 +67,29 @@ test "a score that's on the screen survives a kill or a power cut" with scenario
     if each(true, false) { power_loss() } else { app.signal(:kill) }
     expect app.wait_for_exit(1s) is not none
     press(open(), "3", "150 - 87")
+  })
+}
+
+test "a stop during a slow save loses no score that has been on the screen" with scenarios {
+  scenarios.run(main, autostart: false, () => {
+    app = open()
+    press(app, "{five_players}2g\r150\r87\r2g\r3\r", "Round 2, table 1")
+
+    // The first of these stops comes before the save has finished, and the last comes after it.
+    set_disk_fault(:slow(100ms))
+    app.type_text("152\r")
+    delay = each(0..12)
+    wait(50ms + 100ms * delay)
+    was_shown = screen(app).contains("3 - 152")
+    if delay is 0 | 11 { expect was_shown == (delay == 11) }
+    if each(true, false) { power_loss() } else { app.signal(:kill) }
+    expect app.wait_for_exit(1s) is not none
+    set_disk_fault(:ok)
+
+    reopened = open()
+    press(reopened, "3", "Round 2 of 2")
+    if was_shown { expect screen(reopened).contains("3 - 152") }
+    press(reopened, "\x1b[D", "150 - 87")
   })
 }
 

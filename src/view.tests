@@ -394,6 +394,32 @@ fn expect_rules_hold(club: Club) {
   }
 }
 
+// Counts the next round's pairs who have been partners tonight.
+fn repeated_pairs(club: Club) -> Int {
+  earlier =
+    club.rounds.flat_map(round => at_tables(round.lineup).chunks(2).map(pair => pair.sorted()))
+  at_tables(club.next).chunks(2).map(pair => pair.sorted()).count(pair => earlier.has(pair))
+}
+
+test "no key on the seats screen changes a played round, and no suggestion adds a repeat" (
+  crowd: samples.Crowd,
+  seed: u32,
+) {
+  var club = club_of(crowd), rng = random.new(seed)
+  for _ in 0..rng.below(8) { play_busy_round(edit club, edit rng) }
+  var desk = Desk(club)
+  desk.press("2")
+
+  keys = ["a", "b", "c", "s", "d", "p", " ", " ", down, left, right, escape]
+  for _ in 0..20 {
+    before = repeated_pairs(desk.app.club)
+    key = keys[rng.below(keys.size)]
+    desk.press(key)
+    expect desk.app.club.rounds == club.rounds
+    if "abcs".contains(key) { expect repeated_pairs(desk.app.club) <= before }
+  }
+}
+
 test "any keys on any screen keep the rules, and can all be undone" (
   crowd: Crowd,
   choices: List<u8>,
