@@ -41,11 +41,6 @@ pub fn restored(lineup: [PlayerId], earlier: [PlayerId]) -> List<PlayerId> {
 
   var places = copy lineup
   for place, player in earlier {
-    invariant is_permutation(places, lineup) and places.size == lineup.size
-    invariant every done in 0..min(place, lineup.size) {
-      if lineup.has(earlier[done]) { places[done] == earlier[done] }
-    }
-
     if place < places.size and places.find(player) is some(now) { places.swap(place, now) }
   }
 

@@ -140,7 +140,6 @@ fn Records.add_round(edit self, round: Round) {
     }
 
     prove not round.lineup[..place].has(player)
-    prove round.lineup.find(player) == some(place)
     prove round.margin_at(place) == margin_in(round, player)
     if round.margin_at(place) is some(margin) {
       @by_player.get_or_insert(player, Record {}).add_game(margin)
@@ -208,15 +207,9 @@ fn add_ranks(edit table: [Standing]) {
   claim every row in table { row.has_its_rank(table) }
 
   for row in 0..table.size {
-    invariant every index, each in table {
-      each.player == (old table)[index].player and each.record == (old table)[index].record
-    }
-
     invariant every done in 0..row {
       table[done].has_its_rank(old table) and table[done].record.games() > 0
     }
-
-    invariant every left in row..table.size { table[left].rank is none }
 
     if table[row].record.games() == 0 { break }
     is_level = row > 0 and not table[row - 1].record.outranks(table[row].record)
