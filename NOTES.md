@@ -25,11 +25,12 @@
   standings once it has a score. A round can start before the last one is scored.
 - Being away isn't a rest. Someone who leaves and comes back that night keeps their rests.
 - Someone who arrives rests or completes a table, and the last in the lineup takes the seat of
-  someone who leaves. Anyone else moves only to keep the rests in turn.
+  someone who leaves. Anyone else moves only to keep the rests in turn, and as few as possible do.
 - Swaps are ranked by repeated partnerships, then by how often those pairs have played, and then by
   the same two for opponents. One that raises how often the pairs have played isn't suggested.
 - A suggestion never rests someone who rested in the last round, and the draw does so only if the
-  order of rests forces it. The organizer may, among those who have rested equally.
+  order of rests forces it. The organizer may, among those who have rested equally. So may an
+  arrival, a departure or taking back a round, which don't draw the seats again.
 - The pair with more points wins, whatever the target, and equal points are a tie. Points are whole
   numbers from 0 to 4,294,967,295. In a correction, a pair that's left blank keeps its points.
 - Players who are level on rating and margin share a rank. One with no scored game has none.

@@ -36,24 +36,57 @@ The standings go by a rating, (won + half of tied + 1) / (games + 2), and then b
 of points. The extra win and loss keep one lucky game from beating five wins in six.
 
 ## What's proved
+Seats and rests:
 - Everyone who is here has exactly one seat or rest in the next round, and nobody else has any.
   Every table has four, and at most three rest. A round starts with just those seats.
-- Nobody rests while someone who has rested less tonight has a seat.
+- Nobody rests while someone who has rested less that night has a seat, in the next round or in any
+  that has been started.
+- Someone who arrives takes the last place, and whoever has the last place takes that of someone who
+  leaves. Then, or when a round starts and before the next is drawn, anyone else moves only between
+  a seat and a rest, and each who loses a seat has rested less than each who gains one.
+- A round that's taken back has just the seats that it had, if the same players are here. Otherwise
+  those who are still here get their places back, if there still are such places, and then move only
+  for the rests in the same way.
+- The draw rests someone two rounds running only if every seated player has rested more, or rested
+  in the last round too.
 - A suggested swap, or a run of them, never raises the number of pairs who have already been
-  partners tonight, and each suggestion's figure for that is exact.
+  partners tonight, and each suggestion's figure for that is exact. Nor does it move someone
+  who rested in the last round from a seat to a rest.
 - Swapping, drawing and marking attendance never change a round that has started. Entering a score
   changes only that table's score, and a round that has a score can't be taken back.
-- In comparing two players' records, a winning record beats one that isn't, however many games each
-  has. With as many ties, more wins or fewer losses is better. Adding up and sorting the records is
-  only tested.
 
-A saved club is checked against the first two when it's opened, and is refused if it breaks them.
+Standings:
+- Each player's wins, ties, losses and margin are those of their own scored games.
+- The list goes by the rating and then the margin per game, with those who have no game last. A rank
+  is one more than the number who did better.
+- Whoever has won more than they've lost is above everyone who hasn't, in the list and by rank. With
+  as many ties, more wins or fewer losses is a better record.
+- The roster has each player once, and tonight's attendees are those who are here or have been in a
+  round. The standings have one row for each player that they're given.
+
+Players:
+- No player is removed, and no change gives two the same name. Which names count as the same is only
+  tested.
+
+These proofs are about the club's changes and the tables that are worked out from it, and they stop
+short of the screen. That each key makes the right change, and that each screen shows the right
+table, is only tested.
+
+## What's checked when a club is opened
+A saved club is refused, and left as it is, if any of these is so:
+- The next round's players aren't exactly those who are here.
+- A started round has too few players, an unknown one, one in two places or the wrong number of
+  scores. Who was here for it isn't recorded apart from its places, so that can't be checked.
+- Someone rests out of turn, in the next round or in a started one of any night.
+- Two names differ only in case and spacing.
 
 ## What's only tested
-- That the first suggestion is the best single swap, and the counts of repeated opponents. These
-  are compared with a plain count on random nights.
+- That a swap that would help is suggested, that the first suggestion is the best single swap, and
+  the counts of repeated opponents. These are compared with a plain count on random nights.
 - That the draw avoids repeats. It's a search, so it may miss the best lineup.
-- The screens and keys, undo and the printed list.
-- Saving, including after a kill, a power cut or a full disk.
+- The standings screen: which players and rounds it asks for, the figures as they're printed, and
+  the alphabetical order of those who are level. It's compared with a plain count on random nights.
+- The other screens and their keys, the colors of repeats, undo and the printed list.
+- Saving, including a kill, a power cut or a failing disk in the middle of a save.
 
 The tests play a night of 203 players and 20 rounds in the built program.
