@@ -1,8 +1,8 @@
 // These tests run the real main on a simulated machine, with its own disk and terminals.
 import extra/tui
 import server/scenarios {
-  HostProcess, becomes_true, power_loss, read_file, run_command, set_disk_fault, start_command,
-  wait, write_file,
+  HostProcess, becomes_true, count_files_containing, power_loss, read_file, run_command,
+  set_disk_fault, start_command, wait, write_file,
 }
 import ./samples { club_after }
 
@@ -100,6 +100,18 @@ test "a second copy can't open the same club" with scenarios {
     expect second.exit_code == 1 and second.stderr.contains("already open")
     press(first, five_players, "5 of 5 here")
     press(open("other"), "", "0 of 0 here")
+  })
+}
+
+test "a score that something else has saved in the club's file isn't overwritten" with scenarios {
+  scenarios.run(main, autostart: false, () => {
+    app = open()
+    press(app, "{five_players}2g", "0 of 1 scored")
+    saved = read_file("club/club.json") else panic("every change is saved")
+    write_file("club/club.json", saved.replace("[null]", "[[150,87]]"))
+
+    press(app, "1 ", "4 of 5 here")
+    expect count_files_containing("[[150,87]]") == 1
   })
 }
 
