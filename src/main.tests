@@ -1,8 +1,8 @@
 // These tests run the real main on a simulated machine, with its own disk and terminals.
 import extra/tui
 import server/scenarios {
-  HostProcess, becomes_true, count_files_containing, power_loss, read_file, run_command,
-  set_disk_fault, start_command, wait, write_file,
+  HostProcess, becomes_true, count_files_containing, main_host, power_loss, read_file, remove_file,
+  run_command, set_disk_fault, start_command, wait, write_file,
 }
 import ./samples { club_after }
 
@@ -112,6 +112,57 @@ test "a score that something else has saved in the club's file isn't overwritten
 
     press(app, "1 ", "4 of 5 here")
     expect count_files_containing("[[150,87]]") == 1
+  })
+}
+
+type Step = change | replace_file | cut_file_short | remove_file | fail_disk(u8) | mend_disk
+
+fn other_files_in_club() -> List<Text> {
+  main_host()
+    .edit_disk(disk => disk.files.keys())
+    .filter(path => path.starts_with("club/") and path != "club/club.json")
+    .filter_map(path => read_file(path))
+}
+
+test "the program destroys nothing that it didn't write, whatever happens to its file" (
+  steps: List<Step>,
+) with scenarios {
+  scenarios.run(main, autostart: false, () => {
+    app = open()
+    press(app, five_players, "5 of 5 here")
+
+    // `at_risk` leaves out the versions that these steps themselves replace or remove.
+    var from_outside = List<Text>(), at_risk = List<Text>()
+    for number, step in steps.first_items(12) {
+      if step is :replace_file | :cut_file_short | :remove_file {
+        at_risk.retain(version => read_file("club/club.json") != version)
+      }
+
+      match step {
+        :change => app.type_text(" ")
+        :replace_file | :cut_file_short => {
+          whole = json.encode(club_after(5, number + 1))
+          version = if step is :replace_file { whole } else { whole.first_bytes(whole.size - 9) }
+          write_file("club/club.json", version)
+          from_outside.push(version)
+          at_risk.push(version)
+        }
+        :remove_file => remove_file("club/club.json")
+        :fail_disk(after) => set_disk_fault(:error_after(after % 16), optional: true)
+        :mend_disk => set_disk_fault(:ok)
+      }
+
+      wait(1200ms)
+    }
+
+    set_disk_fault(:ok)
+    app.type_text("aZoe\r\rq")
+    expect app.wait_for_exit(2s) == 0
+    expect read_file("club/club.json") is some(saved) and saved.contains("Zoe")
+
+    kept = other_files_in_club()
+    expect at_risk.all(version => kept.has(version))
+    expect kept.all(version => from_outside.has(version))
   })
 }
 
