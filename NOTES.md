@@ -37,5 +37,7 @@
 - Names must differ by more than case and spacing. A player can be renamed but not removed.
 - Undo goes back as far as the program's start. Otherwise an earlier night can't be changed.
 - Only one copy of the program can have a club open, though `--print` works beside it.
+- If something else changes club.json while the club is open, the next save first copies that version
+  to replaced-1.json (or the next free number) beside it. The screen says so until the program ends.
 - If a save fails, the screen says so and it's retried every second. If it still fails on quitting,
   the club is printed instead, and the exit code is 1.

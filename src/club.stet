@@ -41,7 +41,7 @@ pub type Club {
       every player in round.lineup { player < @players.size }
     }
   }
-  // No change gives two players the same name. A saved club's names are checked by storage.load.
+  // No change gives two players the same name. A saved club's names are checked as it's loaded.
   claim every method {
     if names_differ(old @players) { names_differ(@players) }
   }

@@ -10,7 +10,7 @@ import extra/term_ui as ui
 import ./app { App }
 import ./club { Club }
 import ./sheet
-import ./storage
+import ./storage { ClubFile }
 import ./view
 
 // Seats the rounds of a domino night, and keeps the standings.
@@ -27,27 +27,28 @@ const retry_interval = 1s
 
 type Failure { message: LogLine }
 
-// `saved` is the club that the folder holds.
-type State { app: App, saved: Club }
+// `saved` is the club as it was last loaded or saved.
+type State { app: App, file: ClubFile, saved: Club }
 
 fn report(failure: Failure) -> u8 { io.report(1, "dominoes: {failure.message}") }
 
-fn load(folder: Path) -> Club {
-  storage.load(folder) catch e { fail Failure { message: "can't read the saved club: {e}" } }
+fn load(edit file: ClubFile) -> Club {
+  file.load() catch e { fail Failure { message: "can't read the saved club: {e}" } }
 }
 
 // Saves a change before the screen shows it. The night goes on if that fails, under a warning.
-fn autosave(folder: Path, edit state: State) {
+fn autosave(edit state: State) {
   if state.app.save_problem is none and state.app.club == state.saved { return }
   if state.app.save_problem is not none and not ui.every("retry", retry_interval) { return }
 
-  storage.save(folder, state.app.club) catch e {
+  state.file.save(state.app.club) catch e {
     state.app.save_problem = "{e}"
     return
   }
 
   state.saved = state.app.club
   state.app.save_problem = none
+  state.app.kept_copy = state.file.kept_copy.map(file => "{file.display()}")
 }
 
 fn write_sheet(folder: Path, edit app: App) {
@@ -61,7 +62,7 @@ fn run_on_screen(folder: Path, edit state: State) -> ui.Ending {
   (ending, received) = terminal.full_screen(time_to_stop, screen => with ScreenIo = screen.io() {
     ui.run(edit state, (edit draft, edit provider) => with ui.View = edit provider {
       view.show(edit draft.app)
-      autosave(folder, edit draft)
+      autosave(edit draft)
       write_sheet(folder, edit draft.app)
     })
   })
@@ -72,10 +73,10 @@ fn run_on_screen(folder: Path, edit state: State) -> ui.Ending {
 }
 
 // If the last save failed, this tries once more, and otherwise prints the club so it isn't lost.
-fn save_at_exit(folder: Path, state: State) {
+fn save_at_exit(edit state: State) {
   if state.app.save_problem is none and state.app.club == state.saved { return }
 
-  storage.save(folder, state.app.club) catch e {
+  state.file.save(state.app.club) catch e {
     Console.print(json.encode(state.app.club))
     fail Failure { message: "can't save, so copy the line above into club.json: {e}" }
   }
@@ -90,20 +91,26 @@ fn run(folder: Path) -> ui.Ending {
     fail Failure { message: "can't use the club's folder: {e}" }
   }
 
-  saved = load(folder)
-  var state = State { app: App.new(saved, Random.below(1 << 62)), saved }
+  var file = ClubFile(folder)
+  saved = load(edit file)
+  var state = State { app: App.new(saved, Random.below(1 << 62)), file, saved }
   ending = run_on_screen(folder, edit state) catch e {
-    save_at_exit(folder, state)
+    save_at_exit(edit state)
     fail Failure { message: "can't use the terminal: {e}" }
   }
 
-  save_at_exit(folder, state)
+  save_at_exit(edit state)
+  if state.file.kept_copy is some(kept) {
+    Log.line("dominoes: something else changed club.json, and its version is kept in {kept}")
+  }
+
   ending
 }
 
 // It takes no lock, so it works while the club is open in another terminal.
 fn print_next_round(folder: Path) {
-  text = sheet.of_next_round(load(folder))
+  var file = ClubFile(folder)
+  text = sheet.of_next_round(load(edit file))
     else fail Failure { message: "a round needs at least four players" }
   io.write_stdout(text) catch e { fail Failure { message: "can't print the list: {e}" } }
 }

@@ -112,6 +112,10 @@ test "a score that something else has saved in the club's file isn't overwritten
 
     press(app, "1 ", "4 of 5 here")
     expect count_files_containing("[[150,87]]") == 1
+    press(app, "3", "Its version is kept in club/replaced-1.json")
+    app.type_text("q")
+    expect app.wait_for_exit(1s) == 0
+    expect app.terminal_output().contains("dominoes: something else changed club.json")
   })
 }
 

@@ -9,21 +9,57 @@ pub SharedName is Shown {
   fn text(self) -> LogLine { "two players have the name {@name}" }
 }
 
+// The file club.json. The lock doesn't stop a backup or an edit by hand from being put in its place
+// while the club is open, so this remembers which contents are safe to overwrite.
+pub type ClubFile {
+  folder: Path,
+  // What was last read or written. After a save that failed, the file may have the old or the new.
+  known: List<List<u8>> = [],
+  // The latest copy of a version that something else had put there.
+  pub readonly kept_copy: Path? = none,
+}
+
+pub fn ClubFile.new(folder: Path) -> ClubFile { ClubFile { folder } }
+
+fn ClubFile.read(self) -> List<u8>? {
+  io.read("{@folder}/club.json") catch io.Error { reason: :missing, .. } { none }
+}
+
 // A club that has never been saved is empty. One that breaks the club's rules, as it might after an
 // edit by hand, is refused.
-pub fn load(folder: Path) -> Club {
+pub fn ClubFile.load(edit self) -> Club {
   claim if succeeds { names_differ(result.players) }
 
-  saved = io.read("{folder}/club.json") catch io.Error { reason: :missing, .. } {
-    return Club.new()
-  }
-
+  saved = @read() else return Club.new()
   club = json.decode_saved<Club>(saved)
   if club.find_namesake() is some(player) { fail SharedName { name: club.name(player) } }
+  @known = [saved]
   club
 }
 
-pub fn save(folder: Path, club: Club) { io.save("{folder}/club.json", json.encode(club) + "\n") }
+// If something else has changed the file, its version is first copied to a file beside it.
+pub fn ClubFile.save(edit self, club: Club) {
+  if @read() is some(found) {
+    if not @known.has(found) { @kept_copy = keep_copy(@folder, found) }
+    @known = [found]
+  }
+
+  contents = (json.encode(club) + "\n").into_bytes()
+  @known.push_unique(contents)
+  io.save("{@folder}/club.json", contents)
+  @known = [contents]
+}
+
+// Returns the file that it wrote, which has the first number that's free.
+fn keep_copy(folder: Path, contents: [u8]) -> Path {
+  var number = 0
+  loop {
+    number += 1
+    file: Path = "{folder}/replaced-{number}.json"
+    io.save_new(file, contents) catch io.Error { reason: :exists, .. } { continue }
+    return file
+  }
+}
 
 // Returns the file that it wrote.
 pub fn save_sheet(folder: Path, text: Str) -> Path {

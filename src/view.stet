@@ -18,6 +18,10 @@ pub fn show(edit app: App) {
 
   screen_bar(edit app)
   if app.save_problem is some(problem) { ui.label("NOT SAVED: {problem}", style: styles.bad) }
+  if app.kept_copy is some(file) {
+    ui.text("Something else changed club.json. Its version is kept in {file}", style: styles.bad)
+  }
+
   match app.screen {
     :players => players.show(edit app)
     :seats => seats.show(edit app)
