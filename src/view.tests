@@ -444,3 +444,10 @@ test "every screen's keys fit on one row" {
   help = desk.press(each("1", "2", "2 ", "3", "4", "5{left}")).lines()[23]
   expect help.ends_with(" u undo q quit")
 }
+
+test "two players whose names differ only in an initial can be told apart" {
+  var desk = Desk(Club.new())
+  desk.press("aJuan Carlos P\rAna\rJuan Carlos G\rBeto\r\r")
+  seats = desk.press("2")
+  expect seats.contains(" P & Ana vs ") and seats.contains(" G & Beto")
+}
