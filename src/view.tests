@@ -1,8 +1,8 @@
 // These tests type into the whole interface, with no terminal.
-import random
+import random { Rng }
 import unicode
 import extra/tui
-import ./club { Club }
+import ./club { Club, NameProblem }
 import ./rounds { Round }
 import ./samples { at_tables, club_after, club_of, left_over, play_busy_round, rest_counts }
 
@@ -450,4 +450,74 @@ test "two players whose names differ only in an initial can be told apart" {
   desk.press("aJuan Carlos P\rAna\rJuan Carlos G\rBeto\r\r")
   seats = desk.press("2")
   expect seats.contains(" P & Ana vs ") and seats.contains(" G & Beto")
+}
+
+// Four players whose names are long, and mostly the same.
+fn club_of_near_namesakes(edit rng: Rng) -> Club {
+  given = ["José Luis", "Juan Luis", "María de los Ángeles", "Maximiliano", "Maximiliana"]
+  family = ["P", "G", "Rodríguez", "Rodrigo", "Fernández de la Concepción", "李"]
+  var club = Club.new(), start = given[rng.below(given.size)]
+  while club.players.size < 4 {
+    if rng.below(4) == 0 { start = given[rng.below(given.size)] }
+    surnames = List.filled_by(rng.below(4), _ => family[rng.below(family.size)])
+    player = club.add_player("{start} {surnames.join(" ")}") catch NameProblem.taken { continue }
+    club.set_present(player, true)
+  }
+
+  club
+}
+
+fn Desk.sized(take club: Club, columns: Int) -> Desk {
+  Desk { app: App.new(club, 1), session: ui.Session.new((columns, 24)) }
+}
+
+// The screen's rows after these keys, without the spaces and borders at their ends.
+fn Desk.rows_after(edit self, keys: Str) -> List<Text> {
+  @frame_after(keys).text().lines().map(row => Text(row.replace("│", "").trim()))
+}
+
+fn are_all_different(texts: [Text]) -> Bool { Set.of(texts).size == texts.size }
+
+type Columns = Int where 60 <= it <= 140
+
+test "no two players look the same in a list" (seed: u32, columns: Columns) {
+  var rng = random.new(seed)
+  var desk = Desk.sized(club_of_near_namesakes(edit rng), columns)
+  expect are_all_different(desk.rows_after("1")[2..6])
+  expect are_all_different(desk.rows_after("4")[3..7])
+
+  // The rounds screen has each player once at the left, and once as a partner.
+  cells = desk.rows_after("5")[3..7].map(row => row.cut_text("   "))
+  expect are_all_different(cells.map(cell => cell.0))
+  expect are_all_different(cells.map(cell => (cell.1 else panic("no partner")).trim()))
+}
+
+test "a table looks different if any two of its players trade places" (
+  seed: u32,
+  columns: Columns,
+) {
+  var rng = random.new(seed), seats = List<Text>(), scores = List<Text>(), dialogs = List<Text>()
+  club = club_of_near_namesakes(edit rng)
+  for (a, b) in [(0, 0), (0, 1), (0, 2), (0, 3), (1, 2), (1, 3), (2, 3)] {
+    var traded = copy club
+    traded.swap_places(a, b)
+    var desk = Desk.sized(traded, columns)
+    seats.push(desk.rows_after("2")[2])
+    scores.push(desk.rows_after("g")[2])
+    dialogs.push(desk.rows_after("\r").filter(row => row.ends_with(" points")).join("\n"))
+  }
+
+  expect are_all_different(seats)
+  expect are_all_different(scores)
+  expect are_all_different(dialogs)
+}
+
+test "no two suggestions look the same, and none is cut short" (seed: u32, columns: Columns) {
+  var rng = random.new(seed)
+  var club = club_of_near_namesakes(edit rng)
+  club.start_round()
+  var desk = Desk.sized(club, columns + 20)
+  swaps = desk.rows_after("2").filter_map(row => row.cut_text("  Swap ").1)
+  expect swaps.size == 2 and swaps[0] != swaps[1]
+  expect swaps.all(swap => swap.ends_with(": partnerships -2, opponents -2"))
 }
