@@ -35,6 +35,9 @@
   numbers from 0 to 4,294,967,295. In a correction, a pair that's left blank keeps its points.
 - Players who are level on rating and margin share a rank. One with no scored game has none.
 - Names must differ by more than case and spacing. A player can be renamed but not removed.
+- A name that's too long for its column is shortened so that it can't be taken for another, by
+  initials if need be, as in "J Luis P". The last resort is a number for that player, as in
+  "Maximi…#2". The printed list has whole names.
 - Undo goes back as far as the program's start. Otherwise an earlier night can't be changed.
 - Only one copy of the program can have a club open, though `--print` works beside it.
 - If something else changes club.json while the club is open, the next save first copies that version

@@ -5,6 +5,7 @@ import ../app { App }
 import ../club { Club }
 import ../lineups { PlayerId }
 import ../repeats { History }
+import ../short_names
 import ./styles
 
 const name_width = 14
@@ -43,7 +44,7 @@ fn grid(edit app: App, room: Size) {
   app.overview_row = ui.list("overview", roster.size, app.overview_row, row => {
     player = roster[row]
     ui.row(gap: 1, () => {
-      ui.label(app.club.name(player), width: :fixed(name_width))
+      ui.label(short_names.of(app.club, player, name_width), width: :fixed(name_width))
       for column in columns {
         (text, style) = cell(app.club, column, player)
         ui.label(text, style: style, width: :fixed(round_width))
@@ -66,10 +67,11 @@ fn cell(club: Club, column: Column, player: PlayerId) -> (Text, Style) {
   }
 
   partner = column.lineup[place ^ 1]
+  name = short_names.of(club, partner, round_width - 2)
   if column.earlier.times_partnered(player, partner) > 0 {
-    ("{result_letter(margin)}×{club.name(partner)}", styles.repeated_partners)
+    ("{result_letter(margin)}×{name}", styles.repeated_partners)
   } else {
-    ("{result_letter(margin)} {club.name(partner)}", styles.plain)
+    ("{result_letter(margin)} {name}", styles.plain)
   }
 }
 

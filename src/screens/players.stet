@@ -3,7 +3,10 @@ import extra/term_ui as ui
 import ../app { App }
 import ../lineups { PlayerId }
 import ../rests
+import ../short_names
 import ./styles
+
+const name_width = 30
 
 pub fn show(edit app: App) {
   roster = app.club.roster()
@@ -17,7 +20,11 @@ pub fn show(edit app: App) {
     app.roster_row = ui.list("roster", roster.size, app.roster_row, row => {
       player = app.club.players[roster[row]]
       ui.row(gap: 2, style: if player.is_present { styles.plain } else { styles.muted }, () => {
-        ui.label("[{if player.is_present { "x" } else { " " }}] {player.name}", width: :fixed(34))
+        name = short_names.of(app.club, roster[row], name_width)
+        ui.label(
+          "[{if player.is_present { "x" } else { " " }}] {name}",
+          width: :fixed(name_width + 4),
+        )
         ui.label(rests.taken(app.club.rounds, roster[row]).with_noun("rest", "rests"))
       })
     })

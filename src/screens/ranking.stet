@@ -1,6 +1,7 @@
 // The standings.
 import extra/term_ui as ui
 import ../app { App }
+import ../short_names
 import ../standings { Standing }
 import ./styles
 
@@ -36,7 +37,11 @@ pub fn show(edit app: App) {
           styles.muted
         }
 
-        ui.label(cell_text(app, standing, column), style: style, align: columns[column].align)
+        styles.fitted_label(
+          style,
+          columns[column].align,
+          width => cell_text(app, standing, column, width),
+        )
       },
     )
     ui.label(
@@ -50,11 +55,11 @@ pub fn show(edit app: App) {
   }
 }
 
-fn cell_text(app: App, standing: Standing, column: Size) -> Text {
+fn cell_text(app: App, standing: Standing, column: Size, width: Size) -> Text {
   record = standing.record
   match column {
     0 => if standing.rank is some(rank) { "{rank}" } else { "-" }
-    1 => app.club.name(standing.player)
+    1 => short_names.of(app.club, standing.player, width)
     2 => "{record.games()}"
     3 => "{record.wins}"
     4 => "{record.ties}"

@@ -3,6 +3,7 @@ import extra/term_ui as ui
 import ../app { App }
 import ../lineups { Side }
 import ../rounds { Round, Score }
+import ../short_names
 import ./styles
 
 pub fn show(edit app: App) {
@@ -43,7 +44,12 @@ fn game_row(app: App, round: Round, table: Size) {
 fn pair_label(app: App, round: Round, table: Size, side: Side, align: ui.Align) {
   has_won = round.margin_at(table * 4 + side * 2) is some(margin) and margin > 0
   style = if has_won { styles.good } else { styles.plain }
-  ui.label(app.club.pair_name(round.lineup, table, side), style: style, align: align, width: :fill)
+  styles.fitted_label(style, align, width => pair_text(app, round, table, side, width))
+}
+
+fn pair_text(app: App, round: Round, table: Size, side: Side, width: Size) -> Text {
+  seats = lineups.table_at(round.lineup, table)
+  short_names.of_two(app.club, seats[side * 2], " & ", seats[side * 2 + 1], width)
 }
 
 fn score_text(score: Score?) -> Text {
@@ -65,8 +71,8 @@ pub fn score_dialog(edit app: App) {
 fn points_input(edit app: App, side: Side) -> Bool {
   var is_entered = false
   ui.row(gap: 2, () => {
-    lineup = app.club.rounds[app.shown_round].lineup
-    ui.label(app.club.pair_name(lineup, app.table, side), width: :fill)
+    round = app.club.rounds[app.shown_round]
+    styles.fitted_label(width => pair_text(app, round, app.table, side, width))
     is_entered = ui.text_input(
       "points {side}",
       edit app.typed_points[side],

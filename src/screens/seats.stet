@@ -5,6 +5,7 @@ import ../app { App }
 import ../lineups
 import ../repeats { History, Repeats }
 import ../rests
+import ../short_names
 import ../swaps { Suggestion }
 import ./styles
 
@@ -25,7 +26,7 @@ pub fn show(edit app: App) {
     totals(repeats)
     ui.column(height: :fixed(suggestion_keys.size), () => {
       for rank, swap in suggestions {
-        ui.label("{suggestion_keys[rank]}  {describe_swap(app, swap)}")
+        styles.fitted_label(width => describe_swap(app, suggestion_keys[rank], swap, width))
       }
 
       if suggestions.is_empty() and repeats != Repeats {} {
@@ -113,7 +114,7 @@ fn place_cell(app: App, place: Size, base: Style) {
   is_picked = app.picked == some(place)
   style = Style { ..if is_picked { styles.picked } else { base }, reverse: place == app.place }
   mark = if is_picked { "»" } else { " " }
-  ui.label("{mark}{app.club.name(player)}", style: style, width: :fill)
+  styles.fitted_label(style, width => "{mark}{short_names.of(app.club, player, width - 1)}")
 }
 
 // What the player at the cursor has done so far.
@@ -152,7 +153,7 @@ fn totals(repeats: Repeats) {
   })
 }
 
-fn describe_swap(app: App, swap: Suggestion) -> Text {
+fn describe_swap(app: App, key: Char, swap: Suggestion, width: Size) -> Text {
   change = swap.change
   var effects = List<Text>()
   if change.partners != 0 {
@@ -164,8 +165,9 @@ fn describe_swap(app: App, swap: Suggestion) -> Text {
   if change.opponents != 0 { effects.push("opponents {signed(change.opponents)}") }
   if effects.is_empty() { effects.push("less frequent opponents") }
 
-  names = "{app.club.name(app.club.next[swap.a])} and {app.club.name(app.club.next[swap.b])}"
-  "Swap {names}: {effects.join(", ")}"
+  (before, after) = ("{key}  Swap ", ": {effects.join(", ")}")
+  (a, b) = (app.club.next[swap.a], app.club.next[swap.b])
+  before + short_names.of_two(app.club, a, " and ", b, width - before.size - after.size) + after
 }
 
 fn signed(number: Int) -> Text {

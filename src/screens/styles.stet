@@ -12,6 +12,13 @@ pub const repeated_opponents = Style { color: :magenta }
 pub const good = Style { color: :green }
 pub const bad = Style { color: :red, bold: true }
 
+// A label that fills its share of a row, and whose text depends on how wide that is.
+pub fn fitted_label(style: Style = plain, align: ui.Align = :left, text_for: fn(Size) -> Text) {
+  ui.with_size(height: :fixed(1), (width, _) => {
+    ui.label(text_for(width), style: style, align: align)
+  })
+}
+
 // It takes a row even when there's nothing to say, so that the screen doesn't jump.
 pub fn notice_line(notice: Notice?) {
   shown = notice else return ui.label(" ")
