@@ -32,6 +32,12 @@ test "the roster is alphabetical, whatever the case and accents" {
   expect club.roster().map(player => club.name(player)).join(" ") == "Ángel beto Zoe"
 }
 
+test "an accent doesn't send a name to the end of its letter" {
+  var club = Club.new()
+  for name in ["Azucena", "Antonio", "Ángel", "Mario", "María"] { _ = club.add_player(name) }
+  expect club.names(club.roster()) == "Ángel, Antonio, Azucena, María, Mario"
+}
+
 test "the last player takes the seat of one who leaves, and nobody else moves" {
   var club = club_of(9)
   club.set_present(1, false)
