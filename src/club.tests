@@ -38,6 +38,29 @@ test "an accent doesn't send a name to the end of its letter" {
   expect club.names(club.roster()) == "Ángel, Antonio, Azucena, María, Mario"
 }
 
+// Some of the Spanish alphabet in its order, with the ways to type each letter.
+const alphabet: List<List<Text>> = [
+  ["a", "A", "á", "Á", "a\u{301}"],
+  ["e", "É", "è"],
+  ["n", "N"],
+  ["ñ", "Ñ", "n\u{303}"],
+  ["o", "ó", "õ"],
+  ["u", "ú", "ü"],
+  ["z", "Z"],
+]
+
+test "the roster is in the order of a Spanish dictionary, however the names are typed" (seed: u32) {
+  var club = Club.new(), rng = random.new(seed), spellings = List<List<Size>>()
+  for _ in 0..30 {
+    letters = List.filled_by(1 + rng.below(3), _ => Size(rng.below(alphabet.size)))
+    name = letters.map(letter => alphabet[letter][rng.below(alphabet[letter].size)]).join("")
+    _ = club.add_player(name) catch NameProblem.taken { continue }
+    spellings.push(letters)
+  }
+
+  expect club.roster().map(player => spellings[player]).is_sorted()
+}
+
 test "the last player takes the seat of one who leaves, and nobody else moves" {
   var club = club_of(9)
   club.set_present(1, false)
