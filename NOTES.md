@@ -35,6 +35,7 @@
   numbers from 0 to 4,294,967,295. In a correction, a pair that's left blank keeps its points.
 - Players who are level on rating and margin share a rank. One with no scored game has none.
 - Names must differ by more than case and spacing. A player can be renamed but not removed.
+- Alphabetical order ignores case and accents, and Ñ comes after N.
 - A name that's too long for its column is shortened so that it can't be taken for another, by
   initials if need be, as in "J Luis P". The last resort is a number for that player, as in
   "Maximi…#2". The printed list has whole names.

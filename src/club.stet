@@ -2,6 +2,7 @@
 // nothing about the screen or the disk.
 import json { Json }
 import random { Rng }
+import text_search
 import unicode
 import ./draw
 import ./lineups { PlayerId, Side }
@@ -88,14 +89,20 @@ pub fn Club.pair_name(self, lineup: [PlayerId], table: Size, side: Side) -> Text
   "{@name(seats[side * 2])} & {@name(seats[side * 2 + 1])}"
 }
 
-// Everyone in alphabetical order. Splitting off the accents puts Ángel among the As.
+// Case and accents don't count, except that Ñ is a letter of its own, after N.
+fn alphabetical_key(name: Str) -> Text {
+  key = unicode.nfc(name_key(name))
+  key.split_text("ñ").map(piece => text_search.fold(piece)).join("n\u{10ffff}")
+}
+
+// Everyone in alphabetical order.
 pub fn Club.roster(self) -> List<PlayerId> {
   claim every player in result { player < @players.size }
   claim every player in 0..@players.size { result.count_of(player) == 1 }
 
   List
     .filled_by(@players.size, player => PlayerId(player))
-    .sorted_by(player => unicode.nfd(unicode.name_key(@name(player))))
+    .sorted_by(player => alphabetical_key(@name(player)))
 }
 
 // Those who are here or have been in one of tonight's rounds, in alphabetical order.
