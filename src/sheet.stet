@@ -1,4 +1,5 @@
 // A round's table list as plain text, to print and pin up.
+import printf
 import unicode
 import ./club { Club }
 import ./lineups { PlayerId }
@@ -19,7 +20,10 @@ fn table_list(club: Club, number: Size, lineup: [PlayerId]) -> Text {
   text.add(unicode.format_table(rows, []))
 
   resting = lineups.resting(lineup)
-  if not resting.is_empty() { text.add("\nResting: {club.names(resting)}\n") }
+  if not resting.is_empty() {
+    text.add("\nResting: {printf.replace_control_chars(club.names(resting))}\n")
+  }
+
   text
 }
 
