@@ -161,6 +161,7 @@ pub fn Club.find_namesake(self) -> PlayerId? {
 
 // Tidies a name's spaces, and checks that nobody but `owner` has it.
 fn checked_name(players: [Player], typed: Str, owner: PlayerId?) -> Text {
+  claim if succeeds { result == tidy(typed) }
   claim if succeeds {
     every id, player in players { owner == some(id) or not are_alike(player.name, result) }
   }
@@ -179,12 +180,24 @@ fn checked_name(players: [Player], typed: Str, owner: PlayerId?) -> Text {
 
 // A new player is away until marked present.
 pub fn Club.add_player(edit self, typed: Str) -> PlayerId {
+  claim if fails { @players == old @players }
+  claim if succeeds {
+    result == old @players.size and @players == old @players + [Player { name: tidy(typed) }]
+  }
+
   @players.push(Player { name: checked_name(@players, typed, none) })
   @players.size - 1
 }
 
 pub fn Club.rename(edit self, player: PlayerId, typed: Str) {
   require player < @players.size
+
+  // Games are recorded by a player's position, so nobody else may take it or be changed.
+  claim @players.size == old @players.size
+  claim every id, was in old @players {
+    @players[id]
+      == if succeeds and id == player { Player { ..was, name: tidy(typed) } } else { was }
+  }
 
   @players[player].name = checked_name(@players, typed, player)
 }
@@ -321,6 +334,9 @@ pub fn Club.start_night(edit self) {
   require @rounds.size > 0
   claim @rounds.is_empty() and @next.is_empty()
   claim @earlier_nights == old @earlier_nights + [Frozen.of(Night { rounds: old @rounds })]
+
+  claim @players.size == old @players.size
+  claim every id, was in old @players { @players[id] == Player { name: was.name } }
 
   // The standings for all nights lose no game.
   claim @rounds_of_all_nights() == (old self).rounds_of_all_nights()
