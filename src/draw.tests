@@ -1,4 +1,6 @@
 fn drawn_rounds(crowd: Size, count: Size, seed: Int) -> List<Round> {
+  require crowd >= 4
+
   var rng = random.new(seed), rounds = List<Round>()
   players = List.filled_by(crowd, id => PlayerId(id))
   for _ in 0..count {

@@ -1,5 +1,7 @@
 // One round for each of these players, in which only that one rests.
 fn rounds_resting(players: [PlayerId]) -> List<Round> {
+  require every player in players { player < 10 }
+
   players.map(player => Round.new([10, 11, 12, 13, player]))
 }
 

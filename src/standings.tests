@@ -2,6 +2,8 @@ import random
 import ./rounds { Score }
 
 fn played(take lineup: List<PlayerId>, score: Score?) -> Round {
+  require lineup.size >= 4, Set.of(lineup).size == lineup.size
+
   var round = Round.new(lineup)
   round.set_score(0, score)
   round
