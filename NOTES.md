@@ -10,6 +10,17 @@
   have to rest for weeks to catch up.
 - **How should the standings allow for games played?** README.md gives the rating that was chosen.
   There's no least number of games to be ranked.
+- **Should the draw plan ahead?** It takes the best round that it finds now. Five players could play
+  five rounds with no repeated partnership, but it usually gives them two.
+- **Should a second rest running be avoided everywhere, or nowhere?** An arrival, a departure or
+  taking back a round can give one until `d` is pressed, since they move as few as they can. A
+  suggestion never does, so the screen can say "No single swap would help" when only such a swap
+  would.
+- **Should undo have a redo, and stay on the game that it undid?** An undone score is gone for good.
+  The cursor then goes to the last round's first unscored table, which may be another game.
+- **Should names that only look the same be refused?** An invisible character, as in a pasted name,
+  makes a name different. A blank or unprintable name that's edited into club.json is accepted too.
+  Refusing these on opening would lock out a club that already has one.
 
 ## Rules that always hold
 1. If I'm here, I have one seat or one rest in the round. If I'm away, I have neither.
@@ -41,7 +52,8 @@
   "Maximi…#2". The printed list has whole names.
 - Undo goes back as far as the program's start. Otherwise an earlier night can't be changed.
 - Only one copy of the program can have a club open, though `--print` works beside it.
-- If something else changes club.json while the club is open, the next save first copies that version
-  to replaced-1.json (or the next free number) beside it. The screen says so until the program ends.
+- If something else changes club.json while the club is open, the next save first copies that
+  version to replaced-1.json (or the next free number) beside it. The screen says so until the
+  program ends.
 - If a save fails, the screen says so and it's retried every second. If it still fails on quitting,
   the club is printed instead, and the exit code is 1.

@@ -59,18 +59,20 @@ Standings:
 - Each player's wins, ties, losses and margin are those of their own scored games.
 - The list goes by the rating and then the margin per game, with those who have no game last. A rank
   is one more than the number who did better.
-- Whoever has won more than they've lost is above everyone who hasn't, in the list and by rank. With
-  as many ties, more wins or fewer losses is a better record.
+- Whoever has won more than they've lost is above everyone who hasn't, in the list and by rank. Of
+  two who have played, with as many ties and losses, the one with more wins is higher. With as many
+  ties and wins, so is the one with fewer losses.
 - The roster has each player once, and tonight's attendees are those who are here or have been in a
   round. The standings have one row for each player that they're given.
 
 Players:
-- No player is removed, and no change gives two the same name. Which names count as the same is only
-  tested.
+- No player is removed, and adding or renaming one changes nobody else.
+- No change gives two players the same name. Which names count as the same is only tested.
 
 These proofs are about the club's changes and the tables that are worked out from it, and they stop
 short of the screen. That each key makes the right change, and that each screen shows the right
-table, is only tested.
+table, is only tested. Undo is outside them too: it puts back an earlier club, so it can remove a
+player who was just added, or a round along with its scores.
 
 ## What's checked when a club is opened
 A saved club is refused, and left as it is, if any of these is so:
@@ -83,10 +85,14 @@ A saved club is refused, and left as it is, if any of these is so:
 ## What's only tested
 - That a swap that would help is suggested, that the first suggestion is the best single swap, and
   the counts of repeated opponents. These are compared with a plain count on random nights.
-- That the draw avoids repeats. It's a search, so it may miss the best lineup.
+- That the draw avoids repeats. It's a search of one round at a time, so it may miss the best
+  lineup, or leave a later round with a repeat that planning ahead would have avoided.
 - The standings screen: which players and rounds it asks for, the figures as they're printed, and
   the alphabetical order of those who are level. It's compared with a plain count on random nights.
 - The other screens and their keys, the colors of repeats, undo and the printed list.
+- That long names are shortened so that no two look the same, on terminals of 60 to 140 columns.
 - Saving, including a kill, a power cut or a failing disk in the middle of a save.
+- That a club.json which something else has changed is copied before it's overwritten. A change that
+  comes during the save itself can still be lost.
 
 The tests play a night of 203 players and 20 rounds in the built program.
