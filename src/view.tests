@@ -3,7 +3,7 @@ import random { Rng }
 import unicode
 import extra/tui
 import ./club { Club, NameProblem }
-import ./rounds { Round }
+import ./rounds { Round, Score }
 import ./samples { at_tables, club_after, club_of, left_over, play_busy_round, rest_counts }
 
 const down = "\x1b[B"
@@ -368,6 +368,55 @@ test "u undoes one change at a time" {
   expect desk.press("u").contains("Undone: Table 1 is scored 150 - 87.")
   expect desk.press("u").contains("No round has started")
   expect desk.app.club == club_of(5)
+}
+
+// Eight players, with two rounds started and no scores. The scores screen shows round 2.
+fn desk_after_two_rounds() -> Desk {
+  var desk = Desk(Club.new())
+  desk.press("aAna\rBeto\rCaridad\rDani\rElena\rFela\rGoyo\rHilda\r\r2g2g")
+  desk
+}
+
+fn Desk.scores(self) -> List<List<Score?>> { @app.club.rounds.map(round => copy round.scores) }
+
+// The scores screen is at this round, with the cursor on this table. Both count from 1.
+fn Desk.is_at_game(edit self, round: Int, table: Int) -> Bool {
+  frame = @frame_after("")
+  frame.text().contains("Round {round} of ")
+    and ui.highlighted_text(frame).contains("Table {table} ")
+}
+
+test "a score that's retyped after undo goes to the same game" {
+  var desk = desk_after_two_rounds()
+  screen = desk.press("{left}{down}\r1500\r87\ru")
+  expect desk.is_at_game(1, 2) and screen.contains("Table 2 Elena & Fela - Goyo & Hilda")
+  expect screen.contains("Undone: Scored round 1, table 2 as 1500 - 87.")
+
+  desk.press("\r150\r87\r")
+  expect desk.scores() == [[none, [150, 87]], [none, none]]
+}
+
+test "each undo of a score goes to its own game, from any screen" {
+  var desk = desk_after_two_rounds()
+  desk.press("{left}{down}\r150\r87\r{right}\r60\r150\r{left}{down}\r150\r78\r4")
+
+  expect desk.press("u").contains("Undone: Scored round 1, table 2 as 150 - 78.")
+  expect desk.is_at_game(1, 2) and desk.scores() == [[none, [150, 87]], [[60, 150], none]]
+  desk.press("u")
+  expect desk.is_at_game(2, 1) and desk.scores() == [[none, [150, 87]], [none, none]]
+  desk.press("u")
+  expect desk.is_at_game(1, 2) and desk.scores() == [[none, none], [none, none]]
+}
+
+test "undoing an erasure goes to its game, and undoing an absence stays on the screen" {
+  var desk = desk_after_two_rounds()
+  desk.press("{left}{down}\r150\r87\r{down}x")
+  expect desk.press("1 ").contains("[ ] Hilda")
+  expect desk.press("u").contains("[x] Hilda")
+
+  screen = desk.press("u")
+  expect desk.is_at_game(1, 2) and screen.contains("Table 2 Elena & Fela 150 - 87 Goyo & Hilda")
+  expect screen.contains("Undone: Erased 150 - 87 from round 1, table 2.")
 }
 
 // Each single key, and a few whole actions that random keys would seldom finish.
