@@ -419,6 +419,65 @@ test "undoing an erasure goes to its game, and undoing an absence stays on the s
   expect screen.contains("Undone: Erased 150 - 87 from round 1, table 2.")
 }
 
+// The round and the table whose score differs, if the two clubs have as many rounds.
+fn game_that_differs(a: Club, b: Club) -> (Size, Size)? {
+  if a.rounds.size != b.rounds.size { return none }
+  for index, round in a.rounds {
+    for table, score in round.scores {
+      if score != b.rounds[index].scores[table] { return (index, table) }
+    }
+  }
+
+  none
+}
+
+// Moves to any game, and enters, corrects or erases its score, or else changes something else.
+fn Desk.make_random_change(edit self, points: Int, edit rng: Rng) {
+  if @app.club.rounds.is_empty() { return }
+  to_game = "3{left.repeat(rng.below(3))}{down.repeat(rng.below(3))}"
+  @press(match rng.below(10) {
+    0..=4 => "{to_game}\r{points}\r87\r"
+    5..=7 => "{to_game}x"
+    8 => "1{down} "
+    else => "3b"
+  })
+}
+
+test "after undoing a score, Enter types that game's, and any other undo stays on its screen" (
+  crowd: samples.Crowd,
+  seed: u32,
+) {
+  var club = club_after(crowd, 1), rng = random.new(seed)
+  for _ in 0..2 { play_busy_round(edit club, edit rng) }
+  var desk = Desk(club)
+  for points in 100..108 { desk.make_random_change(points, edit rng) }
+
+  while desk.app.versions.size > 1 {
+    desk.press("{1 + rng.below(5)}")
+    before = copy desk.app
+    screen = desk.press("u")
+    (round, table) = game_that_differs(before.club, desk.app.club) else {
+      expect desk.app.screen == before.screen
+      continue
+    }
+
+    expect desk.is_at_game(round + 1, table + 1)
+    undone = before.club.rounds[round].scores[table] else desk.scores()[round][table]
+    [first, second] = undone else panic("it was either entered or erased")
+    notice = screen.lines().first_where(line => line.starts_with("Undone:")) else panic("no notice")
+    expect notice.contains("round {round + 1}, table {table + 1}")
+    expect notice.contains(" {first} - {second}")
+
+    var retyped = copy desk.app.club
+    retyped.set_score(round, table, [200, 0])
+    desk.press("\r200\r0\r")
+    expect desk.app.club == retyped
+    desk.press("u")
+  }
+
+  expect desk.app.club == club
+}
+
 // Each single key, and a few whole actions that random keys would seldom finish.
 const some_keys = "12345 \rabcdgnrstuxy".char_list().map(key => "{key}")
   + ["\x1b[A", down, left, right, escape]
