@@ -16,8 +16,6 @@
   taking back a round can give one until `d` is pressed, since they move as few as they can. A
   suggestion never does, so the screen can say "No single swap would help" when only such a swap
   would.
-- **Should undo have a redo, and stay on the game that it undid?** An undone score is gone for good.
-  The cursor then goes to the last round's first unscored table, which may be another game.
 - **Should names that only look the same be refused?** An invisible character, as in a pasted name,
   makes a name different. A blank or unprintable name that's edited into club.json is accepted too.
   Refusing these on opening would lock out a club that already has one.
@@ -30,6 +28,7 @@
 5. Nothing that's done to the next round changes a round that we've already played.
 6. If I've won more than I've lost, I'm above everyone who hasn't, however much they've played.
 7. The scores aren't lost when the program stops.
+8. If I undo a score and then press Enter, I'm typing the score of the game that I undid.
 
 ## Other rules
 - A round counts toward rests and repeats from when it starts, and a game counts toward the
@@ -51,6 +50,7 @@
   initials if need be, as in "J Luis P". The last resort is a number for that player, as in
   "Maximi…#2". The printed list has whole names.
 - Undo goes back as far as the program's start. Otherwise an earlier night can't be changed.
+- Undoing anything but a score stays on the same screen.
 - Only one copy of the program can have a club open, though `--print` works beside it.
 - If something else changes club.json while the club is open, the next save first copies that
   version to replaced-1.json (or the next free number) beside it. The screen says so until the

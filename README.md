@@ -32,6 +32,10 @@ repeated opponents:
 
     a  Swap Dani and Kiko: partnerships -1, opponents -2
 
+Undoing the entry, correction or erasure of a score shows that game on the scores screen, so Enter
+types its score again. The notice gives its round and table, and the points that had been entered or
+erased. There's no redo.
+
 The standings go by a rating, (won + half of tied + 1) / (games + 2), and then by the average margin
 of points. The extra win and loss keep one lucky game from beating five wins in six.
 
@@ -89,6 +93,7 @@ A saved club is refused, and left as it is, if any of these is so:
   lineup, or leave a later round with a repeat that planning ahead would have avoided.
 - The standings screen: which players and rounds it asks for, the figures as they're printed, and
   the alphabetical order of those who are level. It's compared with a plain count on random nights.
+- That undoing a score selects its game, from any screen. It's tried on random nights.
 - The other screens and their keys, the colors of repeats, undo and the printed list.
 - That long names are shortened so that no two look the same, on terminals of 60 to 140 columns.
 - Saving, including a kill, a power cut or a failing disk in the middle of a save.

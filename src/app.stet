@@ -22,8 +22,11 @@ pub type Dialog = closed | add_player | rename(PlayerId) | score | new_night
 // A line about the last action, which stays until the next key.
 pub data Notice { text: Text, is_problem: Bool }
 
-// The club as a change left it, and what the organizer was told about that change.
-pub data Version { club: Frozen<Club>, description: Text }
+// A table in one of tonight's rounds.
+pub data Game { round: Size, table: Size }
+
+// The club as a change left it, what undo calls that change, and the game if it was to a score.
+pub data Version { club: Frozen<Club>, description: Text, game: Game? = none }
 
 pub data App {
   club: Club,
@@ -67,10 +70,17 @@ pub fn App.report(edit self, text: Str) { @notice = Notice { text, is_problem: f
 
 pub fn App.refuse(edit self, text: Str) { @notice = Notice { text, is_problem: true } }
 
-// Every change to the club ends with this, which lets it be undone.
+// Every change to the club but a score's ends with this, which lets it be undone.
 fn App.commit(edit self, description: Str) {
   @versions.push(Version { club: Frozen.of(@club), description })
   @report(description)
+}
+
+// Changes the selected game's score, and lets undo come back to that game.
+fn App.commit_score(edit self, score: Score?, description: Str) {
+  @club.set_score(@shown_round, @table, score)
+  game = Game { round: @shown_round, table: @table }
+  @versions.push(Version { club: Frozen.of(@club), description, game })
 }
 
 pub fn App.undo(edit self) {
@@ -78,7 +88,7 @@ pub fn App.undo(edit self) {
 
   undone = @versions.remove(@versions.size - 1)
   @club = @versions[@versions.size - 1].club.value
-  @go_to(@screen)
+  if undone.game is some(game) { @go_to_game(game) } else { @go_to(@screen) }
   @report("Undone: {undone.description}")
 }
 
@@ -89,6 +99,12 @@ pub fn App.go_to(edit self, screen: Screen) {
   @picked = none
   @rounds_back = 0
   @show_round(@club.rounds.size - 1)
+}
+
+fn App.go_to_game(edit self, game: Game) {
+  @go_to(:scores)
+  @shown_round = game.round
+  @table = game.table
 }
 
 pub fn App.toggle_present(edit self, player: PlayerId) {
@@ -219,6 +235,10 @@ pub fn App.show_round(edit self, index: Int) {
 
 pub fn App.shown_score(self) -> Score? { @club.rounds[@shown_round].scores[@table] }
 
+fn App.shown_game_text(self) -> Text { "round {@shown_round + 1}, table {@table + 1}" }
+
+fn points_text(score: Score) -> Text { "{score[0]} - {score[1]}" }
+
 pub fn App.ask_for_score(edit self) {
   @typed_points = ["", ""]
   @dialog = :score
@@ -242,16 +262,17 @@ pub fn App.enter_score(edit self) -> Side? {
     }
   }
 
-  @club.set_score(@shown_round, @table, score)
+  points = points_text(score)
+  @commit_score(score, "Scored {@shown_game_text()} as {points}.")
+  @report("Table {@table + 1} is scored {points}.")
   @dialog = :closed
-  @commit("Table {@table + 1} is scored {score[0]} - {score[1]}.")
   scores = @club.rounds[@shown_round].scores
   @table = scores.find_where(each => each is none) else @table
   none
 }
 
 pub fn App.erase_score(edit self) {
-  if @shown_score() is none { return }
-  @club.set_score(@shown_round, @table, none)
-  @commit("Erased the score of table {@table + 1}.")
+  erased = @shown_score() else return
+  @commit_score(none, "Erased {points_text(erased)} from {@shown_game_text()}.")
+  @report("Erased the score of table {@table + 1}.")
 }

@@ -365,7 +365,7 @@ test "u undoes one change at a time" {
   var desk = Desk(club_of(5))
   expect desk.press("u").contains("nothing to undo")
   desk.press("2g\r150\r87\r")
-  expect desk.press("u").contains("Undone: Table 1 is scored 150 - 87.")
+  expect desk.press("u").contains("Undone: Scored round 1, table 1 as 150 - 87.")
   expect desk.press("u").contains("No round has started")
   expect desk.app.club == club_of(5)
 }
@@ -417,6 +417,15 @@ test "undoing an erasure goes to its game, and undoing an absence stays on the s
   screen = desk.press("u")
   expect desk.is_at_game(1, 2) and screen.contains("Table 2 Elena & Fela 150 - 87 Goyo & Hilda")
   expect screen.contains("Undone: Erased 150 - 87 from round 1, table 2.")
+}
+
+test "undo scrolls to its game, even after a correction that changed nothing" {
+  var desk = Desk(club_after(121, 2))
+  desk.press("3{left}{down.repeat(29)}\r150\r87\r{down.repeat(29)}\r\r\r{right}")
+  for _ in 0..2 {
+    expect desk.press("u").contains("Undone: Scored round 1, table 30 as 150 - 87.")
+    expect desk.is_at_game(1, 30)
+  }
 }
 
 // The round and the table whose score differs, if the two clubs have as many rounds.
