@@ -1,4 +1,5 @@
 // These tests type into the whole interface, with no terminal.
+import json
 import random { Rng }
 import unicode
 import extra/tui
@@ -135,10 +136,51 @@ test "a suggestion does what it says, and leaves the played round alone" {
   expect desk.app.club.rounds[0].lineup == [0, 1, 2, 3, 4, 5, 6, 7]
 }
 
+const no_swap_helps = "No single swap would help."
+const only_second_rest_helps = "Only a swap that rests someone twice running would help."
+
 test "it says so when the repeats can't be helped" {
   var desk = Desk(club_of(4))
   screen = desk.press("2g2g2g2")
-  expect screen.contains("Repeated partnerships: 2") and screen.contains("No single swap")
+  expect screen.contains("Repeated partnerships: 2") and screen.contains(no_swap_helps)
+}
+
+// Goyo and Dani are partners again in the next round, and both rested in the last.
+fn club_with_swap_held_back() -> Club {
+  players = ["Ana", "Beto", "Caridad", "Dani", "Elena", "Fela", "Goyo"].map(
+    name => `{"name":"` + name + `","is_present":true}`
+  )
+  rounds = ["0,1,2,3,4,5,6", "5,4,6,3,2,0,1", "2,6,0,5,1,4,3", "4,1,0,5,3,6,2"].map(
+    lineup => `{"lineup":[` + lineup + `],"scores":[null]}`
+  )
+  json.decode<Club>(
+    `{"players":[`
+      + players.join(",")
+      + `],"earlier_nights":[],"rounds":[`
+      + rounds.join(",")
+      + `],"next":[1,2,6,3,4,5,0]}`
+  )
+}
+
+test "it says so when only a second rest running would help, and allows that swap by hand" {
+  var desk = Desk(club_with_swap_held_back())
+  screen = desk.press("2")
+  expect screen.contains("Table 1 Beto & Caridad vs") and screen.contains("Goyo ×2 Dani")
+  expect screen.contains("Repeated partnerships: 1") and not screen.contains("a Swap")
+  expect screen.contains(only_second_rest_helps) and not screen.contains(no_swap_helps)
+
+  swapped = desk.press("{right.repeat(3)} {right} ")
+  expect swapped.contains("Swapped Dani and Elena.")
+  expect swapped.contains("Repeated partnerships: 0 Repeated opponents (*): 0")
+  expect not swapped.contains("would help")
+}
+
+test "s doesn't say that no swap would help when one is held back" {
+  var desk = Desk(club_with_swap_held_back())
+  expect desk.press("2{right} {right} ").contains("a Swap")
+  screen = desk.press("s")
+  expect not screen.contains("no swap would help")
+  expect screen.contains(only_second_rest_helps)
 }
 
 test "repeated partners and opponents are marked, until they're parted" {
