@@ -2,6 +2,8 @@
 import random { Rng }
 import ./club { Club }
 import ./lineups { PlayerId }
+import ./repeats { Repeats }
+import ./rounds { Round }
 
 const names = ["Ana", "Beto", "Caro", "Dani", "Elena", "Fela", "Goyo", "Hilda", "Iván", "Juana"]
 
@@ -57,6 +59,31 @@ pub fn rest_counts(club: Club) -> List<Int> {
   }
 
   counts
+}
+
+// Counts a lineup's repeats from scratch, by looking up where two players sat in each round.
+pub fn plain_repeats(rounds: [Round], lineup: [PlayerId]) -> Repeats {
+  var total = Repeats {}
+  for i in 0..lineup.size - lineup.size % 4 {
+    for j in i + 1..i - i % 4 + 4 {
+      are_partners = i / 2 == j / 2
+      times = rounds.count(round => {
+        x = round.lineup.find(lineup[i]) else return false
+        y = round.lineup.find(lineup[j]) else return false
+        x / 4 == y / 4 and x / 4 < round.lineup.size / 4 and (x / 2 == y / 2) == are_partners
+      })
+
+      if are_partners {
+        total.partners += min(times, 1)
+        total.partner_games += times
+      } else {
+        total.opponents += min(times, 1)
+        total.opponent_games += times
+      }
+    }
+  }
+
+  total
 }
 
 pub fn at_tables(lineup: [PlayerId]) -> [PlayerId] { lineup[..lineup.size - lineup.size % 4] }

@@ -1,29 +1,5 @@
 import random
-
-// Counts a lineup's repeats from scratch, by looking up where two players sat in each round.
-fn plain_repeats(rounds: [Round], lineup: [PlayerId]) -> Repeats {
-  var total = Repeats {}
-  for i in 0..lineup.size - lineup.size % 4 {
-    for j in i + 1..i - i % 4 + 4 {
-      are_partners = i / 2 == j / 2
-      times = rounds.count(round => {
-        x = round.lineup.find(lineup[i]) else return false
-        y = round.lineup.find(lineup[j]) else return false
-        x / 4 == y / 4 and x / 4 < round.lineup.size / 4 and (x / 2 == y / 2) == are_partners
-      })
-
-      if are_partners {
-        total.partners += min(times, 1)
-        total.partner_games += times
-      } else {
-        total.opponents += min(times, 1)
-        total.opponent_games += times
-      }
-    }
-  }
-
-  total
-}
+import ./samples { plain_repeats }
 
 fn after_swap(lineup: [PlayerId], a: Size, b: Size) -> List<PlayerId> {
   var after = copy lineup

@@ -4,8 +4,11 @@ import random { Rng }
 import unicode
 import extra/tui
 import ./club { Club, NameProblem }
+import ./repeats { Repeats }
 import ./rounds { Round, Score }
-import ./samples { at_tables, club_after, club_of, left_over, play_busy_round, rest_counts }
+import ./samples {
+  at_tables, club_after, club_of, left_over, plain_repeats, play_busy_round, rest_counts,
+}
 
 const down = "\x1b[B"
 const left = "\x1b[D"
@@ -181,6 +184,55 @@ test "s doesn't say that no swap would help when one is held back" {
   screen = desk.press("s")
   expect not screen.contains("no swap would help")
   expect screen.contains(only_second_rest_helps)
+}
+
+// Tries every swap that the club accepts, and counts the repeats afresh. For each that helps, it
+// says whether that swap rests someone twice running.
+fn helpful_swaps(club: Club) -> List<Bool> {
+  before = plain_repeats(club.rounds, club.next)
+  just_rested = club.rounds.last_items(1).flat_map(round => left_over(round.lineup))
+  var found = List<Bool>()
+  for a in 0..club.next.size {
+    for b in 0..a {
+      var tried = copy club
+      tried.swap_places(a, b) catch _ { continue }
+      after = plain_repeats(club.rounds, tried.next)
+      if after >= before or after.partner_games > before.partner_games { continue }
+      newly_resting = left_over(tried.next).filter(player => at_tables(club.next).has(player))
+      found.push(newly_resting.any(player => just_rested.has(player)))
+    }
+  }
+
+  found
+}
+
+test "whatever the seats screen says about swaps that would help is true" (
+  crowd: samples.Crowd,
+  seed: u32,
+) {
+  var club = club_of(crowd), rng = random.new(seed)
+  for _ in 0..10 {
+    if rng.below(4) == 0 {
+      play_busy_round(edit club, edit rng)
+    } else if club.next.size >= 4 {
+      club.start_round()
+    }
+
+    samples.mix_seats(edit club, edit rng)
+    var desk = Desk(club)
+    for key in ["2", "s"] {
+      screen = desk.press(key)
+      helpful = helpful_swaps(desk.app.club)
+      has_repeats = plain_repeats(club.rounds, desk.app.club.next) != Repeats {}
+      is_suggesting = helpful.has(false)
+      expect screen.contains("a Swap") == is_suggesting
+      expect screen.contains(no_swap_helps) == (has_repeats and helpful.is_empty())
+      expect screen.contains(only_second_rest_helps) == (helpful.has(true) and not is_suggesting)
+      expect screen.contains("no swap would help") == (desk.app.club != club and helpful.is_empty())
+    }
+
+    club = desk.app.club
+  }
 }
 
 test "repeated partners and opponents are marked, until they're parted" {
