@@ -13,9 +13,7 @@
 - **Should the draw plan ahead?** It takes the best round that it finds now. Five players could play
   five rounds with no repeated partnership, but it usually gives them two.
 - **Should a second rest running be avoided everywhere, or nowhere?** An arrival, a departure or
-  taking back a round can give one until `d` is pressed, since they move as few as they can. A
-  suggestion never does, so the screen can say "No single swap would help" when only such a swap
-  would.
+  taking back a round can give one until `d` is pressed, since they move as few as they can.
 - **Should names that only look the same be refused?** An invisible character, as in a pasted name,
   makes a name different. A blank or unprintable name that's edited into club.json is accepted too.
   Refusing these on opening would lock out a club that already has one.
@@ -29,6 +27,8 @@
 6. If I've won more than I've lost, I'm above everyone who hasn't, however much they've played.
 7. The scores aren't lost when the program stops.
 8. If I undo a score and then press Enter, I'm typing the score of the game that I undid.
+9. The screen never says that no swap would help when one is held back only because it would rest
+   someone twice running.
 
 ## Other rules
 - A round counts toward rests and repeats from when it starts, and a game counts toward the
@@ -41,6 +41,8 @@
 - A suggestion never rests someone who rested in the last round, and the draw does so only if the
   order of rests forces it. The organizer may, among those who have rested equally. So may an
   arrival, a departure or taking back a round, which don't draw the seats again.
+- After `s`, the notice is "Swapped until no suggestion was left." if a swap is held back for a
+  second rest running, and otherwise "Swapped until no swap would help."
 - The pair with more points wins, whatever the target, and equal points are a tie. Points are whole
   numbers from 0 to 4,294,967,295. In a correction, a pair that's left blank keeps its points.
 - Players who are level on rating and margin share a rank. One with no scored game has none.

@@ -16,7 +16,7 @@ change is saved as it's made.
 | Screen | Keys |
 |-|-|
 | 1 Players | `a` adds players, Space marks one here or away, `r` renames, `n` begins a new night |
-| 2 Seats | Space on two players swaps them, `a` `b` `c` take a suggested swap, `s` swaps until nothing helps, `d` draws new seats, `p` writes the list to tables.txt in the club's folder, `g` starts the round |
+| 2 Seats | Space on two players swaps them, `a` `b` `c` take a suggested swap, `s` swaps until no suggestion is left, `d` draws new seats, `p` writes the list to tables.txt in the club's folder, `g` starts the round |
 | 3 Scores | Enter takes a table's points, `x` erases them, Left and Right change round, `p` writes that round's list, `b` takes back the last round if it has no scores |
 | 4 Standings | `t` switches between tonight and all nights |
 | 5 Rounds | Each player's partner and result in each round. Left and Right scroll |
@@ -31,6 +31,10 @@ repeated opponents:
     Resting    Fela             Mirta
 
     a  Swap Dani and Kiko: partnerships -1, opponents -2
+
+A suggestion never rests someone twice running. If there's no suggestion and such a swap is held
+back, the screen says "Only a swap that rests someone twice running would help.", and you can make
+it by hand. Repeats with no suggestion otherwise get "No single swap would help."
 
 Undoing the entry, correction or erasure of a score shows that game on the scores screen, so Enter
 types its score again. The notice gives its round and table, and the points that had been entered or
@@ -89,6 +93,8 @@ A saved club is refused, and left as it is, if any of these is so:
 ## What's only tested
 - That a swap that would help is suggested, that the first suggestion is the best single swap, and
   the counts of repeated opponents. These are compared with a plain count on random nights.
+- That the screen never says that no swap would help when one is held back only for a second rest
+  running. What it says is compared with trying every swap on random nights.
 - That the draw avoids repeats. It's a search of one round at a time, so it may miss the best
   lineup, or leave a later round with a repeat that planning ahead would have avoided.
 - The standings screen: which players and rounds it asks for, the figures as they're printed, and

@@ -193,7 +193,11 @@ pub fn App.take_suggestion(edit self, swap: Suggestion) {
 pub fn App.take_all_suggestions(edit self) {
   @picked = none
   @club.improve_seats()
-  @commit("Swapped until no swap would help.")
+  if swaps.is_any_held_back(@club.rounds, @club.next) {
+    @commit("Swapped until no suggestion was left.")
+  } else {
+    @commit("Swapped until no swap would help.")
+  }
 }
 
 pub fn App.draw_seats(edit self) {

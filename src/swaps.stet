@@ -88,18 +88,14 @@ fn change_at(
   history.repeats_at(after).minus(history.repeats_at(before))
 }
 
-// Returns what the swap would change, if it's worth suggesting.
-fn benefit(rounds: [Round], history: History, lineup: [PlayerId], a: Size, b: Size) -> Repeats? {
+// Returns what the swap would change, if it's allowed and it helps.
+fn gain(rounds: [Round], history: History, lineup: [PlayerId], a: Size, b: Size) -> Repeats? {
   require a < b < lineup.size, a < seat_count(lineup)
   proved require history.is_of(rounds)
-  claim if result is some(change) { is_sound(rounds, lineup, Suggestion { a, b, change }) }
 
   // Two swaps give every way to pair a table, and any others there would be listed twice.
   if a / 4 == b / 4 and a % 4 != 1 { return none }
-  if b >= seat_count(lineup) {
-    if not rests.allow_swap(rounds, lineup, a, b) { return none }
-    if rests.has_just_rested(rounds, lineup[a]) { return none }
-  }
+  if not rests.allow_swap(rounds, lineup, a, b) { return none }
 
   proof swap_is_local(rounds, lineup, a, b)
   var change = change_at(rounds, history, lineup, a / 4, a, b)
@@ -109,6 +105,29 @@ fn benefit(rounds: [Round], history: History, lineup: [PlayerId], a: Size, b: Si
 
   // Parting two pairs isn't worth a third that has been together more than both of them.
   if change < Repeats {} and change.partner_games <= 0 { change } else { none }
+}
+
+// Returns what the swap would change, if it's worth suggesting.
+fn benefit(rounds: [Round], history: History, lineup: [PlayerId], a: Size, b: Size) -> Repeats? {
+  require a < b < lineup.size, a < seat_count(lineup)
+  proved require history.is_of(rounds)
+  claim if result is some(change) { is_sound(rounds, lineup, Suggestion { a, b, change }) }
+
+  if b >= seat_count(lineup) and rests.has_just_rested(rounds, lineup[a]) { return none }
+  gain(rounds, history, lineup, a, b)
+}
+
+// Whether some swap would be suggested, except that it rests someone twice running.
+pub fn is_any_held_back(rounds: [Round], lineup: [PlayerId]) -> Bool {
+  history = History.of(rounds)
+  for seat in 0..seat_count(lineup) {
+    if not rests.has_just_rested(rounds, lineup[seat]) { continue }
+    for rest in seat_count(lineup)..lineup.size {
+      if gain(rounds, history, lineup, seat, rest) is not none { return true }
+    }
+  }
+
+  false
 }
 
 // The swap keeps the rests in turn, rests nobody who has just rested, and doesn't add to the

@@ -183,7 +183,7 @@ test "s doesn't say that no swap would help when one is held back" {
   expect desk.press("2{right} {right} ").contains("a Swap")
   screen = desk.press("s")
   expect not screen.contains("no swap would help")
-  expect screen.contains(only_second_rest_helps)
+  expect screen.contains("no suggestion was left") and screen.contains(only_second_rest_helps)
 }
 
 // Tries every swap that the club accepts, and counts the repeats afresh. For each that helps, it

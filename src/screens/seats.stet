@@ -30,7 +30,7 @@ pub fn show(edit app: App) {
       }
 
       if suggestions.is_empty() and repeats != Repeats {} {
-        ui.label("No single swap would help.", style: styles.muted)
+        ui.text(why_no_suggestion(app), style: styles.muted)
       }
     })
   })
@@ -151,6 +151,14 @@ fn totals(repeats: Repeats) {
       style: if repeats.opponents > 0 { styles.repeated_opponents } else { styles.good },
     )
   })
+}
+
+fn why_no_suggestion(app: App) -> Str {
+  if swaps.is_any_held_back(app.club.rounds, app.club.next) {
+    "Only a swap that rests someone twice running would help."
+  } else {
+    "No single swap would help."
+  }
 }
 
 fn describe_swap(app: App, key: Char, swap: Suggestion, width: Size) -> Text {
