@@ -261,6 +261,19 @@ test "a file is refused if two names differ only in case and spacing" with scena
   })
 }
 
+fn make_folder(name: Str) {
+  main_host().edit_disk(disk => { disk.folders[name] = true })
+}
+
+test "--print says when a folder has no saved club" with scenarios {
+  scenarios.run(main, autostart: false, () => {
+    if each(false, true) { make_folder("tusdays") }
+    ended = run_command("tusdays --print")
+    expect ended.exit_code == 1 and ended.stdout.is_empty()
+    expect ended.stderr == "dominoes: no saved club in tusdays\n"
+  })
+}
+
 test "p writes the table list, and --print prints the same" with scenarios {
   scenarios.run(main, autostart: false, () => {
     too_few = run_command("club --print")
