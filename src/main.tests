@@ -4,7 +4,7 @@ import server/scenarios {
   HostProcess, becomes_true, count_files_containing, main_host, power_loss, read_file, remove_file,
   run_command, set_disk_fault, start_command, wait, write_file,
 }
-import ./samples { club_after }
+import ./samples { club_after, club_of }
 
 const five_players = "aAna\rBeto\rCaro\rDani\rElena\r\r"
 
@@ -271,6 +271,45 @@ test "--print says when a folder has no saved club" with scenarios {
     ended = run_command("tusdays --print")
     expect ended.exit_code == 1 and ended.stdout.is_empty()
     expect ended.stderr == "dominoes: no saved club in tusdays\n"
+  })
+}
+
+type Here = Int where 0 <= it <= 6
+type Folder = missing | empty | other_files | damaged_club | saved_club(Here)
+
+fn disk_contents() -> (Map<Text, List<u8>>, Map<Text, Bool>) {
+  main_host().edit_disk(disk => (copy disk.files, copy disk.folders))
+}
+
+test "--print gives the true reason when it has no list, and changes nothing" (found: Folder)
+    with scenarios {
+  operand = each("", "tusdays", "clubs/lunes")
+  folder = if operand.is_empty() { "domino-club" } else { operand }
+  scenarios.run(main, autostart: false, () => {
+    match found {
+      :missing => {}
+      :empty => make_folder(folder)
+      :other_files => write_file("{folder}/replaced-1.json", json.encode(club_of(5)))
+      :damaged_club => write_file("{folder}/club.json", "")
+      :saved_club(here) => write_file("{folder}/club.json", json.encode(club_of(here)))
+    }
+
+    reason: Text? = match found {
+      :missing | :empty | :other_files => "no saved club in {folder}\n"
+      :damaged_club => "can't read the saved club"
+      :saved_club(0..=3) => "a round needs at least four players\n"
+      :saved_club(_) => none
+    }
+
+    before = disk_contents()
+    ended = run_command("{operand} --print")
+    expect disk_contents() == before
+    if reason is some(words) {
+      expect ended.stderr.starts_with("dominoes: {words}")
+      expect ended.exit_code == 1 and ended.stdout.is_empty()
+    } else {
+      expect ended.exit_code == 0 and ended.stderr.is_empty() and ended.stdout.contains("Table 1")
+    }
   })
 }
 
