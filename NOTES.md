@@ -54,6 +54,9 @@
 - Undo goes back as far as the program's start. Otherwise an earlier night can't be changed.
 - Undoing anything but a score stays on the same screen.
 - Only one copy of the program can have a club open, though `--print` works beside it.
+- `--print` creates nothing. If the folder is missing or has no club.json, it says "no saved club
+  in" and the folder's name on standard error, and exits with 1. A club is first saved at its first
+  change.
 - If something else changes club.json while the club is open, the next save first copies that
   version to replaced-1.json (or the next free number) beside it. The screen says so until the
   program ends.

@@ -101,6 +101,7 @@ A saved club is refused, and left as it is, if any of these is so:
   the alphabetical order of those who are level. It's compared with a plain count on random nights.
 - That undoing a score selects its game, from any screen. It's tried on random nights.
 - The other screens and their keys, the colors of repeats, undo and the printed list.
+- What `--print` says when it has no list to print, and that it creates nothing.
 - That long names are shortened so that no two look the same, on terminals of 60 to 140 columns.
 - Saving, including a kill, a power cut or a failing disk in the middle of a save.
 - That a club.json which something else has changed is copied before it's overwritten. A change that

@@ -32,7 +32,7 @@ type State { app: App, file: ClubFile, saved: Club }
 
 fn report(failure: Failure) -> u8 { io.report(1, "dominoes: {failure.message}") }
 
-fn load(edit file: ClubFile) -> Club {
+fn load(edit file: ClubFile) -> Club? {
   file.load() catch e { fail Failure { message: "can't read the saved club: {e}" } }
 }
 
@@ -92,7 +92,7 @@ fn run(folder: Path) -> ui.Ending {
   }
 
   var file = ClubFile(folder)
-  saved = load(edit file)
+  saved = load(edit file) else Club.new()
   var state = State { app: App.new(saved, Random.below(1 << 62)), file, saved }
   ending = run_on_screen(folder, edit state) catch e {
     save_at_exit(edit state)
@@ -110,7 +110,8 @@ fn run(folder: Path) -> ui.Ending {
 // It takes no lock, so it works while the club is open in another terminal.
 fn print_next_round(folder: Path) {
   var file = ClubFile(folder)
-  text = sheet.of_next_round(load(edit file))
+  club = load(edit file) else fail Failure { message: "no saved club in {folder}" }
+  text = sheet.of_next_round(club)
     else fail Failure { message: "a round needs at least four players" }
   io.write_stdout(text) catch e { fail Failure { message: "can't print the list: {e}" } }
 }

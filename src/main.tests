@@ -286,9 +286,14 @@ test "--print gives the true reason when it has no list, and changes nothing" (f
   operand = each("", "tusdays", "clubs/lunes")
   folder = if operand.is_empty() { "domino-club" } else { operand }
   scenarios.run(main, autostart: false, () => {
+    // The fake disk would otherwise add these by itself, when the program first looks at it.
+    if found is not :missing {
+      make_folder("clubs")
+      make_folder(folder)
+    }
+
     match found {
-      :missing => {}
-      :empty => make_folder(folder)
+      :missing | :empty => {}
       :other_files => write_file("{folder}/replaced-1.json", json.encode(club_of(5)))
       :damaged_club => write_file("{folder}/club.json", "")
       :saved_club(here) => write_file("{folder}/club.json", json.encode(club_of(here)))
@@ -315,11 +320,12 @@ test "--print gives the true reason when it has no list, and changes nothing" (f
 
 test "p writes the table list, and --print prints the same" with scenarios {
   scenarios.run(main, autostart: false, () => {
+    app = open()
+    press(app, "aAna\rBeto\rCaro\r\r", "3 of 3 here")
     too_few = run_command("club --print")
     expect too_few.exit_code == 1 and too_few.stderr.contains("at least four")
 
-    app = open()
-    press(app, "{five_players}2p", "club/tables.txt")
+    press(app, "aDani\rElena\r\r2p", "club/tables.txt")
     printed = run_command("club --print")
     expect printed.exit_code == 0 and printed.stdout.contains("Table 1  Ana & Beto")
     expect read_file("club/tables.txt") == printed.stdout

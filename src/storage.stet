@@ -25,12 +25,12 @@ fn ClubFile.read(self) -> List<u8>? {
   io.read("{@folder}/club.json") catch io.Error { reason: :missing, .. } { none }
 }
 
-// A club that has never been saved is empty. One that breaks the club's rules, as it might after an
+// It's none if no club has been saved here. One that breaks the club's rules, as it might after an
 // edit by hand, is refused.
-pub fn ClubFile.load(edit self) -> Club {
-  claim if succeeds { names_differ(result.players) }
+pub fn ClubFile.load(edit self) -> Club? {
+  claim if succeeds and result is some(loaded) { names_differ(loaded.players) }
 
-  saved = @read() else return Club.new()
+  saved = try @read()
   club = json.decode_saved<Club>(saved)
   if club.find_namesake() is some(player) { fail SharedName { name: club.name(player) } }
   @known = [saved]
