@@ -86,6 +86,26 @@ test "the seats scroll to the cursor" {
   expect desk.press("2{down.repeat(40)}").contains("Resting Player 121")
 }
 
+const too_small = "Window too small"
+
+fn seats_at_size(size: (Int, Int)) -> Text {
+  var desk = Desk(club_of(8))
+  desk.session.resize(size)
+  desk.press("2")
+}
+
+test "a window that has no room for a table says so" {
+  expect seats_at_size(each((80, 11), (40, 10))).contains(too_small)
+}
+
+test "a window that has room for a table shows it" {
+  short = seats_at_size((80, 12))
+  expect short.contains("Table 1 Ana & Beto vs Caro & Dani") and not short.contains(too_small)
+  tall = seats_at_size((80, 24))
+  expect tall.contains("Table 1 Ana") and tall.contains("Table 2 Elena")
+  expect not tall.contains(too_small)
+}
+
 test "starting a round passes the rest on, and it can't be handed back" {
   var desk = Desk(club_after(5, 1))
   screen = desk.press("2")
