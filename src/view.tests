@@ -106,6 +106,37 @@ test "a window that has room for a table shows it" {
   expect not tall.contains(too_small)
 }
 
+// The longest of the words needs six columns, and they need three rows if each has its own.
+type Narrow = Int where 6 <= it <= 100
+type Company = Int where 1 <= it <= 45
+
+test "the seats screen shows either the cursor's row or that the window is too small" (
+  here: Company,
+  columns: Narrow,
+  seed: u32,
+) {
+  var club = club_of(here), rng = random.new(seed)
+  if here >= 4 and rng.below(2) == 0 { club.start_round() }
+
+  // Warnings and notices take rows too.
+  var desk = Desk(club)
+  if rng.below(3) == 0 { desk.app.save_problem = "the disk is full" }
+  if rng.below(3) == 0 { desk.app.kept_copy = "club/replaced-1.json" }
+  desk.press("2")
+
+  keys = [down, down.repeat(9), "\x1b[A", right, " ", "a", "u"]
+  for rows in (if columns < too_small.size { 3 } else { 1 })..=24 {
+    desk.session.resize((columns, rows))
+    screen = desk.press(keys[rng.below(keys.size)])
+    row = desk.app.place / 4
+    title = if row < here / 4 { "Table {row + 1}" } else { "Resting" }
+    shows_row = screen.contains("│ {title} ") or screen.contains("│ {title}…")
+    says_so = too_small.words().all(word => screen.contains(word))
+    expect shows_row != says_so
+    if says_so and columns >= too_small.size { expect screen.contains(too_small) }
+  }
+}
+
 test "starting a round passes the rest on, and it can't be handed back" {
   var desk = Desk(club_after(5, 1))
   screen = desk.press("2")
