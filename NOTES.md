@@ -51,6 +51,9 @@
 - A name that's too long for its column is shortened so that it can't be taken for another, by
   initials if need be, as in "J Luis P". The last resort is a number for that player, as in
   "Maximi…#2". The printed list has whole names.
+- While people are here, the seats screen shows either the cursor's row or, at the top right, "Window
+  too small". A row counts as shown if its title is whole, even if its names don't fit. The keys work
+  either way.
 - Undo goes back as far as the program's start. Otherwise an earlier night can't be changed.
 - Undoing anything but a score stays on the same screen.
 - Only one copy of the program can have a club open, though `--print` works beside it.

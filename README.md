@@ -101,6 +101,8 @@ A saved club is refused, and left as it is, if any of these is so:
   the alphabetical order of those who are level. It's compared with a plain count on random nights.
 - That undoing a score selects its game, from any screen. It's tried on random nights.
 - The other screens and their keys, the colors of repeats, undo and the printed list.
+- That the seats screen shows the cursor's row or "Window too small", on terminals of up to 100
+  columns by 24 rows that can hold those words.
 - What `--print` says when it has no list to print, and that it creates nothing.
 - That long names are shortened so that no two look the same, on terminals of 60 to 140 columns.
 - Saving, including a kill, a power cut or a failing disk in the middle of a save.

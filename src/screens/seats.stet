@@ -57,9 +57,11 @@ pub fn show(edit app: App) {
   if ui.is_pressed(:char('g'), help: "start round") { app.start_round() }
 }
 
-// Shows the page of rows that has the cursor.
+// Shows the page of rows that has the cursor, if there's room to tell which row that is.
 fn lineup_rows(app: App, history: History) {
-  ui.with_size((_, height) => {
+  ui.with_size((width, height) => {
+    if height == 0 or width <= row_title(app, app.place / 4).size { return too_small_warning() }
+
     row_count = app.club.next.size.ceil_div(4)
     page_size = max(if row_count <= height { height } else { height - 1 }, 1)
     page = app.place / 4 / page_size
@@ -67,7 +69,7 @@ fn lineup_rows(app: App, history: History) {
       if row < lineups.table_count(app.club.next) {
         table_row(app, history, row)
       } else {
-        rest_row(app)
+        rest_row(app, row)
       }
     }
 
@@ -77,10 +79,19 @@ fn lineup_rows(app: App, history: History) {
   })
 }
 
+// It floats over the screen bar, since that's the one row that every window has.
+fn too_small_warning() {
+  ui.overlay(:top_right, () => ui.text("Window too small", style: styles.bad))
+}
+
+fn row_title(app: App, row: Size) -> Text {
+  if row < lineups.table_count(app.club.next) { "Table {row + 1}" } else { "Resting" }
+}
+
 fn table_row(app: App, history: History, table: Size) {
   have_met = history.repeats_at(lineups.table_at(app.club.next, table)).opponents > 0
   ui.row(gap: 1, () => {
-    ui.label("Table {table + 1}", width: :fixed(9))
+    ui.label(row_title(app, table), width: :fixed(9))
     pair_cells(app, history, table * 4)
     if have_met { joiner("vs*", styles.repeated_opponents) } else { joiner("vs", styles.muted) }
     pair_cells(app, history, table * 4 + 2)
@@ -97,9 +108,9 @@ fn pair_cells(app: App, history: History, first: Size) {
   place_cell(app, first + 1, style)
 }
 
-fn rest_row(app: App) {
+fn rest_row(app: App, row: Size) {
   ui.row(gap: 1, () => {
-    ui.label("Resting", width: :fixed(9))
+    ui.label(row_title(app, row), width: :fixed(9))
     for column in 0..4 {
       if column > 0 { joiner("", styles.plain) }
       place_cell(app, lineups.seat_count(app.club.next) + column, styles.plain)
