@@ -1,22 +1,7 @@
 # Notes
 
 ## Open questions
-- **Should a latecomer rest first?** SPEC.md gives rests to those who have rested least, and someone
-  who has just arrived has rested least. The program follows it to the letter, so a latecomer may
-  rest more than one round running, until level with the others.
-- **May the organizer overrule the order of rests?** It's taken as a rule, so a swap that breaks it
-  is refused. A player who wants to sit out can be marked away for that round.
-- **Over what time are rests and repeats counted?** One night. Over a season, a new member would
-  have to rest for weeks to catch up.
-- **How should the standings allow for games played?** README.md gives the rating that was chosen.
-  There's no least number of games to be ranked.
-- **Should the draw plan ahead?** It takes the best round that it finds now. Five players could play
-  five rounds with no repeated partnership, but it usually gives them two.
-- **Should a second rest running be avoided everywhere, or nowhere?** An arrival, a departure or
-  taking back a round can give one until `d` is pressed, since they move as few as they can.
-- **Should names that only look the same be refused?** An invisible character, as in a pasted name,
-  makes a name different. A blank or unprintable name that's edited into club.json is accepted too.
-  Refusing these on opening would lock out a club that already has one.
+None.
 
 ## Rules that always hold
 1. If I'm here, I have one seat or one rest in the round. If I'm away, I have neither.
@@ -33,33 +18,42 @@
 ## Other rules
 - A round counts toward rests and repeats from when it starts, and a game counts toward the
   standings once it has a score. A round can start before the last one is scored.
+- Rests and repeats count over one night.
+- A latecomer rests first until level with the others, even if that takes more than one round.
+- A swap that breaks the order of rests is refused.
+- The draw looks one round ahead, since people come and go.
 - Being away isn't a rest. Someone who leaves and comes back that night keeps their rests.
 - Someone who arrives rests or completes a table, and the last in the lineup takes the seat of
   someone who leaves. Anyone else moves only to keep the rests in turn, and as few as possible do.
 - Swaps are ranked by repeated partnerships, then by how often those pairs have played, and then by
   the same two for opponents. One that raises how often the pairs have played isn't suggested.
 - A suggestion never rests someone who rested in the last round, and the draw does so only if the
-  order of rests forces it. The organizer may, among those who have rested equally. So may an
-  arrival, a departure or taking back a round, which don't draw the seats again.
+  order of rests forces it. The organizer may, among those who have rested equally.
+- An arrival, a departure or taking back a round moves as few as it can, even if someone then rests
+  twice running.
 - After `s`, the notice is "Swapped until no suggestion was left." if a swap is held back for a
   second rest running, and otherwise "Swapped until no swap would help."
 - The pair with more points wins, whatever the target, and equal points are a tie. Points are whole
   numbers from 0 to 4,294,967,295. In a correction, a pair that's left blank keeps its points.
-- Players who are level on rating and margin share a rank. One with no scored game has none.
+- The standings go by the rating in README.md. Players who are level on rating and margin share a
+  rank. One scored game is enough for a rank, and a player with no scored game has none.
 - Names must differ by more than case and spacing. A player can be renamed but not removed.
+- Names that differ by an invisible character are different, and a saved club opens whatever
+  characters its names have.
 - Alphabetical order ignores case and accents, and Ñ comes after N.
 - A name that's too long for its column is shortened so that it can't be taken for another, by
   initials if need be, as in "J Luis P". The last resort is a number for that player, as in
   "Maximi…#2". The printed list has whole names.
-- While people are here, the seats screen shows either the cursor's row or, at the top right, "Window
-  too small". A row counts as shown if its title is whole, even if its names don't fit. The keys work
-  either way.
+- While people are here, the seats screen shows either the cursor's row or, at the top right,
+  "Window too small". A row counts as shown if its title is whole, even if its names don't fit. The
+  keys work either way.
 - Undo goes back as far as the program's start. Otherwise an earlier night can't be changed.
 - Undoing anything but a score stays on the same screen.
 - Only one copy of the program can have a club open, though `--print` works beside it.
 - `--print` creates nothing. If the folder is missing or has no club.json, it says "no saved club
   in" and the folder's name on standard error, and exits with 1. A club is first saved at its first
   change.
+- A file whose rests are out of turn is refused with a short message, which README.md explains.
 - If something else changes club.json while the club is open, the next save first copies that
   version to replaced-1.json (or the next free number) beside it. The screen says so until the
   program ends.

@@ -43,6 +43,22 @@ erased. There's no redo.
 The standings go by a rating, (won + half of tied + 1) / (games + 2), and then by the average margin
 of points. The extra win and loss keep one lucky game from beating five wins in six.
 
+## Limits
+- Rests and repeats count over one night, and start from nothing on the next.
+- A latecomer has rested least, and so rests first until level with the others. That can take more
+  than one round running.
+- A swap that breaks the order of rests is refused. If someone wants to sit out, mark them away for
+  that round.
+- An arrival, a departure or taking back a round moves as few as it can, even if someone then rests
+  twice running. `d` draws new seats, which avoid that if the order of rests allows.
+- The draw looks one round ahead, since people come and go. So five players over five rounds usually
+  get two repeated partnerships, where a plan for the whole night would have none.
+- One scored game is enough for a rank in the standings.
+- Two names that differ only by an invisible character, as a pasted one may, are two players who
+  look the same. Rename one of them. A saved club opens whatever characters its names have.
+- At 80 columns the seats screen needs 12 rows to show a table, and more under a warning or in a
+  narrower window. With fewer it says "Window too small".
+
 ## What's proved
 Seats and rests:
 - Everyone who is here has exactly one seat or rest in the next round, and nobody else has any.
@@ -89,6 +105,16 @@ A saved club is refused, and left as it is, if any of these is so:
   scores. Who was here for it isn't recorded apart from its places, so that can't be checked.
 - Someone rests out of turn, in the next round or in a started one of any night.
 - Two names differ only in case and spacing.
+
+After an edit by hand, these short messages mean that someone rests while a player who had rested
+less that night has a seat. Those who rest are the ones left over at the end of a round's list,
+after the fours.
+
+| `breaks a rule on` | The rest that's out of turn is in |
+|-|-|
+| `"rounds"` | a round that has started tonight |
+| `"rounds" and "next"` | the next round |
+| `"earlier_nights"` | a round of an earlier night |
 
 ## What's only tested
 - That a swap that would help is suggested, that the first suggestion is the best single swap, and

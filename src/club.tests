@@ -26,6 +26,11 @@ test "a saved name is taken, however it's spaced" {
   expect club.add_player("José Luis") fails NameProblem.taken
 }
 
+test "a name that differs by an invisible character is another name" {
+  var club = club_of(1)
+  expect club.add_player(each("An\u{200b}a", "An\u{ad}a", "Ana\u{200d}")) == 1
+}
+
 test "the roster is alphabetical, whatever the case and accents" {
   var club = Club.new()
   for name in ["Zoe", "beto", "Ángel"] { _ = club.add_player(name) }

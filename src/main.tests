@@ -247,6 +247,9 @@ test "a file is refused if someone rested out of turn in any round" with scenari
     expect_refused(file_where_elena_rests(1, 2), `breaks a rule on "rounds"`)
     expect_refused(file_where_elena_rests(1, 3), `breaks a rule on "rounds"`)
     expect_refused(file_where_elena_rests(2, 1), `breaks a rule on "earlier_nights"`)
+
+    rests_again = file_where_elena_rests(1, 1).replace("[4,1,2,3,0]", "[0,1,2,3,4]")
+    expect_refused(rests_again, `breaks a rule on "rounds" and "next"`)
   })
 }
 
@@ -258,6 +261,14 @@ test "a file is refused if two names differ only in case and spacing" with scena
     expect run_command("club --print").stdout.contains("Ana Maria & Beto")
 
     expect_refused(good.replace(each("Beto", "Elena"), twin), "two players have the name")
+  })
+}
+
+test "a saved club opens whatever characters its names have" with scenarios {
+  name = each("", " ", `An\u200ba`, `\u001b[2J`, `two\nlines`)
+  scenarios.run(main, autostart: false, () => {
+    write_file("club/club.json", file_where_elena_rests(1, 1).replace("Beto", name))
+    press(open(), "", "5 of 5 here")
   })
 }
 
