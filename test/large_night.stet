@@ -24,6 +24,9 @@ fn main() {
 
   night.press("5", "Round {round_count} ")
   night.press("4", "Tonight's standings")
+  night.press("u", "Undone: Scored round {round_count}, table {crowd / 4} as 150 - {crowd / 4}.")
+  night.press("u\r", "Round {round_count}, table {crowd / 4 - 1}")
+  night.press("150\r87\r", "Table {crowd / 4 - 1} is scored 150 - 87.")
   night.press("2p", "tables.txt")
   night.press("1ny", "Night 2: 0 of {crowd} here")
   night.quit()
