@@ -1,11 +1,15 @@
 # Notes
 
 ## Open questions
-None.
+- A round that's taken back "gets its places back as today", and a seat that comes free goes to
+  whoever has rested most and then waited longest. Which holds for the seat of someone who has left
+  since the round started, or for a table that the round didn't have? For now, those who had a seat
+  get it back, and the free seats go by rests and then by waits, as they do at any other time.
 
 ## Rules that always hold
 1. If I'm here, I have one seat or one rest in the round. If I'm away, I have neither.
-2. Every table has exactly four, and no more than three of us rest.
+2. Every table has exactly four. The next round never has more tables than the limit, and four of us
+   never rest while the limit allows another table.
 3. I never rest while someone who has rested less than I have gets to play.
 4. A suggested swap never leaves us with more repeated partnerships.
 5. Nothing that's done to the next round changes a round that we've already played.
@@ -14,6 +18,9 @@ None.
 8. If I undo a score and then press Enter, I'm typing the score of the game that I undid.
 9. The screen never says that no swap would help when one is held back only because it would rest
    someone twice running.
+10. The draw never leaves me resting while it seats someone who has rested as often as I have and
+    waited less.
+11. Changing the limit never changes a round that has started, or the standings.
 
 ## Other rules
 - A round counts toward rests and repeats from when it starts, and a game counts toward the
@@ -23,14 +30,26 @@ None.
 - A swap that breaks the order of rests is refused.
 - The draw looks one round ahead, since people come and go.
 - Being away isn't a rest. Someone who leaves and comes back that night keeps their rests.
-- Someone who arrives rests or completes a table, and the last in the lineup takes the seat of
-  someone who leaves. Anyone else moves only to keep the rests in turn, and as few as possible do.
+- The limit on tables is a whole number from 1 to 99, or there's none, as in a new club or one saved
+  before there were limits. It lasts into later nights. Spaces around the answer don't count, and an
+  answer that's refused is cleared.
+- The next round has as many full tables as the limit and the attendance allow. Everyone else rests.
+- A player's wait is how many rounds running they have rested, up to the last one started. Playing
+  or being away for a round ends it. The line about a player gives a wait of two or more.
+- Someone who arrives rests, or completes a table if the limit allows another. A lower limit closes
+  the highest-numbered tables, and a higher one opens tables after the others.
+- A seat that comes free goes to the resting player who has rested most, and among equals to the
+  longest wait. If nobody is resting, the last in the lineup takes the seat of someone who leaves,
+  and the last table breaks up.
+- A round that's taken back gets its places back, and is then fitted to the limit now in force.
+- After any of those, anyone else moves only to keep the rests in turn, and as few as possible do.
+  Of those who have rested equally, the shortest wait gives up a seat first.
 - Swaps are ranked by repeated partnerships, then by how often those pairs have played, and then by
   the same two for opponents. One that raises how often the pairs have played isn't suggested.
 - A suggestion never rests someone who rested in the last round, and the draw does so only if the
   order of rests forces it. The organizer may, among those who have rested equally.
-- An arrival, a departure or taking back a round moves as few as it can, even if someone then rests
-  twice running.
+- An arrival, a departure, a new limit or taking back a round moves as few as it can, even if
+  someone then rests twice running.
 - After `s`, the notice is "Swapped until no suggestion was left." if a swap is held back for a
   second rest running, and otherwise "Swapped until no swap would help."
 - The pair with more points wins, whatever the target, and equal points are a tie. Points are whole
@@ -44,6 +63,10 @@ None.
 - A name that's too long for its column is shortened so that it can't be taken for another, by
   initials if need be, as in "J Luis P". The last resort is a number for that player, as in
   "Maximi…#2". The printed list has whole names.
+- The seats screen lists those who rest four to a row. The scores screen gives their number if their
+  names don't fit in the rows that the tables leave, or in one row if they leave none.
+- The printed list wraps those who rest between names at 80 columns. A name that's too long for that
+  has a line to itself.
 - While people are here, the seats screen shows either the cursor's row or, at the top right,
   "Window too small". A row counts as shown if its title is whole, even if its names don't fit. The
   keys work either way.
