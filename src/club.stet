@@ -255,6 +255,7 @@ pub fn Club.improve_seats(edit self) {
 }
 
 pub fn Club.draw_seats(edit self, edit rng: Rng) {
+  claim rests.longest_waits_sit(@rounds, @next)
   claim rests.repeat_only_if_forced(@rounds, @next)
 
   @next = draw.best_lineup(@rounds, @next, edit rng)

@@ -13,6 +13,7 @@ fn shuffles_for(crowd: Size) -> Int { (200_000 / max(crowd * crowd, 1)).clamp(1,
 
 pub fn best_lineup(rounds: [Round], players: [PlayerId], edit rng: Rng) -> List<PlayerId> {
   claim is_permutation(result, players) and rests.are_fair(rounds, result)
+  claim rests.longest_waits_sit(rounds, result)
   claim rests.repeat_only_if_forced(rounds, result)
 
   history = History.of(rounds)
@@ -35,15 +36,14 @@ fn improved_shuffle(
 ) -> List<PlayerId> {
   proved require history.is_of(rounds)
   claim is_permutation(result, players) and rests.are_fair(rounds, result)
+  claim rests.longest_waits_sit(rounds, result)
   claim rests.repeat_only_if_forced(rounds, result)
 
   var lineup = copy players
   rng.shuffle(edit lineup)
 
-  // The rests are at the end. Among equals, whoever has just rested is the last to get one.
-  lineup.sort_by(
-    player => (-rests.taken(rounds, player), not rests.has_just_rested(rounds, player))
-  )
+  // The rests are at the end. Among equals, the longest wait is the last to get one.
+  lineup.sort_by(player => (-rests.taken(rounds, player), -rests.wait(rounds, player)))
   swaps.improve(rounds, history, edit lineup)
   lineup
 }

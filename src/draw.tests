@@ -36,6 +36,22 @@ test "nobody rests two rounds running, when there are enough others to rest" {
   }
 }
 
+test "the longer wait gets the last seat, even at the cost of a repeated partnership" {
+  // Players 0, 1 and 2 have rested three times and have all been partners of 3. Players 3 and 4
+  // have rested twice, and 3 has waited two rounds to 4's one.
+  rounds = [
+    Round.new([3, 0, 10, 11, 1, 2, 4]),
+    Round.new([3, 1, 10, 11, 0, 2]),
+    Round.new([3, 2, 10, 11, 0, 1]),
+    Round.new([10, 11, 12, 13, 0, 1, 2]),
+    Round.new([10, 11, 12, 13, 3]),
+    Round.new([10, 11, 12, 13, 3, 4]),
+  ]
+  var rng = random.new(each(1..6))
+  lineup = best_lineup(rounds, [0, 1, 2, 3, 4], edit rng)
+  expect lineup[4] == 4 and History.of(rounds).repeats_in(lineup).partners == 1
+}
+
 test "too few for a table can still be drawn" {
   var rng = random.new(1)
   expect best_lineup([], [], edit rng).is_empty()

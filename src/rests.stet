@@ -1,4 +1,4 @@
-// Rests go first to those who have rested least.
+// Rests go first to those who have rested least, and among equals, seats to the longest waits.
 import ./lineups { PlayerId, seat_count }
 import ./rounds { Round }
 
@@ -20,9 +20,23 @@ pub fn has_just_rested(rounds: [Round], player: PlayerId) -> Bool {
   rounds.last() is some(round) and lineups.resting(round.lineup).has(player)
 }
 
-// The lowest is the first to rest. Among equals, whoever has just rested is the last.
-fn turn_of(rounds: [Round], player: PlayerId) -> (Size, Bool) {
-  (taken(rounds, player), has_just_rested(rounds, player))
+// How many rounds running the player has rested, up to the last. Playing or being away ends it.
+pub fn wait(rounds: [Round], player: PlayerId) -> Size {
+  claim result <= rounds.size
+  claim every index in rounds.size - result..rounds.size {
+    is_left_over(rounds[index].lineup, player)
+  }
+
+  claim result == rounds.size or not is_left_over(rounds[rounds.size - result - 1].lineup, player)
+
+  ended = rounds.find_last_where(round => not lineups.resting(round.lineup).has(player))
+    else return rounds.size
+  rounds.size - 1 - ended
+}
+
+// The lowest is the first to rest, and the highest is the first to get a seat.
+fn turn_of(rounds: [Round], player: PlayerId) -> (Size, Size) {
+  (taken(rounds, player), wait(rounds, player))
 }
 
 // Nobody rests while someone who has rested less has a seat.
@@ -37,6 +51,17 @@ pub fn are_fair(rounds: [Round], lineup: [PlayerId]) -> Bool {
 // Each of a night's rounds was fair, given the ones before it.
 pub fn were_fair(rounds: [Round]) -> Bool {
   every index, round in rounds { are_fair(rounds[..index], round.lineup) }
+}
+
+// Nobody rests while someone who has rested as often, and waited less, has a seat.
+pub spec fn longest_waits_sit(rounds: [Round], lineup: [PlayerId]) -> Bool {
+  every rest in seat_count(lineup)..lineup.size {
+    every seat in 0..seat_count(lineup) {
+      if taken(rounds, lineup[rest]) == taken(rounds, lineup[seat]) {
+        wait(rounds, lineup[rest]) <= wait(rounds, lineup[seat])
+      }
+    }
+  }
 }
 
 // Whoever rests a second round running has rested less than every seated player who wouldn't be

@@ -22,3 +22,21 @@ test "of two who have rested equally, the one who has just rested gets the seat 
   make_fair(rounds_resting([4, 4, 1, 2, 3, 0]), edit kept)
   expect kept == [0, 4, 2, 3, 1]
 }
+
+test "a wait is the rests in a row up to the last round, and playing or being away ends it" {
+  expect wait([], 0) == 0
+  expect wait(rounds_resting([0, 0, 0]), 0) == 3
+  expect wait(rounds_resting([0, 1, 0, 0]), 0) == 2
+  expect wait(rounds_resting([0, 0, 1]), 0) == 0
+
+  played = Round.new([0, 11, 12, 13])
+  expect wait(rounds_resting([0, 0]) + [played] + rounds_resting([0]), 0) == 1
+}
+
+test "of two who have both just rested, and as often, the longer wait gets the seat" {
+  // Players 4 and 5 have each rested twice, but 4 was away in between.
+  rounds = rounds_resting([4, 5]) + [Round.new([10, 11, 12, 13, 4, 5])]
+  var lineup: List<PlayerId> = [0, 1, 2, 3, 4, 5]
+  make_fair(rounds, edit lineup)
+  expect lineup == [5, 4, 2, 3, 1, 0]
+}

@@ -61,6 +61,20 @@ pub fn rest_counts(club: Club) -> List<Int> {
   counts
 }
 
+// Each player's rests tonight and then their wait, from the places alone. The highest is the first
+// in turn for a seat.
+pub fn turns(club: Club) -> List<(Int, Int)> {
+  var waits = List.filled(club.players.size, 0)
+  for round in club.rounds {
+    for player, edit wait in waits {
+      wait = if left_over(round.lineup).has(player) { wait + 1 } else { 0 }
+    }
+  }
+
+  counts = rest_counts(club)
+  List.filled_by(waits.size, player => (counts[player], waits[player]))
+}
+
 // Counts a lineup's repeats from scratch, by looking up where two players sat in each round.
 pub fn plain_repeats(rounds: [Round], lineup: [PlayerId]) -> Repeats {
   var total = Repeats {}

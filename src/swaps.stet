@@ -170,6 +170,8 @@ pub fn improve(rounds: [Round], history: History, edit lineup: List<PlayerId>) {
     rests.repeat_only_if_forced(rounds, lineup)
   }
 
+  claim if rests.longest_waits_sit(rounds, old lineup) { rests.longest_waits_sit(rounds, lineup) }
+
   var has_improved = true
   while has_improved {
     invariant is_no_worse(rounds, lineup, old lineup)
@@ -195,6 +197,7 @@ spec fn is_no_worse(rounds: [Round], lineup: [PlayerId], start: [PlayerId]) -> B
     and rests.are_fair(rounds, lineup)
     and repeated_partnerships(rounds, lineup) <= repeated_partnerships(rounds, start)
     and rests.adds_no_second_rest(rounds, start, lineup)
+    and (if rests.longest_waits_sit(rounds, start) { rests.longest_waits_sit(rounds, lineup) })
     and if rests.repeat_only_if_forced(rounds, start) {
       rests.repeat_only_if_forced(rounds, lineup)
     }

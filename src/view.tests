@@ -7,7 +7,7 @@ import ./club { Club, NameProblem }
 import ./repeats { Repeats }
 import ./rounds { Round, Score }
 import ./samples {
-  at_tables, club_after, club_of, left_over, plain_repeats, play_busy_round, rest_counts,
+  at_tables, club_after, club_of, left_over, plain_repeats, play_busy_round, rest_counts, turns,
 }
 
 const down = "\x1b[B"
@@ -369,6 +369,38 @@ test "a draw rests someone two rounds running only if it must, as people come an
       expect_second_rests_are_forced(desk.app.club)
     }
   }
+}
+
+fn expect_seats_in_turn(club: Club) {
+  turn = turns(club)
+  expect left_over(club.next).all(resting => {
+    at_tables(club.next).all(seated => turn[resting] <= turn[seated])
+  })
+}
+
+test "a draw seats those who have rested most, and among equals the longest waits" (
+  crowd: samples.Crowd,
+  seed: u32,
+) {
+  var club = club_of(crowd), rng = random.new(seed)
+  for _ in 0..8 {
+    play_busy_round(edit club, edit rng)
+    var desk = Desk(club)
+    for keys in ["2d", "g"] {
+      desk.press(keys)
+      expect_seats_in_turn(desk.app.club)
+    }
+  }
+}
+
+test "the line about a player gives a wait of two or more" {
+  var club = club_after(5, 15)
+  club.set_present(0, false)
+  club.set_present(club.add_player("Late"), true)
+  var desk = Desk(club)
+  once = desk.press("2g2{down}")
+  expect once.contains("Late: 1 rest") and not once.contains("waiting")
+  expect desk.press("g2{down}").contains("Late: 2 rests, waiting 2 rounds")
 }
 
 test "a latecomer rests until level, and then isn't drawn to rest again" {

@@ -133,6 +133,8 @@ fn describe_place(app: App, history: History) -> Text {
   player = app.club.next[app.place]
   rested = rests.taken(app.club.rounds, player).with_noun("rest", "rests")
   var text = "{app.club.name(player)}: {rested}"
+  wait = rests.wait(app.club.rounds, player)
+  if wait >= 2 { text.add(", waiting {wait} rounds") }
   if app.place >= lineups.seat_count(app.club.next) { return text }
 
   for seat, other in lineups.table_at(app.club.next, app.place / 4) {
