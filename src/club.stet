@@ -212,23 +212,32 @@ pub fn Club.set_present(edit self, player: PlayerId, is_present: Bool) {
 
   claim if (old @next).has(player) == is_present { @next == old @next }
 
-  // Someone who arrives takes the last place, and whoever has the last place takes that of someone
-  // who leaves. Anyone else moves only to keep the rests in turn.
+  // Someone who arrives takes the last place. Anyone else moves only to keep the rests in turn.
   claim if is_present and not (old @next).has(player) {
     rests.moved_only_for_turns(@rounds, old @next + [player], @next)
   }
 
+  // If anyone is resting, the seat of someone who leaves goes to the first in turn, and no other
+  // seat changes hands. Any other place that's left goes to whoever has the last.
+  spec seats = lineups.seat_count(old @next)
   claim if not is_present and (old @next).find(player) is some(place) {
-    rests.moved_only_for_turns(@rounds, (old @next).swap_removed(place), @next)
+    if place < seats < old @next.size {
+      rests.is_first_in_turn(@rounds, @next, place)
+        and every seat in 0..seats { seat == place or @next[seat] == (old @next)[seat] }
+    } else {
+      rests.moved_only_for_turns(@rounds, (old @next).swap_removed(place), @next)
+    }
   }
 
   if @players[player].is_present == is_present { return }
 
+  seated = copy lineups.seated(@next)
   @players[player].is_present = is_present
   if is_present {
     @next.push(player)
   } else {
     @next.swap_remove(@next.find(player) else panic("everyone who is here has a place"))
+    @next = rests.with_free_seats_filled(@rounds, @next, seated)
   }
 
   rests.make_fair(@rounds, edit @next)
@@ -315,14 +324,18 @@ pub fn Club.take_back_round(edit self) {
   // If the same players are here, the round comes back just as it was.
   claim if succeeds and is_permutation(old @next, last.lineup) { @next == last.lineup }
 
-  // Otherwise they get their places back, and then move only to keep the rests in turn.
+  // Otherwise they get their places back, the free seats are filled in turn, and anyone else moves
+  // only to keep the rests in turn.
   claim if succeeds {
-    rests.moved_only_for_turns(@rounds, lineups.restored(old @next, last.lineup), @next)
+    restored = lineups.restored(old @next, last.lineup)
+    filled = rests.with_free_seats_filled(@rounds, restored, lineups.seated(last.lineup))
+    rests.moved_only_for_turns(@rounds, filled, @next)
   }
 
   if @rounds[@rounds.size - 1].scored_count() > 0 { fail AlreadyScored {} }
   round = @rounds.remove(@rounds.size - 1)
   @next = lineups.restored(@next, round.lineup)
+  @next = rests.with_free_seats_filled(@rounds, @next, lineups.seated(round.lineup))
 
   // The round was fair when it started, so its own seats need no change.
   prove rests.are_fair(@rounds, round.lineup)

@@ -1,5 +1,5 @@
 import ./samples {
-  Crowd, at_tables, club_after, club_of, left_over, mix_seats, play_busy_round, rest_counts,
+  Crowd, at_tables, club_after, club_of, left_over, mix_seats, play_busy_round, rest_counts, turns,
 }
 
 test "a name is tidied, and can't be blank, unprintable or someone else's" {
@@ -76,6 +76,25 @@ test "the last player takes the seat of one who leaves, and nobody else moves" {
   expect club.next == [0, 8, 2, 3, 4, 5, 6, 7, 1]
 }
 
+// Everyone has rested once. Dani and Elena rest next, and only Dani rested in the last round.
+fn club_where_dani_has_waited() -> Club {
+  var club = club_after(6, 3)
+  for place, player in [0, 1, 2, 5, 3, 4] {
+    club.swap_places(place, club.next.find(player) else panic("everyone is here"))
+  }
+
+  club
+}
+
+test "the longest wait takes the seat of one who leaves, even if the round is then taken back" {
+  var club = club_where_dani_has_waited()
+  is_started = each(false, true)
+  if is_started { club.start_round() }
+  club.set_present(1, false)
+  if is_started { club.take_back_round() }
+  expect club.next == [0, 3, 2, 5, 4]
+}
+
 // The fewest players who have to move from these places, to put the rests in turn.
 fn fewest_moves(club: Club, lineup: [PlayerId]) -> Int {
   counts = rest_counts(club)
@@ -93,6 +112,25 @@ fn moves_between(before: [PlayerId], after: [PlayerId]) -> Int {
   before.count(player => before.find(player) != after.find(player))
 }
 
+// The next round without the player in this place. A seat goes to the resting player who is first
+// in turn, and of equals to the one in the last place, or else the earliest.
+fn without(club: Club, place: Size) -> List<PlayerId> {
+  var lineup = copy club.next
+  seats = at_tables(lineup).size
+  turn = turns(club)
+  if place < seats {
+    for rest in seats..lineup.size {
+      best = lineup[seats..].map(player => turn[player]).max()
+      if turn[lineup[rest]] == best and turn[lineup[lineup.size - 1]] != best {
+        lineup.swap(rest, lineup.size - 1)
+      }
+    }
+  }
+
+  lineup.swap_remove(place)
+  lineup
+}
+
 test "as few as possible move when someone comes or goes, or a round starts" (
   crowd: Crowd,
   seed: u32,
@@ -103,7 +141,12 @@ test "as few as possible move when someone comes or goes, or a round starts" (
     for _ in 0..crowd {
       player = rng.below(crowd)
       var plain = copy club.next
-      if plain.find(player) is some(place) { plain.swap_remove(place) } else { plain.push(player) }
+      if plain.find(player) is some(place) {
+        plain = without(club, place)
+      } else {
+        plain.push(player)
+      }
+
       club.set_present(player, plain.has(player))
       expect moves_between(plain, club.next) == fewest_moves(club, plain)
     }
@@ -181,14 +224,28 @@ test "those who are still here get their places back, unless the rests move them
 
     if club.next.sorted() == lineup.sorted() { expect club.next == lineup }
 
-    // Anyone who is elsewhere has lost or gained a seat, which went to one who has rested more.
+    // Anyone who is elsewhere has lost or gained a seat, which went to one who has rested more. If
+    // it was free, a longer wait is enough.
     counts = rest_counts(club)
+    turn = turns(club)
     seats = at_tables(club.next).size
+    had_seat = at_tables(lineup)
     for place, player in lineup.first_items(club.next.size) {
       now = club.next.find(player) else continue
       if now == place { continue }
+      (seat, rest) = (min(now, place), max(now, place))
       expect (now < seats) != (place < seats)
-      expect counts[club.next[min(now, place)]] > counts[club.next[max(now, place)]]
+      if had_seat.get(seat) is some(owner) and club.next.has(owner) {
+        expect counts[club.next[seat]] > counts[club.next[rest]]
+      } else {
+        expect turn[club.next[seat]] > turn[club.next[rest]]
+      }
+    }
+
+    if club.next.size < had_seat.size { continue }
+    for seat, player in at_tables(club.next) {
+      if had_seat.get(seat) is some(owner) and club.next.has(owner) { continue }
+      expect left_over(club.next).all(resting => turn[resting] <= turn[player])
     }
   }
 }

@@ -23,6 +23,8 @@ pub fn table_at(lineup: [PlayerId], index: Size) -> Table {
   [lineup[first], lineup[first + 1], lineup[first + 2], lineup[first + 3]]
 }
 
+pub fn seated(lineup: [PlayerId]) -> [PlayerId] { lineup[..seat_count(lineup)] }
+
 pub fn resting(lineup: [PlayerId]) -> [PlayerId] {
   // Everyone is at a table or resting, and there are too few resting for another table.
   claim lineup[..table_count(lineup) * 4] + result == lineup

@@ -112,6 +112,45 @@ pub spec fn moved_only_for_turns(rounds: [Round], before: [PlayerId], after: [Pl
     }
 }
 
+// No resting player has rested more than the one in this seat, or as often and waited longer.
+pub spec fn is_first_in_turn(rounds: [Round], lineup: [PlayerId], seat: Int) -> Bool {
+  0 <= seat < lineup.size and every rest in seat_count(lineup)..lineup.size {
+    turn_of(rounds, lineup[rest]) <= turn_of(rounds, lineup[seat])
+  }
+}
+
+// A seat is free if it's new, or if the one who had it in `seated` isn't there now. Each goes to
+// the resting player who is first in turn, unless there are too few players for the old tables.
+pub fn with_free_seats_filled(
+  rounds: [Round],
+  lineup: [PlayerId],
+  seated: [PlayerId],
+) -> List<PlayerId> {
+  claim is_permutation(result, lineup)
+  claim if lineup.size < seated.size { result == lineup }
+  claim if lineup.size >= seated.size {
+    every seat in 0..seat_count(lineup) {
+      if seated.get(seat) == some(lineup[seat]) {
+        result[seat] == lineup[seat]
+      } else {
+        is_first_in_turn(rounds, result, seat)
+      }
+    }
+  }
+
+  var places = copy lineup
+  if lineup.size < seated.size { return places }
+
+  seats = seat_count(lineup)
+  for seat in 0..seats {
+    if seated.get(seat) == some(lineup[seat]) { continue }
+    first = seats + (places[seats..].find_max_by(player => turn_of(rounds, player)) else break)
+    if turn_of(rounds, places[first]) > turn_of(rounds, places[seat]) { places.swap(seat, first) }
+  }
+
+  places
+}
+
 // Gives the seat of whoever has rested least to the resting player who has rested most, until the
 // rests are in turn. In any other order, someone might get a seat and then have to give it up.
 pub fn make_fair(rounds: [Round], edit lineup: List<PlayerId>) {
