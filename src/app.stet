@@ -193,7 +193,7 @@ pub fn App.take_suggestion(edit self, swap: Suggestion) {
 pub fn App.take_all_suggestions(edit self) {
   @picked = none
   @club.improve_seats()
-  if swaps.is_any_held_back(@club.rounds, @club.next) {
+  if swaps.is_any_held_back(@club.rounds, @club.next, @club.limit) {
     @commit("Swapped until no suggestion was left.")
   } else {
     @commit("Swapped until no swap would help.")

@@ -5,7 +5,7 @@ import random { Rng }
 import text_search
 import unicode
 import ./draw
-import ./lineups { PlayerId, Side }
+import ./lineups { Limit, PlayerId, Side }
 import ./repeats { History }
 import ./rests
 import ./rounds { Round, Score }
@@ -23,13 +23,15 @@ pub type Club {
   pub readonly rounds: List<Round> = [],
   // The lineup of the next round, which follows the attendance.
   pub readonly next: List<PlayerId> = [],
+  // The most tables that the next round may have. A round that has started keeps its own.
+  pub readonly limit: Limit? = none,
 }
   // Each player who is here has one place in the next round, and nobody else has any.
   claim every player in @next { player < @players.size }
   // allow(slow-guard): the file is the organizer's own, and a club has hundreds at most.
   claim every id, player in @players { @next.count(each => each == id) == Int(player.is_present) }
   // Its rests go to those who have rested least.
-  claim rests.are_fair(@rounds, @next)
+  claim rests.are_fair(@rounds, @next, @limit)
   // So did those of every round that has been started, on any night.
   claim rests.were_fair(@rounds)
   claim every night in @earlier_nights { rests.were_fair(night.rounds) }
@@ -88,6 +90,11 @@ pub fn Club.pair_name(self, lineup: [PlayerId], table: Size, side: Side) -> Text
   seats = lineups.table_at(lineup, table)
   "{@name(seats[side * 2])} & {@name(seats[side * 2 + 1])}"
 }
+
+// The next round's tables, and the players at them.
+pub fn Club.table_count(self) -> Size { lineups.table_count(@next, @limit) }
+
+pub fn Club.seated(self) -> [PlayerId] { lineups.seated(@next, @limit) }
 
 // Case and accents don't count, except that Ñ is a letter of its own, after N.
 fn alphabetical_key(name: Str) -> Text {
@@ -214,33 +221,33 @@ pub fn Club.set_present(edit self, player: PlayerId, is_present: Bool) {
 
   // Someone who arrives takes the last place. Anyone else moves only to keep the rests in turn.
   claim if is_present and not (old @next).has(player) {
-    rests.moved_only_for_turns(@rounds, old @next + [player], @next)
+    rests.moved_only_for_turns(@rounds, old @next + [player], @next, @limit)
   }
 
   // If anyone is resting, the seat of someone who leaves goes to the first in turn, and no other
   // seat changes hands. Any other place that's left goes to whoever has the last.
-  spec seats = lineups.seat_count(old @next)
+  spec seats = lineups.seat_count(old @next, old @limit)
   claim if not is_present and (old @next).find(player) is some(place) {
     if place < seats < old @next.size {
-      rests.is_first_in_turn(@rounds, @next, place)
+      rests.is_first_in_turn(@rounds, @next, @limit, place)
         and every seat in 0..seats { seat == place or @next[seat] == (old @next)[seat] }
     } else {
-      rests.moved_only_for_turns(@rounds, (old @next).swap_removed(place), @next)
+      rests.moved_only_for_turns(@rounds, (old @next).swap_removed(place), @next, @limit)
     }
   }
 
   if @players[player].is_present == is_present { return }
 
-  seated = copy lineups.seated(@next)
+  seated = copy @seated()
   @players[player].is_present = is_present
   if is_present {
     @next.push(player)
   } else {
     @next.swap_remove(@next.find(player) else panic("everyone who is here has a place"))
-    @next = rests.with_free_seats_filled(@rounds, @next, seated)
+    @next = rests.with_free_seats_filled(@rounds, @next, @limit, seated)
   }
 
-  rests.make_fair(@rounds, edit @next)
+  rests.make_fair(@rounds, edit @next, @limit)
 }
 
 pub data RestOutOfTurn {}
@@ -248,26 +255,27 @@ pub data RestOutOfTurn {}
 pub fn Club.swap_places(edit self, a: Size, b: Size) {
   require a < @next.size, b < @next.size
 
-  claim succeeds == rests.allow_swap(@rounds, old @next, a, b)
+  claim succeeds == rests.allow_swap(@rounds, old @next, @limit, a, b)
   claim @next == if succeeds { lineups.swapped(old @next, a, b) } else { old @next }
 
-  if not rests.allow_swap(@rounds, @next, a, b) { fail RestOutOfTurn {} }
+  if not rests.allow_swap(@rounds, @next, @limit, a, b) { fail RestOutOfTurn {} }
   @next.swap(a, b)
 }
 
 // Makes suggested swaps until there are none left.
 pub fn Club.improve_seats(edit self) {
-  claim repeated_partnerships(@rounds, @next) <= repeated_partnerships(@rounds, old @next)
-  claim rests.adds_no_second_rest(@rounds, old @next, @next)
+  claim repeated_partnerships(@rounds, @next, @limit)
+    <= repeated_partnerships(@rounds, old @next, @limit)
+  claim rests.adds_no_second_rest(@rounds, old @next, @next, @limit)
 
-  swaps.improve(@rounds, History.of(@rounds), edit @next)
+  swaps.improve(@rounds, History.of(@rounds), edit @next, @limit)
 }
 
 pub fn Club.draw_seats(edit self, edit rng: Rng) {
-  claim rests.longest_waits_sit(@rounds, @next)
-  claim rests.repeat_only_if_forced(@rounds, @next)
+  claim rests.longest_waits_sit(@rounds, @next, @limit)
+  claim rests.repeat_only_if_forced(@rounds, @next, @limit)
 
-  @next = draw.best_lineup(@rounds, @next, edit rng)
+  @next = draw.best_lineup(@rounds, @next, @limit, edit rng)
 }
 
 pub data TooFewPlayers {}
@@ -281,18 +289,19 @@ pub fn Club.start_round(edit self) {
     @rounds.size == old @rounds.size + 1
       and @rounds[..@rounds.size - 1] == old @rounds
       and @rounds[@rounds.size - 1].lineup == old @next
+      and @rounds[@rounds.size - 1].limit == @limit
       and @rounds[@rounds.size - 1].scores.all(score => score is none)
   }
 
-  claim rests.moved_only_for_turns(@rounds, old @next, @next)
+  claim rests.moved_only_for_turns(@rounds, old @next, @next, @limit)
 
   if @next.size < 4 { fail TooFewPlayers {} }
   prove every player in @next {
     @next.count(each => each == player) == Int(@players[player].is_present)
   }
 
-  @rounds.push(Round.new(@next))
-  rests.make_fair(@rounds, edit @next)
+  @rounds.push(Round.new(@next, @limit))
+  rests.make_fair(@rounds, edit @next, @limit)
 }
 
 // Enters, corrects or erases the score of one table.
@@ -328,19 +337,19 @@ pub fn Club.take_back_round(edit self) {
   // only to keep the rests in turn.
   claim if succeeds {
     restored = lineups.restored(old @next, last.lineup)
-    filled = rests.with_free_seats_filled(@rounds, restored, lineups.seated(last.lineup))
-    rests.moved_only_for_turns(@rounds, filled, @next)
+    filled = rests.with_free_seats_filled(@rounds, restored, @limit, last.seated())
+    rests.moved_only_for_turns(@rounds, filled, @next, @limit)
   }
 
   if @rounds[@rounds.size - 1].scored_count() > 0 { fail AlreadyScored {} }
   round = @rounds.remove(@rounds.size - 1)
   @next = lineups.restored(@next, round.lineup)
-  @next = rests.with_free_seats_filled(@rounds, @next, lineups.seated(round.lineup))
+  @next = rests.with_free_seats_filled(@rounds, @next, @limit, round.seated())
 
   // The round was fair when it started, so its own seats need no change.
-  prove rests.are_fair(@rounds, round.lineup)
+  prove rests.are_fair(@rounds, round.lineup, round.limit)
   prove if is_permutation(old @next, round.lineup) { @next == round.lineup }
-  rests.make_fair(@rounds, edit @next)
+  rests.make_fair(@rounds, edit @next, @limit)
 }
 
 // Puts tonight's rounds away, and marks everyone as away.

@@ -98,8 +98,8 @@ test "the longest wait takes the seat of one who leaves, even if the round is th
 // The fewest players who have to move from these places, to put the rests in turn.
 fn fewest_moves(club: Club, lineup: [PlayerId]) -> Int {
   counts = rest_counts(club)
-  resting = left_over(lineup).map(player => counts[player]).sorted().reversed()
-  seated = at_tables(lineup).map(player => counts[player]).sorted()
+  resting = left_over(lineup, club.limit).map(player => counts[player]).sorted().reversed()
+  seated = at_tables(lineup, club.limit).map(player => counts[player]).sorted()
   var moves = 0
   for index in 0..min(resting.size, seated.size) {
     if seated[index] < resting[index] { moves += 2 }
@@ -116,7 +116,7 @@ fn moves_between(before: [PlayerId], after: [PlayerId]) -> Int {
 // in turn, and of equals to the one in the last place, or else the earliest.
 fn without(club: Club, place: Size) -> List<PlayerId> {
   var lineup = copy club.next
-  seats = at_tables(lineup).size
+  seats = at_tables(lineup, club.limit).size
   turn = turns(club)
   if place < seats {
     for rest in seats..lineup.size {
@@ -186,14 +186,13 @@ test "a latecomer has rested least, and someone who comes back keeps their rests
   for _ in 0..5 { club.start_round() }
   late = club.add_player("Late")
   club.set_present(late, true)
-  expect lineups.resting(club.next).has(late)
+  expect lineups.resting(club.next, club.limit).has(late)
 
   club.start_round()
-  twice = lineups.resting(club.rounds[5].lineup).first_where(player => player != late)
-    else panic("two rested")
+  twice = club.rounds[5].resting().first_where(player => player != late) else panic("two rested")
   club.set_present(twice, false)
   club.set_present(twice, true)
-  expect not lineups.resting(club.next).has(twice)
+  expect not lineups.resting(club.next, club.limit).has(twice)
 }
 
 test "a round that's taken back keeps its seats, and follows who has come and gone since" {
@@ -228,8 +227,8 @@ test "those who are still here get their places back, unless the rests move them
     // it was free, a longer wait is enough.
     counts = rest_counts(club)
     turn = turns(club)
-    seats = at_tables(club.next).size
-    had_seat = at_tables(lineup)
+    seats = at_tables(club.next, club.limit).size
+    had_seat = at_tables(lineup, club.limit)
     for place, player in lineup.first_items(club.next.size) {
       now = club.next.find(player) else continue
       if now == place { continue }
@@ -243,9 +242,9 @@ test "those who are still here get their places back, unless the rests move them
     }
 
     if club.next.size < had_seat.size { continue }
-    for seat, player in at_tables(club.next) {
+    for seat, player in at_tables(club.next, club.limit) {
       if had_seat.get(seat) is some(owner) and club.next.has(owner) { continue }
-      expect left_over(club.next).all(resting => turn[resting] <= turn[player])
+      expect left_over(club.next, club.limit).all(resting => turn[resting] <= turn[player])
     }
   }
 }
@@ -255,6 +254,16 @@ test "a round with a score can't be taken back" {
   club.start_round()
   club.set_score(0, 1, [0, 0])
   expect club.take_back_round() fails AlreadyScored {}
+}
+
+test "each round has the tables of its own limit, and everyone else rests" {
+  file = json.encode(club_after(10, 1)).replace(`"next":`, `"limit":1,"next":`)
+  var club = json.decode_saved<Club>(file)
+  expect club.seated() == [8, 9, 2, 3]
+  club.start_round()
+  expect club.rounds.map(round => round.scores.size) == [2, 1]
+  expect rest_counts(club) == [1, 1, 0, 0, 1, 1, 1, 1, 1, 1]
+  expect not club.seated().has(2) and not club.seated().has(3)
 }
 
 test "a club reads back as it was saved" {

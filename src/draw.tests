@@ -4,7 +4,7 @@ fn drawn_rounds(crowd: Size, count: Size, seed: Int) -> List<Round> {
   var rng = random.new(seed), rounds = List<Round>()
   players = List.filled_by(crowd, id => PlayerId(id))
   for _ in 0..count {
-    rounds.push(Round.new(best_lineup(rounds, players, edit rng)))
+    rounds.push(Round.new(best_lineup(rounds, players, none, edit rng)))
   }
 
   rounds
@@ -13,7 +13,7 @@ fn drawn_rounds(crowd: Size, count: Size, seed: Int) -> List<Round> {
 fn total_repeats(rounds: [Round]) -> Repeats {
   var total = Repeats {}
   for index, round in rounds {
-    total = total.plus(History.of(rounds[..index]).repeats_in(round.lineup))
+    total = total.plus(History.of(rounds[..index]).repeats_in(round.lineup, round.limit))
   }
 
   total
@@ -31,8 +31,8 @@ test "a large crowd meets no opponent twice either" {
 test "nobody rests two rounds running, when there are enough others to rest" {
   rounds = drawn_rounds(each(5, 6, 7, 11), 12, 1)
   for index in 1..rounds.size {
-    earlier = lineups.resting(rounds[index - 1].lineup)
-    expect not lineups.resting(rounds[index].lineup).any(player => earlier.has(player))
+    earlier = rounds[index - 1].resting()
+    expect not rounds[index].resting().any(player => earlier.has(player))
   }
 }
 
@@ -48,12 +48,12 @@ test "the longer wait gets the last seat, even at the cost of a repeated partner
     Round.new([10, 11, 12, 13, 3, 4]),
   ]
   var rng = random.new(each(1..6))
-  lineup = best_lineup(rounds, [0, 1, 2, 3, 4], edit rng)
-  expect lineup[4] == 4 and History.of(rounds).repeats_in(lineup).partners == 1
+  lineup = best_lineup(rounds, [0, 1, 2, 3, 4], none, edit rng)
+  expect lineup[4] == 4 and History.of(rounds).repeats_in(lineup, none).partners == 1
 }
 
 test "too few for a table can still be drawn" {
   var rng = random.new(1)
-  expect best_lineup([], [], edit rng).is_empty()
-  expect best_lineup([], [2, 0, 1], edit rng).sorted() == [0, 1, 2]
+  expect best_lineup([], [], none, edit rng).is_empty()
+  expect best_lineup([], [2, 0, 1], none, edit rng).sorted() == [0, 1, 2]
 }

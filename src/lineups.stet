@@ -1,6 +1,6 @@
-// A lineup is a round's players in the order of their places. Each four are a table, at which the
-// first two are partners against the other two, and those who are left over rest. So no table can
-// have three or five, and changing seats is only a matter of reordering.
+// A lineup is a round's players in the order of their places. Each four are a table, up to the
+// limit, at which the first two are partners against the other two, and those who are left over
+// rest. So no table can have three or five, and changing seats is only a matter of reordering.
 
 // A position in the club's list of players. Nobody is ever removed from it.
 pub type PlayerId = Size
@@ -10,27 +10,43 @@ pub type Table = [PlayerId; 4]
 // A table's first pair, or its second.
 pub type Side = Int where 0 <= it <= 1
 
-pub fn table_count(lineup: [PlayerId]) -> Size { lineup.size / 4 }
+// The most tables that a round may have. Where it's none, there's a table for every four.
+pub type Limit = Int where 1 <= it <= 99
+
+// The claims count tables by this, and the code by `table_count`.
+pub spec fn tables_for(crowd: Int, limit: Limit?) -> Int {
+  if limit is some(most) and crowd >= most * 4 { most } else { crowd / 4 }
+}
+
+pub fn table_count(lineup: [PlayerId], limit: Limit?) -> Size {
+  claim result == tables_for(lineup.size, limit)
+
+  if limit is some(most) { min(lineup.size / 4, most) } else { lineup.size / 4 }
+}
 
 // The places below this are seats, and the others are rests.
-pub fn seat_count(lineup: [PlayerId]) -> Size { table_count(lineup) * 4 }
+pub fn seat_count(lineup: [PlayerId], limit: Limit?) -> Size { table_count(lineup, limit) * 4 }
 
 pub fn table_at(lineup: [PlayerId], index: Size) -> Table {
-  require index < table_count(lineup)
+  require index < lineup.size / 4
   claim every seat in 0..4 { result[seat] == lineup[index * 4 + seat] }
 
   first = index * 4
   [lineup[first], lineup[first + 1], lineup[first + 2], lineup[first + 3]]
 }
 
-pub fn seated(lineup: [PlayerId]) -> [PlayerId] { lineup[..seat_count(lineup)] }
+pub fn seated(lineup: [PlayerId], limit: Limit?) -> [PlayerId] {
+  lineup[..seat_count(lineup, limit)]
+}
 
-pub fn resting(lineup: [PlayerId]) -> [PlayerId] {
-  // Everyone is at a table or resting, and there are too few resting for another table.
-  claim lineup[..table_count(lineup) * 4] + result == lineup
-  claim result.size < 4
+pub fn resting(lineup: [PlayerId], limit: Limit?) -> [PlayerId] {
+  // Everyone is at a table or resting. There are never more tables than the limit, and four rest
+  // only if it allows no other.
+  claim lineup[..table_count(lineup, limit) * 4] + result == lineup
+  claim if limit is some(most) { table_count(lineup, limit) <= most }
+  claim result.size < 4 or (limit is some(most) and table_count(lineup, limit) == most)
 
-  lineup[seat_count(lineup)..]
+  lineup[seat_count(lineup, limit)..]
 }
 
 // Puts each player back in the place that they had in `earlier`, if there's still such a place.
@@ -56,5 +72,7 @@ pub spec fn swapped(lineup: [PlayerId], a: Int, b: Int) -> [PlayerId] {
 }
 
 expect table_at([9, 8, 7, 6, 5, 4, 3, 2, 1], 1) == [5, 4, 3, 2]
-expect resting([9, 8, 7, 6, 5, 4]) == [5, 4]
-expect resting([9, 8, 7, 6]).is_empty()
+expect resting([9, 8, 7, 6, 5, 4], none) == [5, 4]
+expect resting([9, 8, 7, 6], none).is_empty()
+expect resting([9, 8, 7, 6, 5, 4, 3, 2, 1], 1) == [5, 4, 3, 2, 1]
+expect resting([9, 8, 7, 6, 5, 4, 3, 2, 1], 3) == [1]

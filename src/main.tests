@@ -203,6 +203,10 @@ test "a file that breaks a rule is refused, and left alone" with scenarios {
     good.replace("[0,1,2,3,4]", "[1,1,2,3,4]"),
     good.replace("[null]", "[]"),
     good.replace("[null]", "[[-1,150]]"),
+    good.replace(next, `"limit":0,` + next),
+    good.replace(next, `"limit":100,` + next),
+    json.encode(club_after(8, 1)).replace("[null,null]", "[null]"),
+    json.encode(club_after(8, 1)).replace("[null,null]", `[null,null],"limit":1`),
   )
   expect bad != good
 

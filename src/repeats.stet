@@ -1,5 +1,5 @@
 // Who has played with and against whom, and how much of that a lineup would repeat.
-import ./lineups { PlayerId, Table, table_at, table_count }
+import ./lineups { Limit, PlayerId, Table, table_at, table_count }
 import ./rounds { Round }
 
 spec fn is_pair(lineup: [PlayerId], first: Int, a: PlayerId, b: PlayerId) -> Bool {
@@ -17,7 +17,7 @@ spec fn are_partners_in(lineup: [PlayerId], tables: Int, a: PlayerId, b: PlayerI
 }
 
 pub spec fn have_partnered(rounds: [Round], a: PlayerId, b: PlayerId) -> Bool {
-  any round in rounds { are_partners_in(round.lineup, round.lineup.size / 4, a, b) }
+  any round in rounds { are_partners_in(round.lineup, round.scores.size, a, b) }
 }
 
 // How many times each two players have met in some way.
@@ -46,24 +46,25 @@ pub fn History.of(rounds: [Round]) -> History {
   claim result.is_of(rounds)
 
   var history = History {}
-  for round in rounds { history.add_lineup(round.lineup) }
+  for round in rounds { history.add_round(round) }
 
   history
 }
 
-fn History.add_lineup(edit self, lineup: [PlayerId]) {
+fn History.add_round(edit self, round: Round) {
   claim every a: PlayerId, b: PlayerId {
     (@times_partnered(a, b) > 0)
-      == ((old self).times_partnered(a, b) > 0 or are_partners_in(lineup, lineup.size / 4, a, b))
+      == ((old self).times_partnered(a, b) > 0
+        or are_partners_in(round.lineup, round.scores.size, a, b))
   }
 
-  for table in 0..table_count(lineup) {
+  for table in 0..round.scores.size {
     invariant every a: PlayerId, b: PlayerId {
       (@times_partnered(a, b) > 0)
-        == ((old self).times_partnered(a, b) > 0 or are_partners_in(lineup, table, a, b))
+        == ((old self).times_partnered(a, b) > 0 or are_partners_in(round.lineup, table, a, b))
     }
 
-    seats = table_at(lineup, table)
+    seats = table_at(round.lineup, table)
     @partners.add(seats[0], seats[1])
     @partners.add(seats[2], seats[3])
     for first in 0..2 {
@@ -118,8 +119,11 @@ pub fn History.repeats_at(self, table: Table) -> Repeats {
   }
 }
 
-pub fn History.repeats_in(self, lineup: [PlayerId]) -> Repeats {
+pub fn History.repeats_in(self, lineup: [PlayerId], limit: Limit?) -> Repeats {
   var total = Repeats {}
-  for table in 0..table_count(lineup) { total = total.plus(@repeats_at(table_at(lineup, table))) }
+  for table in 0..table_count(lineup, limit) {
+    total = total.plus(@repeats_at(table_at(lineup, table)))
+  }
+
   total
 }

@@ -1,36 +1,33 @@
 // Rests go first to those who have rested least, and among equals, seats to the longest waits.
-import ./lineups { PlayerId, seat_count }
+import ./lineups { Limit, PlayerId, seat_count, tables_for }
 import ./rounds { Round }
 
-spec fn is_left_over(lineup: [PlayerId], player: PlayerId) -> Bool {
-  any place in lineup.size - lineup.size % 4..lineup.size { lineup[place] == player }
+spec fn is_left_over(round: Round, player: PlayerId) -> Bool {
+  any place in round.scores.size * 4..round.lineup.size { round.lineup[place] == player }
 }
 
 // Being away for a round isn't a rest.
 pub fn taken(rounds: [Round], player: PlayerId) -> Size {
   // The rules about rests all rely on this count, so it's stated again from the places alone.
-  claim result == rounds.count(round => is_left_over(round.lineup, player))
+  claim result == rounds.count(round => is_left_over(round, player))
 
-  rounds.count(round => lineups.resting(round.lineup).has(player))
+  rounds.count(round => round.resting().has(player))
 }
 
 pub fn has_just_rested(rounds: [Round], player: PlayerId) -> Bool {
-  claim result == (rounds.size > 0 and is_left_over(rounds[rounds.size - 1].lineup, player))
+  claim result == (rounds.size > 0 and is_left_over(rounds[rounds.size - 1], player))
 
-  rounds.last() is some(round) and lineups.resting(round.lineup).has(player)
+  rounds.last() is some(round) and round.resting().has(player)
 }
 
 // How many rounds running the player has rested, up to the last. Playing or being away ends it.
 pub fn wait(rounds: [Round], player: PlayerId) -> Size {
   claim result <= rounds.size
-  claim every index in rounds.size - result..rounds.size {
-    is_left_over(rounds[index].lineup, player)
-  }
+  claim every index in rounds.size - result..rounds.size { is_left_over(rounds[index], player) }
 
-  claim result == rounds.size or not is_left_over(rounds[rounds.size - result - 1].lineup, player)
+  claim result == rounds.size or not is_left_over(rounds[rounds.size - result - 1], player)
 
-  ended = rounds.find_last_where(round => not lineups.resting(round.lineup).has(player))
-    else return rounds.size
+  ended = rounds.find_last_where(round => not round.resting().has(player)) else return rounds.size
   rounds.size - 1 - ended
 }
 
@@ -40,9 +37,9 @@ fn turn_of(rounds: [Round], player: PlayerId) -> (Size, Size) {
 }
 
 // Nobody rests while someone who has rested less has a seat.
-pub fn are_fair(rounds: [Round], lineup: [PlayerId]) -> Bool {
-  every rest in seat_count(lineup)..lineup.size {
-    every seat in 0..seat_count(lineup) {
+pub fn are_fair(rounds: [Round], lineup: [PlayerId], limit: Limit?) -> Bool {
+  every rest in seat_count(lineup, limit)..lineup.size {
+    every seat in 0..seat_count(lineup, limit) {
       taken(rounds, lineup[rest]) <= taken(rounds, lineup[seat])
     }
   }
@@ -50,13 +47,13 @@ pub fn are_fair(rounds: [Round], lineup: [PlayerId]) -> Bool {
 
 // Each of a night's rounds was fair, given the ones before it.
 pub fn were_fair(rounds: [Round]) -> Bool {
-  every index, round in rounds { are_fair(rounds[..index], round.lineup) }
+  every index, round in rounds { are_fair(rounds[..index], round.lineup, round.limit) }
 }
 
 // Nobody rests while someone who has rested as often, and waited less, has a seat.
-pub spec fn longest_waits_sit(rounds: [Round], lineup: [PlayerId]) -> Bool {
-  every rest in seat_count(lineup)..lineup.size {
-    every seat in 0..seat_count(lineup) {
+pub spec fn longest_waits_sit(rounds: [Round], lineup: [PlayerId], limit: Limit?) -> Bool {
+  every rest in seat_count(lineup, limit)..lineup.size {
+    every seat in 0..seat_count(lineup, limit) {
       if taken(rounds, lineup[rest]) == taken(rounds, lineup[seat]) {
         wait(rounds, lineup[rest]) <= wait(rounds, lineup[seat])
       }
@@ -66,9 +63,9 @@ pub spec fn longest_waits_sit(rounds: [Round], lineup: [PlayerId]) -> Bool {
 
 // Whoever rests a second round running has rested less than every seated player who wouldn't be
 // doing so, and so none of those could take the rest instead.
-pub spec fn repeat_only_if_forced(rounds: [Round], lineup: [PlayerId]) -> Bool {
-  every rest in seat_count(lineup)..lineup.size {
-    every seat in 0..seat_count(lineup) {
+pub spec fn repeat_only_if_forced(rounds: [Round], lineup: [PlayerId], limit: Limit?) -> Bool {
+  every rest in seat_count(lineup, limit)..lineup.size {
+    every seat in 0..seat_count(lineup, limit) {
       if has_just_rested(rounds, lineup[rest]) and not has_just_rested(rounds, lineup[seat]) {
         taken(rounds, lineup[rest]) < taken(rounds, lineup[seat])
       }
@@ -77,24 +74,34 @@ pub spec fn repeat_only_if_forced(rounds: [Round], lineup: [PlayerId]) -> Bool {
 }
 
 // Nobody who rested in the last round is given a rest in `after` that they didn't have in `before`.
-pub spec fn adds_no_second_rest(rounds: [Round], before: [PlayerId], after: [PlayerId]) -> Bool {
-  after.size == before.size and every rest in before.size - before.size % 4..before.size {
+pub spec fn adds_no_second_rest(
+  rounds: [Round],
+  before: [PlayerId],
+  after: [PlayerId],
+  limit: Limit?,
+) -> Bool {
+  after.size == before.size and every rest in tables_for(before.size, limit) * 4..before.size {
     after[rest] == before[rest] or not has_just_rested(rounds, after[rest])
   }
 }
 
 // Whether a fair lineup stays fair when the players in these two places trade them.
-pub fn allow_swap(rounds: [Round], lineup: [PlayerId], a: Size, b: Size) -> Bool {
+pub fn allow_swap(rounds: [Round], lineup: [PlayerId], limit: Limit?, a: Size, b: Size) -> Bool {
   require a < lineup.size, b < lineup.size
 
-  (a < seat_count(lineup)) == (b < seat_count(lineup))
+  (a < seat_count(lineup, limit)) == (b < seat_count(lineup, limit))
     or taken(rounds, lineup[a]) == taken(rounds, lineup[b])
 }
 
 // Whoever has another place in `after` has gone from a seat to a rest or from a rest to a seat, and
 // each who lost a seat has rested less than each who got one. So no move could have been spared.
-pub spec fn moved_only_for_turns(rounds: [Round], before: [PlayerId], after: [PlayerId]) -> Bool {
-  seats = before.size - before.size % 4
+pub spec fn moved_only_for_turns(
+  rounds: [Round],
+  before: [PlayerId],
+  after: [PlayerId],
+  limit: Limit?,
+) -> Bool {
+  seats = tables_for(before.size, limit) * 4
   after.size == before.size
     and is_permutation(after, before)
     and (every seat in 0..seats {
@@ -113,8 +120,13 @@ pub spec fn moved_only_for_turns(rounds: [Round], before: [PlayerId], after: [Pl
 }
 
 // No resting player has rested more than the one in this seat, or as often and waited longer.
-pub spec fn is_first_in_turn(rounds: [Round], lineup: [PlayerId], seat: Int) -> Bool {
-  0 <= seat < lineup.size and every rest in seat_count(lineup)..lineup.size {
+pub spec fn is_first_in_turn(
+  rounds: [Round],
+  lineup: [PlayerId],
+  limit: Limit?,
+  seat: Int,
+) -> Bool {
+  0 <= seat < lineup.size and every rest in seat_count(lineup, limit)..lineup.size {
     turn_of(rounds, lineup[rest]) <= turn_of(rounds, lineup[seat])
   }
 }
@@ -124,16 +136,17 @@ pub spec fn is_first_in_turn(rounds: [Round], lineup: [PlayerId], seat: Int) -> 
 pub fn with_free_seats_filled(
   rounds: [Round],
   lineup: [PlayerId],
+  limit: Limit?,
   seated: [PlayerId],
 ) -> List<PlayerId> {
   claim is_permutation(result, lineup)
   claim if lineup.size < seated.size { result == lineup }
   claim if lineup.size >= seated.size {
-    every seat in 0..seat_count(lineup) {
+    every seat in 0..seat_count(lineup, limit) {
       if seated.get(seat) == some(lineup[seat]) {
         result[seat] == lineup[seat]
       } else {
-        is_first_in_turn(rounds, result, seat)
+        is_first_in_turn(rounds, result, limit, seat)
       }
     }
   }
@@ -141,7 +154,7 @@ pub fn with_free_seats_filled(
   var places = copy lineup
   if lineup.size < seated.size { return places }
 
-  seats = seat_count(lineup)
+  seats = seat_count(lineup, limit)
   for seat in 0..seats {
     if seated.get(seat) == some(lineup[seat]) { continue }
     first = seats + (places[seats..].find_max_by(player => turn_of(rounds, player)) else break)
@@ -153,16 +166,16 @@ pub fn with_free_seats_filled(
 
 // Gives the seat of whoever has rested least to the resting player who has rested most, until the
 // rests are in turn. In any other order, someone might get a seat and then have to give it up.
-pub fn make_fair(rounds: [Round], edit lineup: List<PlayerId>) {
-  claim are_fair(rounds, lineup)
+pub fn make_fair(rounds: [Round], edit lineup: List<PlayerId>, limit: Limit?) {
+  claim are_fair(rounds, lineup, limit)
   claim is_permutation(lineup, old lineup)
-  claim moved_only_for_turns(rounds, old lineup, lineup)
-  claim if are_fair(rounds, old lineup) { lineup == old lineup }
+  claim moved_only_for_turns(rounds, old lineup, lineup, limit)
+  claim if are_fair(rounds, old lineup, limit) { lineup == old lineup }
 
-  seats = seat_count(lineup)
+  seats = seat_count(lineup, limit)
   loop {
-    invariant moved_only_for_turns(rounds, old lineup, lineup)
-    invariant if are_fair(rounds, old lineup) { lineup == old lineup }
+    invariant moved_only_for_turns(rounds, old lineup, lineup, limit)
+    invariant if are_fair(rounds, old lineup, limit) { lineup == old lineup }
 
     // Whoever has moved is on the right side already, and so won't move again.
     invariant every moved in 0..seats {

@@ -1,29 +1,38 @@
 // A round that has been started. Its seats are fixed from then on, and only its scores change.
 import json { Json }
-import ./lineups { PlayerId }
+import ./lineups { Limit, PlayerId }
 
 pub type Points = u32
 
 // The points of a table's first pair, and of its second.
 pub type Score = [Points; 2]
 
-pub type Round { pub readonly lineup: List<PlayerId>, pub readonly scores: List<Score?> }
+pub type Round {
+  pub readonly lineup: List<PlayerId>,
+  pub readonly scores: List<Score?>,
+  // The club's limit on tables when the round started.
+  pub readonly limit: Limit? = none,
+}
   // It has a table, and nobody has two places in it.
   claim @lineup.size >= 4
   // allow(slow-guard): the file is the organizer's own, and a round has hundreds at most.
   claim every player in @lineup { @lineup.count(each => each == player) == 1 }
   // Each table has a score, or is waiting for one.
-  claim @scores.size == lineups.table_count(@lineup)
+  claim @scores.size == lineups.table_count(@lineup, @limit)
 
 pub Round is Json
 
-pub fn Round.new(take lineup: List<PlayerId>) -> Round {
+pub fn Round.new(take lineup: List<PlayerId>, limit: Limit? = none) -> Round {
   proved require lineup.size >= 4
   proved require every player in lineup { lineup.count(each => each == player) == 1 }
 
-  scores = List<Score?>.filled(lineups.table_count(lineup), none)
-  Round { lineup, scores }
+  scores = List<Score?>.filled(lineups.table_count(lineup, limit), none)
+  Round { lineup, scores, limit }
 }
+
+pub fn Round.seated(self) -> [PlayerId] { lineups.seated(@lineup, @limit) }
+
+pub fn Round.resting(self) -> [PlayerId] { lineups.resting(@lineup, @limit) }
 
 pub fn Round.set_score(edit self, table: Size, score: Score?) {
   require table < @scores.size
@@ -36,7 +45,7 @@ pub fn Round.scored_count(self) -> Size { @scores.count(score => score is not no
 // The points by which the player in this place won, or if it's negative, lost. It's none for a
 // rest, and for a table that has no score.
 pub fn Round.margin_at(self, place: Size) -> Int? {
-  if place >= lineups.seat_count(@lineup) { return none }
+  if place >= lineups.seat_count(@lineup, @limit) { return none }
   points = try @scores[place / 4]
   side = place % 4 / 2
   Int(points[side]) - points[1 - side]

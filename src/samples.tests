@@ -1,7 +1,7 @@
 // Clubs for the tests to start from.
 import random { Rng }
 import ./club { Club }
-import ./lineups { PlayerId }
+import ./lineups { Limit, PlayerId }
 import ./repeats { Repeats }
 import ./rounds { Round }
 
@@ -45,7 +45,7 @@ pub fn play_busy_round(edit club: Club, edit rng: Rng) {
   mix_seats(edit club, edit rng)
   if club.next.size < 4 { return }
   club.start_round()
-  for table in 0..club.next.size / 4 {
+  for table in 0..club.rounds[club.rounds.size - 1].scores.size {
     if rng.below(4) == 0 { continue }
     club.set_score(club.rounds.size - 1, table, [u32(rng.below(3)), u32(rng.below(3))])
   }
@@ -55,7 +55,7 @@ pub fn play_busy_round(edit club: Club, edit rng: Rng) {
 pub fn rest_counts(club: Club) -> List<Int> {
   var counts = List.filled(club.players.size, 0)
   for round in club.rounds {
-    for player in left_over(round.lineup) { counts[player] += 1 }
+    for player in left_over(round.lineup, round.limit) { counts[player] += 1 }
   }
 
   counts
@@ -67,7 +67,7 @@ pub fn turns(club: Club) -> List<(Int, Int)> {
   var waits = List.filled(club.players.size, 0)
   for round in club.rounds {
     for player, edit wait in waits {
-      wait = if left_over(round.lineup).has(player) { wait + 1 } else { 0 }
+      wait = if left_over(round.lineup, round.limit).has(player) { wait + 1 } else { 0 }
     }
   }
 
@@ -76,15 +76,15 @@ pub fn turns(club: Club) -> List<(Int, Int)> {
 }
 
 // Counts a lineup's repeats from scratch, by looking up where two players sat in each round.
-pub fn plain_repeats(rounds: [Round], lineup: [PlayerId]) -> Repeats {
+pub fn plain_repeats(rounds: [Round], lineup: [PlayerId], limit: Limit?) -> Repeats {
   var total = Repeats {}
-  for i in 0..lineup.size - lineup.size % 4 {
+  for i in 0..at_tables(lineup, limit).size {
     for j in i + 1..i - i % 4 + 4 {
       are_partners = i / 2 == j / 2
       times = rounds.count(round => {
         x = round.lineup.find(lineup[i]) else return false
         y = round.lineup.find(lineup[j]) else return false
-        x / 4 == y / 4 and x / 4 < round.lineup.size / 4 and (x / 2 == y / 2) == are_partners
+        x / 4 == y / 4 and x / 4 < round.scores.size and (x / 2 == y / 2) == are_partners
       })
 
       if are_partners {
@@ -100,6 +100,11 @@ pub fn plain_repeats(rounds: [Round], lineup: [PlayerId]) -> Repeats {
   total
 }
 
-pub fn at_tables(lineup: [PlayerId]) -> [PlayerId] { lineup[..lineup.size - lineup.size % 4] }
+pub fn at_tables(lineup: [PlayerId], limit: Limit?) -> [PlayerId] {
+  whole = lineup[..lineup.size - lineup.size % 4]
+  if limit is some(most) { whole.first_items(most * 4) } else { whole }
+}
 
-pub fn left_over(lineup: [PlayerId]) -> [PlayerId] { lineup.last_items(lineup.size % 4) }
+pub fn left_over(lineup: [PlayerId], limit: Limit?) -> [PlayerId] {
+  lineup[at_tables(lineup, limit).size..]
+}

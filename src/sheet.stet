@@ -2,11 +2,11 @@
 import printf
 import unicode
 import ./club { Club }
-import ./lineups { PlayerId }
+import ./lineups { Limit, PlayerId }
 
 // Each table has blanks for its score.
-fn table_list(club: Club, number: Size, lineup: [PlayerId]) -> Text {
-  rows = List.filled_by(lineups.table_count(lineup), table => {
+fn table_list(club: Club, number: Size, lineup: [PlayerId], limit: Limit?) -> Text {
+  rows = List.filled_by(lineups.table_count(lineup, limit), table => {
     row: List<Text> = [
       "Table {table + 1}",
       club.pair_name(lineup, table, 0),
@@ -19,7 +19,7 @@ fn table_list(club: Club, number: Size, lineup: [PlayerId]) -> Text {
   var text = "Domino night {club.earlier_nights.size + 1}, round {number}\n\n"
   text.add(unicode.format_table(rows, []))
 
-  resting = lineups.resting(lineup)
+  resting = lineups.resting(lineup, limit)
   if not resting.is_empty() {
     text.add("\nResting: {printf.replace_control_chars(club.names(resting))}\n")
   }
@@ -29,10 +29,11 @@ fn table_list(club: Club, number: Size, lineup: [PlayerId]) -> Text {
 
 // It's none if there are too few players for a table.
 pub fn of_next_round(club: Club) -> Text? {
-  if lineups.table_count(club.next) == 0 { return none }
-  table_list(club, club.rounds.size + 1, club.next)
+  if club.table_count() == 0 { return none }
+  table_list(club, club.rounds.size + 1, club.next, club.limit)
 }
 
 pub fn of_started_round(club: Club, index: Size) -> Text {
-  table_list(club, index + 1, club.rounds[index].lineup)
+  round = club.rounds[index]
+  table_list(club, index + 1, round.lineup, round.limit)
 }

@@ -240,16 +240,17 @@ test "s doesn't say that no swap would help when one is held back" {
 // Tries every swap that the club accepts, and counts the repeats afresh. For each that helps, it
 // says whether that swap rests someone twice running.
 fn helpful_swaps(club: Club) -> List<Bool> {
-  before = plain_repeats(club.rounds, club.next)
-  just_rested = club.rounds.last_items(1).flat_map(round => left_over(round.lineup))
+  before = plain_repeats(club.rounds, club.next, club.limit)
+  just_rested = club.rounds.last_items(1).flat_map(round => left_over(round.lineup, round.limit))
   var found = List<Bool>()
   for a in 0..club.next.size {
     for b in 0..a {
       var tried = copy club
       tried.swap_places(a, b) catch _ { continue }
-      after = plain_repeats(club.rounds, tried.next)
+      after = plain_repeats(club.rounds, tried.next, tried.limit)
       if after >= before or after.partner_games > before.partner_games { continue }
-      newly_resting = left_over(tried.next).filter(player => at_tables(club.next).has(player))
+      newly_resting = left_over(tried.next, tried.limit)
+        .filter(player => at_tables(club.next, club.limit).has(player))
       found.push(newly_resting.any(player => just_rested.has(player)))
     }
   }
@@ -274,7 +275,8 @@ test "whatever the seats screen says about swaps that would help is true" (
     for key in ["2", "s"] {
       screen = desk.press(key)
       helpful = helpful_swaps(desk.app.club)
-      has_repeats = plain_repeats(club.rounds, desk.app.club.next) != Repeats {}
+      has_repeats = plain_repeats(club.rounds, desk.app.club.next, desk.app.club.limit)
+        != Repeats {}
       is_suggesting = helpful.has(false)
       expect screen.contains("a Swap") == is_suggesting
       expect screen.contains(no_swap_helps) == (has_repeats and helpful.is_empty())
@@ -345,10 +347,10 @@ test "the seats are drawn when a round starts, and again on request" {
 // Whoever rests again could only hand the rest to someone who has rested more, or has just rested.
 fn expect_second_rests_are_forced(club: Club) {
   last = club.rounds.last() else return
-  just_rested = left_over(last.lineup)
+  just_rested = left_over(last.lineup, last.limit)
   counts = rest_counts(club)
-  for again in left_over(club.next).filter(player => just_rested.has(player)) {
-    for seated in at_tables(club.next) {
+  for again in left_over(club.next, club.limit).filter(player => just_rested.has(player)) {
+    for seated in at_tables(club.next, club.limit) {
       expect just_rested.has(seated) or counts[seated] > counts[again]
     }
   }
@@ -373,8 +375,8 @@ test "a draw rests someone two rounds running only if it must, as people come an
 
 fn expect_seats_in_turn(club: Club) {
   turn = turns(club)
-  expect left_over(club.next).all(resting => {
-    at_tables(club.next).all(seated => turn[resting] <= turn[seated])
+  expect left_over(club.next, club.limit).all(resting => {
+    at_tables(club.next, club.limit).all(seated => turn[resting] <= turn[seated])
   })
 }
 
@@ -412,9 +414,10 @@ test "a latecomer rests until level, and then isn't drawn to rest again" {
 
   var desk = Desk(club)
   for _ in 0..2 { desk.press("2g") }
-  expect desk.app.club.rounds.last_items(2).all(round => left_over(round.lineup).has(late))
+  expect desk.app.club.rounds.last_items(2)
+    .all(round => left_over(round.lineup, round.limit).has(late))
   for _ in 0..10 {
-    expect not left_over(desk.app.club.next).has(late)
+    expect not left_over(desk.app.club.next, desk.app.club.limit).has(late)
     desk.press("2d")
   }
 }
@@ -433,7 +436,7 @@ data Tally { name: Text, won: Int = 0, tied: Int = 0, lost: Int = 0, margin: Int
 fn Tally.of(club: Club, player: Size, rounds: [Round]) -> Tally {
   var tally = Tally { name: club.name(player) }
   for round in rounds {
-    place = at_tables(round.lineup).find(player) else continue
+    place = at_tables(round.lineup, round.limit).find(player) else continue
     [first, second] = round.scores[place / 4] else continue
     margin = if place % 4 < 2 { Int(first) - second } else { Int(second) - first }
     tally.margin += margin
@@ -678,21 +681,23 @@ fn expect_rules_hold(club: Club) {
 
   var rested = List.filled(club.players.size, 0)
   for round in club.rounds {
-    for player in round.lineup.last_items(round.lineup.size % 4) { rested[player] += 1 }
+    for player in left_over(round.lineup, round.limit) { rested[player] += 1 }
   }
 
-  for resting in club.next.last_items(club.next.size % 4) {
-    for seated in club.next.first_items(club.next.size - club.next.size % 4) {
-      expect rested[resting] <= rested[seated]
-    }
+  for resting in left_over(club.next, club.limit) {
+    for seated in at_tables(club.next, club.limit) { expect rested[resting] <= rested[seated] }
   }
 }
 
 // Counts the next round's pairs who have been partners tonight.
 fn repeated_pairs(club: Club) -> Int {
-  earlier =
-    club.rounds.flat_map(round => at_tables(round.lineup).chunks(2).map(pair => pair.sorted()))
-  at_tables(club.next).chunks(2).map(pair => pair.sorted()).count(pair => earlier.has(pair))
+  earlier = club.rounds.flat_map(
+    round => at_tables(round.lineup, round.limit).chunks(2).map(pair => pair.sorted())
+  )
+  at_tables(club.next, club.limit)
+    .chunks(2)
+    .map(pair => pair.sorted())
+    .count(pair => earlier.has(pair))
 }
 
 test "no key on the seats screen changes a played round, and no suggestion adds a repeat" (

@@ -3,7 +3,7 @@ import extra/term_ui as ui
 import extra/tui { Style }
 import ../app { App }
 import ../club { Club }
-import ../lineups { PlayerId }
+import ../lineups { Limit, PlayerId }
 import ../repeats { History }
 import ../short_names
 import ./styles
@@ -12,13 +12,13 @@ const name_width = 14
 const round_width = 11
 
 // The column after the last round is the next one.
-type Column { title: Text, lineup: List<PlayerId>, index: Size, earlier: History }
+type Column { title: Text, lineup: List<PlayerId>, limit: Limit?, index: Size, earlier: History }
 
 fn Column.new(club: Club, index: Size) -> Column {
   earlier = History.of(club.rounds[..index])
   round = club.rounds.get(index)
-    else return Column { title: "Next", lineup: club.next, index, earlier }
-  Column { title: "Round {index + 1}", lineup: round.lineup, index, earlier }
+    else return Column { title: "Next", lineup: club.next, limit: club.limit, index, earlier }
+  Column { title: "Round {index + 1}", lineup: round.lineup, limit: round.limit, index, earlier }
 }
 
 pub fn show(edit app: App) {
@@ -58,7 +58,7 @@ fn grid(edit app: App, room: Size) {
 
 fn cell(club: Club, column: Column, player: PlayerId) -> (Text, Style) {
   place = column.lineup.find(player) else return ("  ·", styles.muted)
-  if place >= lineups.seat_count(column.lineup) { return ("  (rest)", styles.muted) }
+  if place >= lineups.seat_count(column.lineup, column.limit) { return ("  (rest)", styles.muted) }
 
   margin = if column.index < club.rounds.size {
     club.rounds[column.index].margin_at(place)

@@ -19,7 +19,7 @@ pub fn show(edit app: App) {
   ui.panel(title, height: :fill, padding: (1, 0), () => {
     app.table =
       ui.list("tables", round.scores.size, app.table, table => game_row(app, round, table))
-    resting = lineups.resting(round.lineup)
+    resting = round.resting()
     if not resting.is_empty() { ui.text("Rested: {app.club.names(resting)}") }
   })
 

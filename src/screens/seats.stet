@@ -12,7 +12,7 @@ import ./styles
 const suggestion_keys: [Char; 3] = ['a', 'b', 'c']
 
 pub fn show(edit app: App) {
-  suggestions = swaps.suggest(app.club.rounds, app.club.next, suggestion_keys.size)
+  suggestions = swaps.suggest(app.club.rounds, app.club.next, app.club.limit, suggestion_keys.size)
   ui.panel("Next: round {app.club.rounds.size + 1}", height: :fill, padding: (1, 0), () => {
     if app.club.next.is_empty() {
       return ui.text("Nobody is here. Press 1 to mark the players.")
@@ -22,7 +22,7 @@ pub fn show(edit app: App) {
     lineup_rows(app, history)
     ui.label(describe_place(app, history), style: styles.muted)
     ui.separator()
-    repeats = history.repeats_in(app.club.next)
+    repeats = history.repeats_in(app.club.next, app.club.limit)
     totals(repeats)
     ui.column(height: :fixed(suggestion_keys.size), () => {
       for rank, swap in suggestions {
@@ -66,11 +66,7 @@ fn lineup_rows(app: App, history: History) {
     page_size = max(if row_count <= height { height } else { height - 1 }, 1)
     page = app.place / 4 / page_size
     for row in page * page_size..min((page + 1) * page_size, row_count) {
-      if row < lineups.table_count(app.club.next) {
-        table_row(app, history, row)
-      } else {
-        rest_row(app, row)
-      }
+      if row < app.club.table_count() { table_row(app, history, row) } else { rest_row(app, row) }
     }
 
     if row_count > page_size {
@@ -85,7 +81,7 @@ fn too_small_warning() {
 }
 
 fn row_title(app: App, row: Size) -> Text {
-  if row < lineups.table_count(app.club.next) { "Table {row + 1}" } else { "Resting" }
+  if row < app.club.table_count() { "Table {row + 1}" } else { "Resting" }
 }
 
 fn table_row(app: App, history: History, table: Size) {
@@ -113,7 +109,7 @@ fn rest_row(app: App, row: Size) {
     ui.label(row_title(app, row), width: :fixed(9))
     for column in 0..4 {
       if column > 0 { joiner("", styles.plain) }
-      place_cell(app, lineups.seat_count(app.club.next) + column, styles.plain)
+      place_cell(app, row * 4 + column, styles.plain)
     }
   })
 }
@@ -135,7 +131,7 @@ fn describe_place(app: App, history: History) -> Text {
   var text = "{app.club.name(player)}: {rested}"
   wait = rests.wait(app.club.rounds, player)
   if wait >= 2 { text.add(", waiting {wait} rounds") }
-  if app.place >= lineups.seat_count(app.club.next) { return text }
+  if app.place >= app.club.seated().size { return text }
 
   for seat, other in lineups.table_at(app.club.next, app.place / 4) {
     is_partner = seat / 2 == app.place % 4 / 2
@@ -167,7 +163,7 @@ fn totals(repeats: Repeats) {
 }
 
 fn why_no_suggestion(app: App) -> Str {
-  if swaps.is_any_held_back(app.club.rounds, app.club.next) {
+  if swaps.is_any_held_back(app.club.rounds, app.club.next, app.club.limit) {
     "Only a swap that rests someone twice running would help."
   } else {
     "No single swap would help."
