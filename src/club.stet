@@ -61,6 +61,7 @@ pub type Club {
   // Adding a player, renaming one or entering a score moves nobody.
   claim every method except [
     set_present,
+    set_limit,
     swap_places,
     improve_seats,
     draw_seats,
@@ -69,6 +70,8 @@ pub type Club {
     start_night,
   ] { @next == old @next }
   claim every method except [start_night] { @earlier_nights == old @earlier_nights }
+  // The limit lasts until it's changed, even into a new night.
+  claim every method except [set_limit] { @limit == old @limit }
 
 pub Club is Json { is_saved = true }
 
@@ -250,6 +253,26 @@ pub fn Club.set_present(edit self, player: PlayerId, is_present: Bool) {
   rests.make_fair(@rounds, edit @next, @limit)
 }
 
+// Closes the last tables, or opens more after them, and moves as few players as it can.
+pub fn Club.set_limit(edit self, limit: Limit?) {
+  claim @limit == limit
+
+  // If no table opens, a player moves only to keep the rests in turn, and so nobody does unless one
+  // closes. If any opens, the old tables stay as they were, and its seats go to the first in turn.
+  spec before = lineups.seat_count(old @next, old @limit)
+  spec after = lineups.seat_count(old @next, limit)
+  claim if after < before { rests.moved_only_for_turns(@rounds, old @next, @next, limit) }
+  claim if after == before { @next == old @next }
+  claim if after > before {
+    (every seat in 0..before { @next[seat] == (old @next)[seat] })
+      and every seat in before..after { rests.is_first_in_turn(@rounds, @next, limit, seat) }
+  }
+
+  @next = rests.with_free_seats_filled(@rounds, @next, limit, @seated())
+  @limit = limit
+  rests.make_fair(@rounds, edit @next, @limit)
+}
+
 pub data RestOutOfTurn {}
 
 pub fn Club.swap_places(edit self, a: Size, b: Size) {
@@ -320,7 +343,7 @@ pub fn Club.set_score(edit self, round: Size, table: Size, score: Score?) {
 pub data AlreadyScored {}
 
 // Makes the last round the next one again, if it was started by mistake. Those who are still here
-// get their places back, as far as the rests allow.
+// get their places back, as far as the rests and the limit allow.
 pub fn Club.take_back_round(edit self) {
   require @rounds.size > 0
 
@@ -330,8 +353,10 @@ pub fn Club.take_back_round(edit self) {
   claim @rounds == if succeeds { (old @rounds)[..old @rounds.size - 1] } else { old @rounds }
   claim if fails { @next == old @next }
 
-  // If the same players are here, the round comes back just as it was.
-  claim if succeeds and is_permutation(old @next, last.lineup) { @next == last.lineup }
+  // If the same players are here, and have as many tables, the round comes back just as it was.
+  claim if succeeds and is_permutation(old @next, last.lineup) {
+    if @table_count() == last.scores.size { @next == last.lineup }
+  }
 
   // Otherwise they get their places back, the free seats are filled in turn, and anyone else moves
   // only to keep the rests in turn.
@@ -348,7 +373,10 @@ pub fn Club.take_back_round(edit self) {
 
   // The round was fair when it started, so its own seats need no change.
   prove rests.are_fair(@rounds, round.lineup, round.limit)
-  prove if is_permutation(old @next, round.lineup) { @next == round.lineup }
+  prove if is_permutation(old @next, round.lineup) {
+    if lineups.table_count(@next, @limit) == round.scores.size { @next == round.lineup }
+  }
+
   rests.make_fair(@rounds, edit @next, @limit)
 }
 

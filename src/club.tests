@@ -1,5 +1,6 @@
 import ./samples {
-  Crowd, at_tables, club_after, club_of, left_over, mix_seats, play_busy_round, rest_counts, turns,
+  Crowd, at_tables, club_after, club_of, left_over, mix_seats, play_busy_round, random_limit,
+  rest_counts, turns,
 }
 
 test "a name is tidied, and can't be blank, unprintable or someone else's" {
@@ -157,6 +158,44 @@ test "as few as possible move when someone comes or goes, or a round starts" (
   }
 }
 
+test "a new limit closes or opens the last tables, and moves as few as it can" (
+  crowd: Crowd,
+  seed: u32,
+) {
+  var club = club_of(crowd), rng = random.new(seed)
+  for _ in 0..12 {
+    play_busy_round(edit club, edit rng)
+    mix_seats(edit club, edit rng)
+    before = copy club
+    club.set_limit(random_limit(edit rng))
+    expect club.rounds == before.rounds and club.next.sorted() == before.next.sorted()
+
+    had_seat = at_tables(before.next, before.limit)
+    seated = at_tables(club.next, club.limit)
+    expect club.seated() == seated
+    if seated.size <= had_seat.size {
+      expect moves_between(before.next, club.next) == fewest_moves(club, before.next)
+    } else {
+      expect seated[..had_seat.size] == had_seat
+    }
+
+    // Whoever has gained a seat, or kept one from a table that closed, was first in turn for it.
+    turn = turns(club)
+    for seat, player in seated {
+      if had_seat.get(seat) == player { continue }
+      expect left_over(club.next, club.limit).all(resting => turn[resting] <= turn[player])
+    }
+  }
+}
+
+test "someone who arrives completes a table only if the limit allows another" {
+  (limit, tables) = each((2, 2), (3, 3))
+  var club = club_of(11)
+  club.set_limit(limit)
+  club.set_present(club.add_player("Late"), true)
+  expect club.next == club_of(12).next and club.table_count() == tables
+}
+
 test "a round needs four players" {
   var club = club_of(each(0..4))
   expect club.start_round() fails TooFewPlayers {}
@@ -219,16 +258,19 @@ test "those who are still here get their places back, unless the rests move them
     club.start_round() catch _ { continue }
     mix_seats(edit club, edit rng)
     for _ in 0..rng.below(3) { club.set_present(rng.below(crowd), rng.below(2) == 0) }
+    had_seat = copy at_tables(lineup, club.limit)
+    if rng.below(3) == 0 { club.set_limit(random_limit(edit rng)) }
     club.take_back_round()
 
-    if club.next.sorted() == lineup.sorted() { expect club.next == lineup }
+    seats = at_tables(club.next, club.limit).size
+    if club.next.sorted() == lineup.sorted() and seats == had_seat.size {
+      expect club.next == lineup
+    }
 
     // Anyone who is elsewhere has lost or gained a seat, which went to one who has rested more. If
     // it was free, a longer wait is enough.
     counts = rest_counts(club)
     turn = turns(club)
-    seats = at_tables(club.next, club.limit).size
-    had_seat = at_tables(lineup, club.limit)
     for place, player in lineup.first_items(club.next.size) {
       now = club.next.find(player) else continue
       if now == place { continue }
@@ -257,8 +299,8 @@ test "a round with a score can't be taken back" {
 }
 
 test "each round has the tables of its own limit, and everyone else rests" {
-  file = json.encode(club_after(10, 1)).replace(`"next":`, `"limit":1,"next":`)
-  var club = json.decode_saved<Club>(file)
+  var club = club_after(10, 1)
+  club.set_limit(1)
   expect club.seated() == [8, 9, 2, 3]
   club.start_round()
   expect club.rounds.map(round => round.scores.size) == [2, 1]

@@ -155,10 +155,14 @@ pub fn with_free_seats_filled(
   if lineup.size < seated.size { return places }
 
   seats = seat_count(lineup, limit)
-  for seat in 0..seats {
-    if seated.get(seat) == some(lineup[seat]) { continue }
+  free = List.filled_by(seats, seat => seat).filter(seat => seated.get(seat) != some(lineup[seat]))
+
+  // Taking the last in turn first means that nobody is moved out of one seat and into another.
+  loop {
+    last = free.min_by(seat => turn_of(rounds, places[seat])) else break
     first = seats + (places[seats..].find_max_by(player => turn_of(rounds, player)) else break)
-    if turn_of(rounds, places[first]) > turn_of(rounds, places[seat]) { places.swap(seat, first) }
+    if turn_of(rounds, places[first]) <= turn_of(rounds, places[last]) { break }
+    places.swap(last, first)
   }
 
   places

@@ -35,9 +35,13 @@ pub fn mix_seats(edit club: Club, edit rng: Rng) {
   }
 }
 
-// Plays a round after some have come and gone. Those with the lowest ids are away least, so the
-// counts of rests drift apart.
+// None, or a limit of up to three tables.
+pub fn random_limit(edit rng: Rng) -> Limit? { Limit.of(rng.below(4)) }
+
+// Plays a round after some have come and gone, and now and then with another limit. Those with the
+// lowest ids are away least, so the counts of rests drift apart.
 pub fn play_busy_round(edit club: Club, edit rng: Rng) {
+  if rng.below(4) == 0 { club.set_limit(random_limit(edit rng)) }
   for player in 0..club.players.size {
     club.set_present(player, rng.below(club.players.size + 3) >= player)
   }
