@@ -1,7 +1,7 @@
 // The state of the interface, and what the organizer can do through it.
 import random { Rng }
 import ./club { Club }
-import ./lineups { PlayerId, Side }
+import ./lineups { Limit, PlayerId, Side }
 import ./rounds { Points, Score }
 import ./sheet
 import ./swaps { Suggestion }
@@ -17,7 +17,7 @@ pub table Screen | key: Char | title: Str {
 }
 
 // The question that's being asked over the screen.
-pub type Dialog = closed | add_player | rename(PlayerId) | score | new_night
+pub type Dialog = closed | add_player | rename(PlayerId) | limit | score | new_night
 
 // A line about the last action, which stays until the next key.
 pub data Notice { text: Text, is_problem: Bool }
@@ -47,6 +47,7 @@ pub data App {
   // The cursor's place in the next round, and the place that has been picked to swap with it.
   place: Size = 0,
   picked: Size? = none,
+  typed_limit: Text = "",
   // The game that's selected among the scores, and what has been typed for each of its pairs.
   shown_round: Size = 0,
   table: Size = 0,
@@ -204,6 +205,31 @@ pub fn App.draw_seats(edit self) {
   @picked = none
   @club.draw_seats(edit @rng)
   @commit("Drew new seats.")
+}
+
+pub fn App.ask_for_limit(edit self) {
+  @typed_limit.clear()
+  @dialog = :limit
+}
+
+// An empty answer removes the limit.
+pub fn App.enter_limit(edit self) {
+  typed = @typed_limit.trim()
+  if typed.is_empty() { return @set_limit(none, "Removed the limit on tables.") }
+
+  if typed.parse_digits(10) is some(number) and Limit.of(number) is some(limit) {
+    @set_limit(limit, "Set the limit to {limit.with_noun("table", "tables")}.")
+  } else {
+    @refuse("Type a whole number from 1 to 99.")
+    @typed_limit.clear()
+  }
+}
+
+fn App.set_limit(edit self, limit: Limit?, description: Str) {
+  @club.set_limit(limit)
+  @picked = none
+  @dialog = :closed
+  @commit(description)
 }
 
 pub fn App.print_next_round(edit self) {

@@ -93,6 +93,79 @@ test "a stop during a slow save loses no score that has been on the screen" with
   })
 }
 
+const ten_players = "aAna\rBeto\rCaridad\rDani\rElena\rFela\rGoyo\rHilda\rIván\rJuana\r\r"
+
+fn quit(app: HostProcess) {
+  app.type_text("q")
+  expect app.wait_for_exit(1s) == 0
+}
+
+test "the limit is saved, and lasts into later nights" with scenarios {
+  scenarios.run(main, autostart: false, () => {
+    app = open()
+    press(app, "{ten_players}2t1\r", "up to 1 table")
+    printed = run_command("club --print").stdout
+    expect printed.contains("Table 1  Ana & Beto") and not printed.contains("Table 2")
+    expect printed.ends_with("Resting: Elena, Fela, Goyo, Hilda, Iván, Juana\n")
+
+    press(app, "t2\r1aKiko\rLázaro\r\r2g1ny", "Night 2: 0 of 12 here")
+    quit(app)
+    press(open(), "2", "up to 2 tables")
+  })
+}
+
+// The scores screen, the standings and the list for the last round that was started.
+fn started_round_in(app: HostProcess) -> (Text, Text, Text?) {
+  press(app, "4", "Tonight's standings")
+  standings = screen(app)
+  press(app, "3", "2 of 2 scored")
+  scores = screen(app)
+  remove_file("club/tables.txt")
+  press(app, "p", "club/tables.txt")
+  (scores, standings, read_file("club/tables.txt"))
+}
+
+test "a round that started before a lower limit is the same when the club is reopened"
+    with scenarios {
+  scenarios.run(main, autostart: false, () => {
+    app = open()
+    press(app, "{ten_players}2pg\r150\r87\r\r60\r150\r", "2 of 2 scored")
+    before = started_round_in(app)
+    press(app, "2t1\r", "up to 1 table")
+    quit(app)
+    expect started_round_in(open()) == before
+  })
+}
+
+test "a club that was saved before there were limits opens as it was, with none" with scenarios {
+  players = "Ana Beto Caridad Dani Elena Fela Goyo Hilda Iván Juana".words()
+    .map(name => `{"name":"` + name + `","is_present":true}`)
+  file = `{"players":[`
+    + players.join(",")
+    + `],`
+    + `"earlier_nights":[{"rounds":[{"lineup":[0,1,2,3,4,5,6,7,8,9],"scores":[[150,0],null]}]}],`
+    + `"rounds":[{"lineup":[0,1,2,3,4,5,6,7,8,9],"scores":[[150,87],[60,150]]}],`
+    + `"next":[8,0,9,4,1,6,2,5,3,7]}`
+  scenarios.run(main, autostart: false, () => {
+    write_file("club/club.json", file)
+    expect run_command("club --print").stdout.ends_with("""
+      Table 1  Iván & Ana   ____ - ____  Juana & Elena
+      Table 2  Beto & Goyo  ____ - ____  Caridad & Fela
+
+      Resting: Dani, Hilda
+
+      """)
+
+    app = open()
+    press(app, "2", "Next: round 2")
+    expect screen(app).contains("Table 2") and not screen(app).contains("up to")
+    (scores, standings, _) = started_round_in(app)
+    expect scores.contains("150 - 87") and scores.contains("60 - 150")
+    expect standings.contains("+90.0") and standings.contains("+63.0")
+    press(app, "4t", "+106.5")
+  })
+}
+
 test "a second copy can't open the same club" with scenarios {
   scenarios.run(main, autostart: false, () => {
     first = open()

@@ -42,6 +42,7 @@ pub fn show(edit app: App) {
     :add_player => players.add_dialog(edit app)
     :rename(player) => players.rename_dialog(edit app, player)
     :new_night => players.new_night_dialog(edit app)
+    :limit => seats.limit_dialog(edit app)
     :score => scores.score_dialog(edit app)
   }
 }

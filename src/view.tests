@@ -117,6 +117,7 @@ test "the seats screen shows either the cursor's row or that the window is too s
 ) {
   var club = club_of(here), rng = random.new(seed)
   if here >= 4 and rng.below(2) == 0 { club.start_round() }
+  club.set_limit(samples.random_limit(edit rng))
 
   // Warnings and notices take rows too.
   var desk = Desk(club)
@@ -129,12 +130,179 @@ test "the seats screen shows either the cursor's row or that the window is too s
     desk.session.resize((columns, rows))
     screen = desk.press(keys[rng.below(keys.size)])
     row = desk.app.place / 4
-    title = if row < here / 4 { "Table {row + 1}" } else { "Resting" }
+    title = if row * 4 < desk.seated().size { "Table {row + 1}" } else { "Resting" }
     shows_row = screen.contains("│ {title} ") or screen.contains("│ {title}…")
     says_so = too_small.words().all(word => screen.contains(word))
     expect shows_row != says_so
     if says_so and columns >= too_small.size { expect screen.contains(too_small) }
   }
+}
+
+// Ana and Beto face Caridad and Dani, Elena and Fela face Goyo and Hilda, and Iván and Juana rest.
+fn desk_of_ten() -> Desk {
+  var desk = Desk(Club.new())
+  desk.press("aAna\rBeto\rCaridad\rDani\rElena\rFela\rGoyo\rHilda\rIván\rJuana\r\r2")
+  desk
+}
+
+fn Desk.seated(self) -> List<Text> {
+  at_tables(@app.club.next, @app.club.limit).map(player => Text(@app.club.name(player)))
+}
+
+fn Desk.resting(self) -> List<Text> {
+  left_over(@app.club.next, @app.club.limit).map(player => Text(@app.club.name(player))).sorted()
+}
+
+// The keys that take the cursor from wherever it is to this player, on the seats screen.
+fn Desk.way_to(self, name: Str) -> Text {
+  place = @app.club.next.find_where(player => @app.club.name(player) == name) else panic("away")
+  "{left.repeat(@app.place)}{right.repeat(place)}"
+}
+
+fn Desk.swap(edit self, a: Str, b: Str) -> ignorable Text {
+  @press("{@way_to(a)} ")
+  @press("{@way_to(b)} ")
+}
+
+// Swaps by hand until these players have the first seats. A swap is refused while its seat holds
+// someone who has rested more, who has moved on by the second pass.
+fn Desk.seat(edit self, names: Str) {
+  for _ in 0..2 {
+    for seat, name in names.words().list() { @swap(name, @seated()[seat]) }
+  }
+
+  expect @seated().join(" ").starts_with(names)
+}
+
+test "a limit closes the last table, and u brings it back" {
+  var desk = desk_of_ten()
+  before = copy desk.app.club
+  screen = desk.press("t1\r")
+  expect screen.contains("(up to 1 table)") and not screen.contains("Table 2")
+  expect screen.contains("Table 1 Ana & Beto vs Caridad & Dani")
+  expect screen.contains("Resting Elena Fela Goyo Hilda │\n│ Resting Iván Juana │")
+
+  expect not desk.press("u").contains("up to") and desk.app.club == before
+  expect desk.press("t5\r").contains("(up to 5 tables)") and desk.app.club.next == before.next
+}
+
+test "a limit that isn't a whole number from 1 to 99 is refused, and Esc changes nothing" {
+  var desk = desk_of_ten()
+  desk.press("t1\r")
+  before = copy desk.app
+  typed = each("0", "100", "two", "-1", "1.5", "1 2", "99999999999999999999999")
+  expect desk.press("t{typed}\r").contains("Type a whole number from 1 to 99.")
+  expect desk.app.club == before.club
+
+  expect not desk.press("2{escape}").contains("How many tables")
+  expect desk.app.club == before.club and desk.app.versions == before.versions
+}
+
+test "the limit can be set with nobody here, and an empty answer removes it" {
+  var desk = Desk(Club.new())
+  expect desk.press("2t 99 \r").contains("(up to 99 tables)")
+  expect not desk.press("t\r").contains("up to") and desk.app.club == Club.new()
+  expect desk.press("u").contains("(up to 99 tables)")
+}
+
+test "a new limit puts a picked player back" {
+  var desk = desk_of_ten()
+  expect desk.press(" t{escape}").contains("»Ana")
+  expect not desk.press("t1\r").contains("»")
+}
+
+test "18 players at three tables each sit four times in six rounds" (seed: u32) {
+  var desk = Desk(club_of(18))
+  desk.app.rng = random.new(seed)
+  desk.press("2t3\r2g2g2g")
+  expect rest_counts(desk.app.club) == List.filled(18, 1)
+  desk.press("2g2g2g")
+  expect rest_counts(desk.app.club) == List.filled(18, 2)
+
+  rounds = desk.app.club.rounds
+  expect rounds.size == 6
+  expect rounds.all(round => round.scores.size == 3 and round.resting().size == 6)
+  for index in 1..6 {
+    expect not rounds[index].resting().any(player => rounds[index - 1].resting().has(player))
+  }
+}
+
+// Ana and Beto have one rest each, and the others two. Caridad and Dani have waited longest.
+fn desk_after_three_short_rounds() -> Desk {
+  var desk = desk_of_ten()
+  desk.press("t1\r")
+  for names in ["Ana Beto Caridad Dani", "Elena Fela Goyo Hilda", "Iván Juana Ana Beto"] {
+    desk.seat(names)
+    desk.press("g2")
+  }
+
+  desk
+}
+
+test "every draw seats the longest waits, and any two with equal rests can swap by hand" {
+  var desk = desk_after_three_short_rounds()
+  expect rest_counts(desk.app.club) == [1, 1, 2, 2, 2, 2, 2, 2, 2, 2]
+  for _ in 0..20 {
+    seated = desk.seated().sorted()
+    expect seated.size == 4 and seated[..2].join(" ") == "Caridad Dani"
+    expect seated[2..].all(name => "Elena Fela Goyo Hilda".contains(name))
+    desk.press("d")
+  }
+
+  expect desk.press(desk.way_to("Caridad")).contains("Caridad: 2 rests, waiting 2 rounds")
+  expect desk.swap("Caridad", "Ana").contains("Caridad has rested more than Ana")
+  expect desk.swap("Caridad", "Iván").contains("Swapped Caridad and Iván.")
+}
+
+test "a seat that comes free goes to the most rests, and then to the longest wait" {
+  var desk = desk_after_three_short_rounds()
+  desk.seat("Caridad Elena Dani Fela")
+  desk.press("1\x1b[H{down}{down} 2")
+  expect desk.seated().join(" ") is "Goyo Elena Dani Fela" | "Hilda Elena Dani Fela"
+
+  desk.press("ut2\r")
+  expect desk.seated()[..4].join(" ") == "Caridad Elena Dani Fela"
+  expect desk.seated()[4..].sorted().join(" ") == "Goyo Hilda Iván Juana"
+  expect desk.resting().join(" ") == "Ana Beto"
+  expect desk.app.club.rounds.map(round => round.scores.size) == [1, 1, 1]
+  expect desk.press("5").contains("Goyo (rest) Hilda (rest) ×Hilda")
+}
+
+test "a lower limit keeps the rests in turn, and leaves a started round as it was" {
+  var desk = desk_of_ten()
+  desk.press("g\r150\r87\r\r60\r150\r2")
+  desk.seat("Ana Elena Beto Fela Iván Caridad Juana Goyo")
+  (scores, standings) = (desk.press("3"), desk.press("4"))
+  desk.press("3p")
+  sheet = desk.app.sheet_to_print.take()
+
+  desk.press("2t1\r")
+  seated = desk.seated()
+  expect seated.has("Iván") and seated.has("Juana") and desk.resting().size == 6
+  before = ["Ana", "Elena", "Beto", "Fela"]
+  expect [0, 1, 2, 3].count(seat => seated[seat] == before[seat]) == 2
+
+  expect desk.press("3") == scores and desk.press("4") == standings
+  desk.press("3p")
+  expect sheet is not none and desk.app.sheet_to_print == sheet
+  expect desk.press("5").contains("Goyo W Hilda (rest)")
+}
+
+test "a round that's taken back is fitted to the limit now in force" {
+  var desk = desk_of_ten()
+  desk.press("g2t1\r3b")
+  expect desk.seated().join(" ") == "Ana Beto Caridad Dani" and desk.resting().size == 6
+
+  desk.press("g2t\r3b")
+  expect desk.seated().join(" ").starts_with("Ana Beto Caridad Dani")
+  expect desk.seated().size == 8 and desk.resting().size == 2
+}
+
+test "those who arrive rest if the limit allows no other table" {
+  var desk = desk_of_ten()
+  before = desk.seated()
+  desk.press("t2\r1aKiko\rLázaro\r\r")
+  expect desk.seated() == before and desk.resting().join(" ") == "Iván Juana Kiko Lázaro"
 }
 
 test "starting a round passes the rest on, and it can't be handed back" {
@@ -671,6 +839,7 @@ test "after undoing a score, Enter types that game's, and any other undo stays o
 const some_keys = "12345 \rabcdgnrstuxy".char_list().map(key => "{key}")
   + ["\x1b[A", down, left, right, escape]
   + ["1 ", "2g", "3\r150\r87\r", "2 {down} ", "1aZoe\r\r", "1ny"]
+  + ["2t1\r", "2t2\r", "2t\r", "3b"]
 
 type Crowd = Int where 0 <= it <= 14
 
@@ -678,6 +847,10 @@ type Crowd = Int where 0 <= it <= 14
 fn expect_rules_hold(club: Club) {
   expect club.next.sorted()
     == List.filled_by(club.players.size, id => id).filter(id => club.players[id].is_present)
+
+  tables = club.table_count()
+  expect tables <= (club.limit else tables) and tables * 4 <= club.next.size
+  expect club.next.size - tables * 4 < 4 or club.limit == tables
 
   var rested = List.filled(club.players.size, 0)
   for round in club.rounds {
@@ -709,7 +882,7 @@ test "no key on the seats screen changes a played round, and no suggestion adds 
   var desk = Desk(club)
   desk.press("2")
 
-  keys = ["a", "b", "c", "s", "d", "p", " ", " ", down, left, right, escape]
+  keys = ["a", "b", "c", "s", "d", "p", " ", " ", down, left, right, escape, "t1\r", "t2\r", "t\r"]
   for _ in 0..20 {
     before = repeated_pairs(desk.app.club)
     key = keys[rng.below(keys.size)]

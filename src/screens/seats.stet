@@ -13,7 +13,9 @@ const suggestion_keys: [Char; 3] = ['a', 'b', 'c']
 
 pub fn show(edit app: App) {
   suggestions = swaps.suggest(app.club.rounds, app.club.next, app.club.limit, suggestion_keys.size)
-  ui.panel("Next: round {app.club.rounds.size + 1}", height: :fill, padding: (1, 0), () => {
+  var title = "Next: round {app.club.rounds.size + 1}"
+  if app.club.limit is some(most) { title.add(" (up to {most.with_noun("table", "tables")})") }
+  ui.panel(title, height: :fill, padding: (1, 0), () => {
     if app.club.next.is_empty() {
       return ui.text("Nobody is here. Press 1 to mark the players.")
     }
@@ -35,6 +37,7 @@ pub fn show(edit app: App) {
     })
   })
 
+  if ui.is_pressed(:char('t'), help: "limit") { app.ask_for_limit() }
   if app.club.next.is_empty() { return }
   if ui.is_pressed(:left) { app.move_cursor(-1) }
   if ui.is_pressed(:right) { app.move_cursor(1) }
@@ -55,6 +58,15 @@ pub fn show(edit app: App) {
   if ui.is_pressed(:char('d'), help: "draw") { app.draw_seats() }
   if ui.is_pressed(:char('p'), help: "print") { app.print_next_round() }
   if ui.is_pressed(:char('g'), help: "start round") { app.start_round() }
+}
+
+pub fn limit_dialog(edit app: App) {
+  ui.dialog("limit", "How many tables does the club have?", () => {
+    if ui.text_input("tables", edit app.typed_limit, placeholder: "1 to 99") { app.enter_limit() }
+    styles.notice_line(app.notice)
+    ui.label("Leave it empty for no limit. Esc cancels.", style: styles.muted)
+    if ui.is_pressed(:escape) { app.dialog = :closed }
+  })
 }
 
 // Shows the page of rows that has the cursor, if there's room to tell which row that is.
