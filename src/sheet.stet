@@ -4,6 +4,25 @@ import unicode
 import ./club { Club }
 import ./lineups { Limit, PlayerId }
 
+const page_width = 80
+
+// Breaks only between names, so one that's too long for the page has a line to itself.
+fn resting_lines(club: Club, resting: [PlayerId]) -> Text {
+  var text = "", line = "Resting:"
+  for index, player in resting {
+    name = printf.replace_control_chars(club.name(player))
+    entry = "{name}{if index < resting.size - 1 { "," } else { "" }}"
+    if unicode.display_width("{line} {entry}") <= page_width {
+      line.add(" {entry}")
+    } else {
+      text.add("{line}\n")
+      line = entry
+    }
+  }
+
+  "{text}{line}\n"
+}
+
 // Each table has blanks for its score.
 fn table_list(club: Club, number: Size, lineup: [PlayerId], limit: Limit?) -> Text {
   rows = List.filled_by(lineups.table_count(lineup, limit), table => {
@@ -20,9 +39,7 @@ fn table_list(club: Club, number: Size, lineup: [PlayerId], limit: Limit?) -> Te
   text.add(unicode.format_table(rows, []))
 
   resting = lineups.resting(lineup, limit)
-  if not resting.is_empty() {
-    text.add("\nResting: {printf.replace_control_chars(club.names(resting))}\n")
-  }
+  if not resting.is_empty() { text.add("\n{resting_lines(club, resting)}") }
 
   text
 }

@@ -1,4 +1,5 @@
 import json
+import random
 import ./samples { club_after, club_of }
 
 test "the list has every table and those who rest, lined up whatever the accents" {
@@ -24,6 +25,36 @@ test "a saved name can't send a command to the printer, or add a line to the lis
   file = json.encode(club_of(5)).replace(name, name + `\u001b[2J\nTable 9`)
   list = of_next_round(json.decode_saved<Club>(file)) else panic("five are here")
   expect list.contains("{name}\u{fffd}[2J\u{fffd}Table 9")
+}
+
+// The lines from "Resting:" on, if these players are here after four who have the only table.
+fn lines_for(names: [Text]) -> List<Text> {
+  var club = club_of(4)
+  club.set_limit(1)
+  for name in names { club.set_present(club.add_player(name), true) }
+  list = of_next_round(club) else panic("four are seated")
+  list.lines()[4..].map(line => Text(line))
+}
+
+test "a line of those who rest can have 80 columns, with its comma, and no more" {
+  (a, b) = ("á".repeat(34), "李".repeat(17))
+  expect lines_for([a, "{b}b"]) == ["Resting: {a}, {b}b"]
+  expect lines_for([a, b, "Zoe"]) == ["Resting: {a}, {b},", "Zoe"]
+  expect lines_for([a, "{b}b", "Zoe"]) == ["Resting: {a},", "{b}b, Zoe"]
+}
+
+test "a name that's too long for the page has a line to itself" {
+  long = "Maximiliano ".repeat(7) + "P"
+  expect lines_for([long, "Zoe"]) == ["Resting:", "{long},", "Zoe"]
+}
+
+test "all who rest are named in order, and no name is split or runs off the page" (seed: u32) {
+  var rng = random.new(seed)
+  names = List.filled_by(1 + rng.below(30), id => "{"José 李 ".repeat(rng.below(10))}{id}")
+  lines = lines_for(names)
+  expect lines.join(" ") == "Resting: {names.join(", ")}"
+  expect lines.all(line => unicode.display_width(line) <= 80)
+  expect lines[..lines.size - 1].all(line => line.ends_with(",") or line == "Resting:")
 }
 
 expect of_next_round(club_of(3)) is none

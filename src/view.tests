@@ -332,6 +332,44 @@ test "scores are entered table after table, corrected and erased" {
   expect desk.press("x").contains("Fela - Goyo")
 }
 
+type Throng = Int where 13 <= it <= 70
+
+test "the scores screen has every table, and then all who rested or else their number" (
+  here: Throng,
+  columns: Columns,
+) {
+  var club = club_of(here)
+  club.set_limit(3)
+  club.start_round()
+  names = "Rested: {club.names(club.rounds[0].resting())}"
+  number = "Rested: {(here - 12).with_noun("player", "players")}"
+
+  // The frame takes five rows, so the first of these leaves one row below the tables.
+  var desk = Desk(club), has_named = false
+  for rows in 9..=24 {
+    desk.session.resize((columns, rows))
+    lines = desk.rows_after("3")[2..rows - 3]
+    expect lines[..3].all(line => line.starts_with("Table "))
+    below = lines[3..].filter(line => not line.is_empty())
+    if below.join(" ") == number {
+      expect not has_named
+      continue
+    }
+
+    // The names appear as soon as there's room, and so at first they fill it.
+    expect below.join(" ") == names
+    if not has_named { expect below.size == rows - 8 }
+    has_named = true
+  }
+
+  expect has_named
+}
+
+test "those who rested are named below more tables than the screen holds" {
+  var desk = Desk(club_after(122, 1))
+  expect desk.press("3").contains("Rested: Player 121, Player 122")
+}
+
 test "points that aren't a whole number are asked for again" {
   var desk = Desk(club_of(4))
   typed = each("", "-1", "1.5", "ten", "4294967296", "99999999999999999999999")

@@ -1,5 +1,6 @@
 // The rounds that have been started, where the organizer enters each table's score.
 import extra/term_ui as ui
+import extra/tui
 import ../app { App }
 import ../lineups { Side }
 import ../rounds { Round, Score }
@@ -16,12 +17,11 @@ pub fn show(edit app: App) {
   title = "Round {app.shown_round + 1} of {app.club.rounds.size}: "
     + "{round.scored_count()} of {round.scores.size} scored"
     + if app.club.rounds.size > 1 { " (← → for the others)" } else { "" }
-  ui.panel(title, height: :fill, padding: (1, 0), () => {
+  ui.panel(title, height: :fill, padding: (1, 0), () => ui.with_size((width, height) => {
     app.table =
       ui.list("tables", round.scores.size, app.table, table => game_row(app, round, table))
-    resting = round.resting()
-    if not resting.is_empty() { ui.text("Rested: {app.club.names(resting)}") }
-  })
+    rested_text(app, round, width, max(height - round.scores.size, 1))
+  }))
 
   if ui.is_pressed(:enter, help: "score") { app.ask_for_score() }
   if ui.is_pressed(:char('x'), help: "erase") { app.erase_score() }
@@ -29,6 +29,19 @@ pub fn show(edit app: App) {
   if ui.is_pressed(:left) { app.show_round(app.shown_round - 1) }
   if ui.is_pressed(:right) { app.show_round(app.shown_round + 1) }
   if is_last and ui.is_pressed(:char('b'), help: "take back") { app.take_back_round() }
+}
+
+// Names those who rested if that fits in so many rows, and otherwise gives their number.
+fn rested_text(app: App, round: Round, width: Size, rows: Int) {
+  resting = round.resting()
+  if resting.is_empty() { return }
+
+  names = "Rested: {app.club.names(resting)}"
+  if tui.wrap([tui.Run { text: names, style: styles.plain }], width).size <= rows {
+    ui.text(names)
+  } else {
+    ui.label("Rested: {resting.size.with_noun("player", "players")}")
+  }
 }
 
 fn game_row(app: App, round: Round, table: Size) {
