@@ -305,6 +305,32 @@ test "those who arrive rest if the limit allows no other table" {
   expect desk.seated() == before and desk.resting().join(" ") == "Iván Juana Kiko Lázaro"
 }
 
+test "200 players at five tables each sit twice in 20 rounds, and all are shown" {
+  set_time_limit(120s)
+  var club = Club.new()
+  names = List.filled_by(200, id => "P{(id + 1).zero_pad(3)}")
+  for name in names { club.set_present(club.add_player(name), true) }
+  var desk = Desk(club)
+  scores = desk.press("2t5\r{"2g".repeat(20)}")
+  expect desk.app.club.rounds.size == 20 and rest_counts(desk.app.club) == List.filled(200, 18)
+  expect ["1", "2", "3", "4", "5"].all(table => scores.contains("│ Table {table} "))
+  expect scores.contains("Rested: 180 players")
+
+  desk.press("2{down.repeat(5)}")
+  var reached = List<Text>()
+  for _ in 0..180 {
+    reached.push(ui.highlighted_text(desk.frame_after("")).replace("2 Seats", "").trim())
+    desk.press(right)
+  }
+
+  expect reached.sorted() == desk.resting()
+
+  desk.press("p")
+  sheet = desk.app.sheet_to_print else panic("p prints")
+  expect names.all(name => sheet.count(name) == 1)
+  expect sheet.lines().all(line => unicode.display_width(line) <= 80)
+}
+
 test "starting a round passes the rest on, and it can't be handed back" {
   var desk = Desk(club_after(5, 1))
   screen = desk.press("2")
