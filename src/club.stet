@@ -248,6 +248,15 @@ pub fn Club.set_present(edit self, player: PlayerId, is_present: Bool) {
   } else {
     @next.swap_remove(@next.find(player) else panic("everyone who is here has a place"))
     @next = rests.with_free_seats_filled(@rounds, @next, @limit, seated)
+    prove if (old @next).find(player) is some(place) {
+      if place < seats < old @next.size {
+        rests.are_fair(@rounds, @next, @limit)
+          and rests.is_first_in_turn(@rounds, @next, @limit, place)
+          and every seat in 0..seats { seat == place or @next[seat] == (old @next)[seat] }
+      } else {
+        @next == (old @next).swap_removed(place)
+      }
+    }
   }
 
   rests.make_fair(@rounds, edit @next, @limit)
@@ -269,6 +278,8 @@ pub fn Club.set_limit(edit self, limit: Limit?) {
   }
 
   @next = rests.with_free_seats_filled(@rounds, @next, limit, @seated())
+  prove if after <= before { @next == old @next }
+  prove if after >= before { rests.are_fair(@rounds, @next, limit) }
   @limit = limit
   rests.make_fair(@rounds, edit @next, @limit)
 }

@@ -127,7 +127,11 @@ pub spec fn is_first_in_turn(
   seat: Int,
 ) -> Bool {
   0 <= seat < lineup.size and every rest in seat_count(lineup, limit)..lineup.size {
-    turn_of(rounds, lineup[rest]) <= turn_of(rounds, lineup[seat])
+    if taken(rounds, lineup[rest]) == taken(rounds, lineup[seat]) {
+      wait(rounds, lineup[rest]) <= wait(rounds, lineup[seat])
+    } else {
+      taken(rounds, lineup[rest]) < taken(rounds, lineup[seat])
+    }
   }
 }
 
@@ -149,6 +153,15 @@ pub fn with_free_seats_filled(
         is_first_in_turn(rounds, result, limit, seat)
       }
     }
+  }
+
+  // Nobody moves unless a seat is free, and no rest passes to someone who has rested more.
+  claim if every seat in 0..seat_count(lineup, limit) { seated.get(seat) == some(lineup[seat]) } {
+    result == lineup
+  }
+
+  claim every rest in seat_count(lineup, limit)..lineup.size {
+    taken(rounds, result[rest]) <= taken(rounds, lineup[rest])
   }
 
   var places = copy lineup
