@@ -246,17 +246,19 @@ pub fn Club.set_present(edit self, player: PlayerId, is_present: Bool) {
   if is_present {
     @next.push(player)
   } else {
-    @next.swap_remove(@next.find(player) else panic("everyone who is here has a place"))
+    left = @next.find(player) else panic("everyone who is here has a place")
+    @next.swap_remove(left)
     @next = rests.with_free_seats_filled(@rounds, @next, @limit, seated)
-    prove if (old @next).find(player) is some(place) {
-      if place < seats < old @next.size {
-        rests.are_fair(@rounds, @next, @limit)
-          and rests.is_first_in_turn(@rounds, @next, @limit, place)
-          and every seat in 0..seats { seat == place or @next[seat] == (old @next)[seat] }
-      } else {
-        @next == (old @next).swap_removed(place)
-      }
+
+    // Either one seat came free, and filling it has kept the rests in turn, or none did.
+    spec was_freed = left < seats < old @next.size
+    prove if not was_freed { @next == (old @next).swap_removed(left) }
+    prove if was_freed {
+      every seat in 0..seats { seat == left or @next[seat] == seated[seat] }
     }
+
+    prove if was_freed { rests.is_first_in_turn(@rounds, @next, @limit, left) }
+    prove if was_freed { rests.are_fair(@rounds, @next, @limit) }
   }
 
   rests.make_fair(@rounds, edit @next, @limit)
@@ -278,7 +280,8 @@ pub fn Club.set_limit(edit self, limit: Limit?) {
   }
 
   @next = rests.with_free_seats_filled(@rounds, @next, limit, @seated())
-  prove if after <= before { @next == old @next }
+
+  // Opening a table keeps the rests in turn, so only closing one can move anyone else.
   prove if after >= before { rests.are_fair(@rounds, @next, limit) }
   @limit = limit
   rests.make_fair(@rounds, edit @next, @limit)

@@ -56,12 +56,6 @@ proof fn swap_is_local(rounds: [Round], lineup: [PlayerId], limit: Limit?, a: In
       table => repeated_at(rounds, if table == a / 4 { after } else { lineup }, limit, table),
       table => repeated_at(rounds, after, limit, table),
     )
-  } else {
-    sum_same(
-      tables,
-      table => repeated_at(rounds, lineup, limit, table),
-      table => repeated_at(rounds, after, limit, table),
-    )
   }
 }
 

@@ -25,6 +25,7 @@ proof fn count_of_better(table: [Standing], row: Int) {
     prove every other in table {
       is_better(other.record, record) == is_better(other.record, above)
     } by {
+      // Two records that are level are outdone by the same others.
       records_are_ordered(other.record, record, above)
     }
   }
