@@ -4,7 +4,8 @@
 - A round that's taken back "gets its places back as today", and a seat that comes free goes to
   whoever has rested most and then waited longest. Which holds for the seat of someone who has left
   since the round started, or for a table that the round didn't have? For now, those who had a seat
-  get it back, and the free seats go by rests and then by waits, as they do at any other time.
+  get it back, and the free seats go by rests and then by waits, as they do at any other time. If
+  too few are left for the round's tables, the last one breaks up as it always has.
 
 ## Rules that always hold
 1. If I'm here, I have one seat or one rest in the round. If I'm away, I have neither.

@@ -16,7 +16,7 @@ change is saved as it's made.
 | Screen | Keys |
 |-|-|
 | 1 Players | `a` adds players, Space marks one here or away, `r` renames, `n` begins a new night |
-| 2 Seats | Space on two players swaps them, `a` `b` `c` take a suggested swap, `s` swaps until no suggestion is left, `d` draws new seats, `p` writes the list to tables.txt in the club's folder, `g` starts the round |
+| 2 Seats | Space on two players swaps them, `a` `b` `c` take a suggested swap, `s` swaps until no suggestion is left, `d` draws new seats, `t` sets the limit on tables, `p` writes the list to tables.txt in the club's folder, `g` starts the round |
 | 3 Scores | Enter takes a table's points, `x` erases them, Left and Right change round, `p` writes that round's list, `b` takes back the last round if it has no scores |
 | 4 Standings | `t` switches between tonight and all nights |
 | 5 Rounds | Each player's partner and result in each round. Left and Right scroll |
@@ -36,6 +36,17 @@ A suggestion never rests someone twice running. If there's no suggestion and suc
 back, the screen says "Only a swap that rests someone twice running would help.", and you can make
 it by hand. Repeats with no suggestion otherwise get "No single swap would help."
 
+If the club has too few tables for everyone, press `t` on the seats screen and type how many it has,
+from 1 to 99. The screen then says "up to 3 tables", and everyone without a seat rests. The limit
+lasts into later nights, and an empty answer removes it. A lower limit closes the last tables and a
+higher one opens more, without a new draw. A round that has started keeps its tables.
+
+Rests go first to those who have rested least. A player's wait is how many rounds running they have
+just rested, and among those who have rested equally, the draw seats the longest waits first, even
+if that repeats a partnership. A seat that comes free goes in the same order. The line below the
+seats gives a wait of two or more, as "waiting 2 rounds". If those who rested are too many to name
+on the scores screen, it gives their number, and `p` prints them all.
+
 Undoing the entry, correction or erasure of a score shows that game on the scores screen, so Enter
 types its score again. The notice gives its round and table, and the points that had been entered or
 erased. There's no redo.
@@ -46,11 +57,15 @@ of points. The extra win and loss keep one lucky game from beating five wins in 
 ## Limits
 - Rests and repeats count over one night, and start from nothing on the next.
 - A latecomer has rested least, and so rests first until level with the others. That can take more
-  than one round running.
+  than one round running, and a limit on tables lengthens the wait, since the others have rested
+  more.
+- A crowd of exactly twice the seats plays in two shifts that never meet, unless you swap by hand.
+  You can do that every other round, when both shifts have rested equally.
 - A swap that breaks the order of rests is refused. If someone wants to sit out, mark them away for
   that round.
-- An arrival, a departure or taking back a round moves as few as it can, even if someone then rests
-  twice running. `d` draws new seats, which avoid that if the order of rests allows.
+- An arrival, a departure, a new limit or taking back a round moves as few as it can, even if
+  someone then rests twice running. `d` draws new seats, which avoid that if the order of rests
+  allows.
 - The draw looks one round ahead, since people come and go. So five players over five rounds usually
   get two repeated partnerships, where a plan for the whole night would have none.
 - One scored game is enough for a rank in the standings.
@@ -62,22 +77,32 @@ of points. The extra win and loss keep one lucky game from beating five wins in 
 ## What's proved
 Seats and rests:
 - Everyone who is here has exactly one seat or rest in the next round, and nobody else has any.
-  Every table has four, and at most three rest. A round starts with just those seats.
+  Every table has four. There are never more tables than the limit, and four never rest while it
+  allows another. A round starts with just those seats.
 - Nobody rests while someone who has rested less that night has a seat, in the next round or in any
   that has been started.
-- Someone who arrives takes the last place, and whoever has the last place takes that of someone who
-  leaves. Then, or when a round starts and before the next is drawn, anyone else moves only between
-  a seat and a rest, and each who loses a seat has rested less than each who gains one.
-- A round that's taken back has just the seats that it had, if the same players are here. Otherwise
-  those who are still here get their places back, if there still are such places, and then move only
-  for the rests in the same way.
+- If a seated player leaves while someone is resting, no other seat changes hands. If a higher limit
+  opens tables, the old ones stay as they were. Either way, nobody is left resting who has rested
+  more than someone in a seat that came free, or as often and waited longer.
+- Someone who arrives takes the last place, and in any other departure, whoever has the last place
+  takes the one that's left. Then, or when a lower limit closes tables, or when a round starts and
+  before the next is drawn, anyone else moves only between a seat and a rest, and each who loses a
+  seat has rested less than each who gains one. A limit that leaves as many tables moves nobody.
+- A round that's taken back has just the seats that it had, if the same players are here and have as
+  many tables. Otherwise those who are still here get their places back, if there still are such
+  places. The free seats are filled in the order above, unless too few are left for the round's
+  tables, and then players move only for the rests in the same way.
+- The draw never leaves someone resting while it seats a player who has rested as often and waited
+  less.
 - The draw rests someone two rounds running only if every seated player has rested more, or rested
   in the last round too.
 - A suggested swap, or a run of them, never raises the number of pairs who have already been
   partners tonight, and each suggestion's figure for that is exact. Nor does it move someone
   who rested in the last round from a seat to a rest.
-- Swapping, drawing and marking attendance never change a round that has started. Entering a score
-  changes only that table's score, and a round that has a score can't be taken back.
+- Swapping, drawing, marking attendance and changing the limit never change a round that has
+  started, on any night. Entering a score changes only that table's score, and a round that has a
+  score can't be taken back.
+- Nothing but setting the limit changes it, not even a new night.
 
 Standings:
 - Each player's wins, ties, losses and margin are those of their own scored games.
@@ -105,10 +130,11 @@ A saved club is refused, and left as it is, if any of these is so:
   scores. Who was here for it isn't recorded apart from its places, so that can't be checked.
 - Someone rests out of turn, in the next round or in a started one of any night.
 - Two names differ only in case and spacing.
+- A limit isn't a whole number from 1 to 99. A club or a round that has no `"limit"` has no limit.
 
 After an edit by hand, these short messages mean that someone rests while a player who had rested
 less that night has a seat. Those who rest are the ones left over at the end of a round's list,
-after the fours.
+after the fours that its limit allows.
 
 | `breaks a rule on` | The rest that's out of turn is in |
 |-|-|
@@ -123,10 +149,14 @@ after the fours.
   running. What it says is compared with trying every swap on random nights.
 - That the draw avoids repeats. It's a search of one round at a time, so it may miss the best
   lineup, or leave a later round with a repeat that planning ahead would have avoided.
+- That waits settle a tie when a player has to take another's seat to keep the rests in turn.
 - The standings screen: which players and rounds it asks for, the figures as they're printed, and
   the alphabetical order of those who are level. It's compared with a plain count on random nights.
 - That undoing a score selects its game, from any screen. It's tried on random nights.
 - The other screens and their keys, the colors of repeats, undo and the printed list.
+- That the cursor reaches all who rest, that the scores screen has their names or their number, and
+  that the printed list wraps them at 80 columns.
+- That a club which was saved before there were limits opens as it was.
 - That the seats screen shows the cursor's row or "Window too small", on terminals of up to 100
   columns by 24 rows that can hold those words.
 - What `--print` says when it has no list to print, and that it creates nothing.
@@ -135,4 +165,5 @@ after the fours.
 - That a club.json which something else has changed is copied before it's overwritten. A change that
   comes during the save itself can still be lost.
 
-The tests play a night of 203 players and 20 rounds in the built program.
+The tests play two nights of 20 rounds in the built program, one of 203 players with no limit and
+one of 200 at five tables.

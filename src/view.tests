@@ -227,6 +227,20 @@ test "18 players at three tables each sit four times in six rounds" (seed: u32) 
   }
 }
 
+test "a crowd of exactly twice the seats plays in two shifts, until a swap by hand" {
+  var desk = Desk(club_of(8))
+  desk.press("2t1\r")
+  for _ in 0..4 {
+    expect desk.resting().join(" ") == "Elena Fela Goyo Hilda"
+    desk.press("g2ds")
+    expect desk.resting().join(" ") == "Ana Beto Caro Dani"
+    desk.press("g2ds")
+  }
+
+  desk.swap("Ana", "Elena")
+  expect desk.resting().join(" ") == "Ana Fela Goyo Hilda"
+}
+
 // Ana and Beto have one rest each, and the others two. Caridad and Dani have waited longest.
 fn desk_after_three_short_rounds() -> Desk {
   var desk = desk_of_ten()
