@@ -1,11 +1,11 @@
 # Notes
 
 ## Open questions
-- A round that's taken back "gets its places back as today", and a seat that comes free goes to
-  whoever has rested most and then waited longest. Which holds for the seat of someone who has left
-  since the round started, or for a table that the round didn't have? For now, those who had a seat
-  get it back, and the free seats go by rests and then by waits, as they do at any other time. If
-  too few are left for the round's tables, the last one breaks up as it always has.
+- May someone sit in while another who rests in that round has rested more? The ticket offers all
+  who rest and are still here, but rule 3 forbids it, and the ticket doesn't lift that rule. For now
+  they're all offered, and a choice that's out of turn is refused, naming who has rested more.
+- Does that hold if the one who has rested more has gone home since the round started? For now it
+  does, since the round still counts as their rest. So it can happen that nobody may sit in.
 
 ## Rules that always hold
 1. If I'm here, I have one seat or one rest in the round. If I'm away, I have neither.
@@ -22,6 +22,8 @@
 10. The draw never leaves me resting while it seats someone who has rested as often as I have and
     waited less.
 11. Changing the limit never changes a round that has started, or the standings.
+12. A game counts for exactly the four who are shown at its table.
+13. Sitting in changes no other seat of that round, no score, and no earlier round.
 
 ## Other rules
 - A round counts toward rests and repeats from when it starts, and a game counts toward the
@@ -42,17 +44,23 @@
 - A seat that comes free goes to the resting player who has rested most, and among equals to the
   longest wait. If nobody is resting, the last in the lineup takes the seat of someone who leaves,
   and the last table breaks up.
-- A round that's taken back gets its places back, and is then fitted to the limit now in force.
+- A round that's taken back gets its places back, and is then fitted to the limit now in force. The
+  seat of someone who has left since, or at a table that it didn't have, is one that comes free. If
+  too few are left for its tables, the last one breaks up.
+- When someone sits in, the leaver goes from the next round as in any departure, with that round no
+  longer counted among the substitute's rests. So the substitute may have to rest in the next.
 - After any of those, anyone else moves only to keep the rests in turn, and as few as possible do.
   Of those who have rested equally, the shortest wait gives up a seat first.
 - Swaps are ranked by repeated partnerships, then by how often those pairs have played, and then by
   the same two for opponents. One that raises how often the pairs have played isn't suggested.
 - A suggestion never rests someone who rested in the last round, and the draw does so only if the
   order of rests forces it. The organizer may, among those who have rested equally.
-- An arrival, a departure, a new limit or taking back a round moves as few as it can, even if
-  someone then rests twice running.
-- After `s`, the notice is "Swapped until no suggestion was left." if a swap is held back for a
-  second rest running, and otherwise "Swapped until no swap would help."
+- An arrival, a departure, sitting in, a new limit or taking back a round moves as few as it can,
+  even if someone then rests twice running.
+- After `s` on the seats screen, the notice is "Swapped until no suggestion was left." if a swap is
+  held back for a second rest running, and otherwise "Swapped until no swap would help."
+- Those who could sit in are offered in alphabetical order. After a choice that's refused, the
+  question stays open for another.
 - The pair with more points wins, whatever the target, and equal points are a tie. Points are whole
   numbers from 0 to 4,294,967,295. In a correction, a pair that's left blank keeps its points.
 - The standings go by the rating in README.md. Players who are level on rating and margin share a
