@@ -51,11 +51,11 @@ pub type Club {
   // Nobody is ever removed.
   claim every method { @players.size >= old @players.size }
   // Changing the seats never marks anyone here or away.
-  claim every method except [add_player, rename, set_present, start_night] {
+  claim every method except [add_player, rename, set_present, sit_in, start_night] {
     @players == old @players
   }
   // Nothing that's done to the players or to the next round changes one that has been started.
-  claim every method except [start_round, set_score, take_back_round, start_night] {
+  claim every method except [start_round, set_score, sit_in, take_back_round, start_night] {
     @rounds == old @rounds
   }
   // Adding a player, renaming one or entering a score moves nobody.
@@ -66,6 +66,7 @@ pub type Club {
     improve_seats,
     draw_seats,
     start_round,
+    sit_in,
     take_back_round,
     start_night,
   ] { @next == old @next }
@@ -241,20 +242,18 @@ pub fn Club.set_present(edit self, player: PlayerId, is_present: Bool) {
 
   if @players[player].is_present == is_present { return }
 
-  seated = copy @seated()
   @players[player].is_present = is_present
   if is_present {
     @next.push(player)
   } else {
     left = @next.find(player) else panic("everyone who is here has a place")
-    @next.swap_remove(left)
-    @next = rests.with_free_seats_filled(@rounds, @next, @limit, seated)
+    @next = rests.without(@rounds, @next, @limit, left)
 
     // Either one seat came free, and filling it has kept the rests in turn, or none did.
     spec was_freed = left < seats < old @next.size
     prove if not was_freed { @next == (old @next).swap_removed(left) }
     prove if was_freed {
-      every seat in 0..seats { seat == left or @next[seat] == seated[seat] }
+      every seat in 0..seats { seat == left or @next[seat] == (old @next)[seat] }
     }
 
     prove if was_freed { rests.is_first_in_turn(@rounds, @next, @limit, left) }
@@ -352,6 +351,45 @@ pub fn Club.set_score(edit self, round: Size, table: Size, score: Score?) {
   }
 
   @rounds[round].set_score(table, score)
+}
+
+pub fn Club.last_round(self) -> read Round {
+  require @rounds.size > 0
+
+  @rounds[@rounds.size - 1]
+}
+
+// Those who rest in the last round and are still here, in alphabetical order.
+pub fn Club.substitutes(self) -> List<PlayerId> {
+  require @rounds.size > 0
+
+  @roster().filter(player => @players[player].is_present and @last_round().resting().has(player))
+}
+
+// `first` has rested most of those who rest in the round, and is here unless none of those is.
+pub data SeatOutOfTurn { first: PlayerId }
+
+// Gives a seat in the last round to someone who was resting. The player who had it is away, for
+// that round too. It fails if that would leave someone resting who has rested more than the
+// substitute.
+pub fn Club.sit_in(edit self, seat: Size, substitute: PlayerId) {
+  require @rounds.size > 0, seat < @last_round().seated().size
+  require @last_round().scores[seat / 4] is none
+  require @last_round().resting().has(substitute), @players[substitute].is_present
+
+  first = @last_round()
+      .resting()
+      .max_by(player => (rests.taken(@rounds, player), @players[player].is_present))
+    else panic("the substitute is resting")
+  if rests.taken(@rounds, first) > rests.taken(@rounds, substitute) { fail SeatOutOfTurn { first } }
+
+  leaver = @last_round().lineup[seat]
+  @rounds[@rounds.size - 1].sit_in(seat, substitute)
+  @players[leaver].is_present = false
+
+  // The substitute now has one rest fewer, and so may have to take one in the next round.
+  if @next.find(leaver) is some(place) { @next = rests.without(@rounds, @next, @limit, place) }
+  rests.make_fair(@rounds, edit @next, @limit)
 }
 
 pub data AlreadyScored {}

@@ -115,8 +115,8 @@ fn moves_between(before: [PlayerId], after: [PlayerId]) -> Int {
 
 // The next round without the player in this place. A seat goes to the resting player who is first
 // in turn, and of equals to the one in the last place, or else the earliest.
-fn without(club: Club, place: Size) -> List<PlayerId> {
-  var lineup = copy club.next
+fn without(club: Club, next: [PlayerId], place: Size) -> List<PlayerId> {
+  var lineup = copy next
   seats = at_tables(lineup, club.limit).size
   turn = turns(club)
   if place < seats {
@@ -143,7 +143,7 @@ test "as few as possible move when someone comes or goes, or a round starts" (
       player = rng.below(crowd)
       var plain = copy club.next
       if plain.find(player) is some(place) {
-        plain = without(club, place)
+        plain = without(club, plain, place)
       } else {
         plain.push(player)
       }
@@ -296,6 +296,82 @@ test "a round with a score can't be taken back" {
   club.start_round()
   club.set_score(0, 1, [0, 0])
   expect club.take_back_round() fails AlreadyScored {}
+}
+
+test "a substitute takes the leaver's seat and gives up the rest, and the leaver is away" {
+  var club = club_after(11, 1)
+  club.set_score(0, 0, [150, 87])
+  if each(false, true) { club.set_present(6, false) }
+  club.sit_in(6, 8)
+  expect club.rounds[0].lineup == [0, 1, 2, 3, 4, 5, 8, 7, 9, 10]
+  expect club.rounds[0].scores == [[150, 87], none]
+  expect rest_counts(club) == [0, 0, 0, 0, 0, 0, 0, 0, 0, 1, 1]
+  expect not club.players[6].is_present and not club.next.has(6)
+}
+
+test "a substitute who has then rested least gives up a seat in the next round" {
+  // Everyone has rested once, counting Caro and Dani in the last round. Elena and Fela rest next.
+  var club = club_after(6, 3)
+  expect club.last_round().lineup == [4, 5, 0, 1, 2, 3]
+  club.swap_places(0, 4)
+  club.swap_places(1, 5)
+  club.sit_in(0, 2)
+  expect club.next == [5, 3, 0, 1, 2]
+}
+
+test "nobody sits in while someone who has rested more rests, even one who has gone home" {
+  var club = club_after(5, 5)
+  late = club.add_player("Late")
+  club.set_present(late, true)
+  club.start_round()
+  regular = club.last_round().resting()[0]
+  club.set_present(regular, each(true, false))
+
+  before = copy club
+  expect club.sit_in(0, late) fails SeatOutOfTurn { .. }
+  expect club == before
+}
+
+test "sitting in changes one seat of one round, and moves as few as it can in the next" (
+  crowd: Crowd,
+  seed: u32,
+) {
+  var club = club_after(crowd, 1), rng = random.new(seed)
+  for _ in 0..12 {
+    play_busy_round(edit club, edit rng)
+    club.set_present(rng.below(crowd), rng.below(2) == 0)
+    mix_seats(edit club, edit rng)
+    last = club.rounds.size - 1
+    seat = rng.below(club.rounds[last].scores.size * 4)
+    club.set_score(last, seat / 4, none)
+
+    before = copy club
+    was = before.rounds[last]
+    rested = left_over(was.lineup, was.limit)
+    offered = rested.filter(player => club.players[player].is_present)
+    expect club.substitutes().sorted() == offered.sorted()
+
+    substitute = rng.choice(offered) else continue
+    counts = rest_counts(club)
+    in_turn = rested.filter(player => rested.all(other => counts[other] <= counts[player]))
+    club.sit_in(seat, substitute) catch refusal {
+      expect club == before and not in_turn.has(substitute) and in_turn.has(refusal.first)
+      expect offered.has(refusal.first) == in_turn.any(player => offered.has(player))
+      continue
+    }
+
+    leaver = was.lineup[seat]
+    var lineup = was.lineup.filter(player => player != substitute)
+    lineup[seat] = substitute
+    expect in_turn.has(substitute) and club.rounds[last].lineup == lineup
+    expect club.rounds[last].scores == was.scores and club.rounds[..last] == before.rounds[..last]
+
+    var plain = copy before.next
+    if plain.find(leaver) is some(place) { plain = without(club, plain, place) }
+    expect club.next.sorted() == plain.sorted()
+    expect moves_between(plain, club.next) == fewest_moves(club, plain)
+    expect json.decode_saved<Club>(json.encode(club)) == club
+  }
 }
 
 test "each round has the tables of its own limit, and everyone else rests" {

@@ -181,6 +181,15 @@ pub fn with_free_seats_filled(
   places
 }
 
+// The lineup without the player in this place. If that frees a seat, it goes to the first in turn.
+pub fn without(rounds: [Round], lineup: [PlayerId], limit: Limit?, place: Size) -> List<PlayerId> {
+  require place < lineup.size
+
+  var others = copy lineup
+  others.swap_remove(place)
+  with_free_seats_filled(rounds, others, limit, lineups.seated(lineup, limit))
+}
+
 // Gives the seat of whoever has rested least to the resting player who has rested most, until the
 // rests are in turn. In any other order, someone might get a seat and then have to give it up.
 pub fn make_fair(rounds: [Round], edit lineup: List<PlayerId>, limit: Limit?) {

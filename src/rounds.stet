@@ -1,4 +1,4 @@
-// A round that has been started. Its seats are fixed from then on, and only its scores change.
+// A round that has been started. Its seats are fixed from then on, unless someone sits in.
 import json { Json }
 import ./lineups { Limit, PlayerId }
 
@@ -38,6 +38,15 @@ pub fn Round.set_score(edit self, table: Size, score: Score?) {
   require table < @scores.size
 
   @scores[table] = score
+}
+
+// Moves a resting player to this seat. Whoever had it is no longer in the round.
+pub fn Round.sit_in(edit self, seat: Size, substitute: PlayerId) {
+  require seat < @seated().size, @resting().has(substitute)
+
+  rest = @lineup.find(substitute) else panic("whoever rests has a place")
+  @lineup.remove(rest)
+  @lineup[seat] = substitute
 }
 
 pub fn Round.scored_count(self) -> Size { @scores.count(score => score is not none) }
