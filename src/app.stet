@@ -17,7 +17,15 @@ pub table Screen | key: Char | title: Str {
 }
 
 // The question that's being asked over the screen.
-pub type Dialog = closed | add_player | rename(PlayerId) | limit | score | new_night
+pub type Dialog =
+  | closed
+  | add_player
+  | rename(PlayerId)
+  | limit
+  | score
+  | leaver
+  | substitute(seat: Size)
+  | new_night
 
 // A line about the last action, which stays until the next key.
 pub data Notice { text: Text, is_problem: Bool }
@@ -52,6 +60,8 @@ pub data App {
   shown_round: Size = 0,
   table: Size = 0,
   typed_points: [Text; 2] = ["", ""],
+  // The selected row, in the question of who is leaving or of who sits in.
+  choice_row: Size = 0,
   standings_row: Size = 0,
   shows_all_nights: Bool = false,
   overview_row: Size = 0,
@@ -305,4 +315,45 @@ pub fn App.erase_score(edit self) {
   erased = @shown_score() else return
   @commit_score(none, "Erased {points_text(erased)} from {@shown_game_text()}.")
   @report("Erased the score of table {@table + 1}.")
+}
+
+pub fn App.ask_who_leaves(edit self) {
+  if @shown_round != @club.rounds.size - 1 {
+    return @refuse("Someone can sit in only in the last round started.")
+  }
+
+  if @shown_score() is not none {
+    return @refuse("Table {@table + 1} has a score, so nobody can sit in there.")
+  }
+
+  if @club.substitutes().is_empty() {
+    return @refuse("Nobody can sit in, since nobody who is here rests in this round.")
+  }
+
+  @choice_row = 0
+  @dialog = :leaver
+}
+
+pub fn App.ask_who_sits_in(edit self, seat: Size) {
+  @choice_row = 0
+  @dialog = :substitute(seat)
+}
+
+// If the substitute is refused, the dialog stays open for another.
+pub fn App.sit_in(edit self, seat: Size, substitute: PlayerId) {
+  leaver = @club.last_round().lineup[seat]
+  name = copy @club.name(substitute)
+  @club.sit_in(seat, substitute) catch refusal {
+    first = @club.players[refusal.first]
+    return @refuse(
+      if first.is_present {
+        "{first.name} has rested more than {name}, so {first.name} sits in first."
+      } else {
+        "{name} can't sit in. {first.name} has left, but rests in this round and has rested more."
+      }
+    )
+  }
+
+  @dialog = :closed
+  @commit("{name} sits in for {@club.name(leaver)} at table {seat / 4 + 1}.")
 }

@@ -44,6 +44,8 @@ pub fn show(edit app: App) {
     :new_night => players.new_night_dialog(edit app)
     :limit => seats.limit_dialog(edit app)
     :score => scores.score_dialog(edit app)
+    :leaver => scores.leaver_dialog(edit app)
+    :substitute(seat) => scores.substitute_dialog(edit app, seat)
   }
 }
 

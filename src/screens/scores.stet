@@ -2,7 +2,7 @@
 import extra/term_ui as ui
 import extra/tui
 import ../app { App }
-import ../lineups { Side }
+import ../lineups { PlayerId, Side }
 import ../rounds { Round, Score }
 import ../short_names
 import ./styles
@@ -25,6 +25,7 @@ pub fn show(edit app: App) {
 
   if ui.is_pressed(:enter, help: "score") { app.ask_for_score() }
   if ui.is_pressed(:char('x'), help: "erase") { app.erase_score() }
+  if ui.is_pressed(:char('s'), help: "sit in") { app.ask_who_leaves() }
   if ui.is_pressed(:char('p'), help: "print") { app.print_shown_round() }
   if ui.is_pressed(:left) { app.show_round(app.shown_round - 1) }
   if ui.is_pressed(:right) { app.show_round(app.shown_round + 1) }
@@ -95,4 +96,31 @@ fn points_input(edit app: App, side: Side) -> Bool {
   })
 
   is_entered
+}
+
+pub fn leaver_dialog(edit app: App) {
+  ui.dialog("leaver", "Who is leaving table {app.table + 1}?", () => {
+    seated = lineups.table_at(app.club.last_round().lineup, app.table)
+    if player_choice(edit app, seated) is some(row) { app.ask_who_sits_in(app.table * 4 + row) }
+  })
+}
+
+pub fn substitute_dialog(edit app: App, seat: Size) {
+  leaver = app.club.last_round().lineup[seat]
+  ui.dialog("substitute", "Who sits in for {app.club.name(leaver)}?", () => {
+    offered = app.club.substitutes()
+    if player_choice(edit app, offered) is some(row) { app.sit_in(seat, offered[row]) }
+  })
+}
+
+// Returns the selected row when Enter is pressed.
+fn player_choice(edit app: App, players: [PlayerId]) -> Size? {
+  app.choice_row = ui.list("players", players.size, app.choice_row, height: :at_most(10), row => {
+    styles.fitted_label(width => short_names.of(app.club, players[row], width))
+  })
+
+  styles.notice_line(app.notice)
+  ui.label("Choose with the arrows and Enter. Esc cancels.", style: styles.muted)
+  if ui.is_pressed(:escape) { app.dialog = :closed }
+  if ui.is_pressed(:enter) { app.choice_row } else { none }
 }
