@@ -137,6 +137,36 @@ test "a round that started before a lower limit is the same when the club is reo
   })
 }
 
+fn every_screen_in(app: HostProcess) -> List<Text> {
+  [
+    ("2", "Next: round"),
+    ("3", " scored"),
+    ("4", "standings"),
+    ("5", "Partners"),
+    ("1", "Night"),
+  ].map(((key, title)) => {
+    press(app, key, title)
+    screen(app)
+  })
+}
+
+test "a substitute still has the game when the club is reopened, and the leaver doesn't"
+    with scenarios {
+  scenarios.run(main, autostart: false, () => {
+    app = open()
+    press(app, "{ten_players}2gs\r\x1b[B\r", "Juana sits in for Ana at table 1.")
+    press(app, "\r150\r87\r1\x1b[H ", "Ana is here.")
+    before = every_screen_in(app)
+    quit(app)
+
+    reopened = open()
+    expect every_screen_in(reopened) == before
+    press(reopened, "4", "Tonight's standings")
+    standings = screen(reopened).words().list().join(" ")
+    expect standings.contains("1 Juana 1 1 0 0 66.7% +63.0") and standings.contains("- Ana 0 0 0 0")
+  })
+}
+
 test "a club that was saved before there were limits opens as it was, with none" with scenarios {
   players = "Ana Beto Caridad Dani Elena Fela Goyo Hilda Iván Juana".words()
     .map(name => `{"name":"` + name + `","is_present":true}`)

@@ -38,8 +38,8 @@ pub fn mix_seats(edit club: Club, edit rng: Rng) {
 // None, or a limit of up to three tables.
 pub fn random_limit(edit rng: Rng) -> Limit? { Limit.of(rng.below(4)) }
 
-// Plays a round after some have come and gone, and now and then with another limit. Those with the
-// lowest ids are away least, so the counts of rests drift apart.
+// Plays a round after some have come and gone, and now and then with another limit or someone
+// sitting in. Those with the lowest ids are away least, so the counts of rests drift apart.
 pub fn play_busy_round(edit club: Club, edit rng: Rng) {
   if rng.below(4) == 0 { club.set_limit(random_limit(edit rng)) }
   for player in 0..club.players.size {
@@ -49,6 +49,10 @@ pub fn play_busy_round(edit club: Club, edit rng: Rng) {
   mix_seats(edit club, edit rng)
   if club.next.size < 4 { return }
   club.start_round()
+  if rng.below(3) == 0 and rng.choice(club.substitutes()) is some(substitute) {
+    club.sit_in(rng.below(club.last_round().seated().size), substitute) catch _ {}
+  }
+
   for table in 0..club.rounds[club.rounds.size - 1].scores.size {
     if rng.below(4) == 0 { continue }
     club.set_score(club.rounds.size - 1, table, [u32(rng.below(3)), u32(rng.below(3))])

@@ -1090,6 +1090,40 @@ test "the one selected to leave or to sit in is on the screen in a short window 
   }
 }
 
+// The four names at table 1, as the scores screen shows them while it has no score.
+fn Desk.shown_at_first_table(edit self) -> List<Text> {
+  row = unicode.words(@rows_after("3")[2].trim_prefix("Table 1")).join(" ")
+  row.replace(" - ", " & ").split_text(" & ").map(name => Text(name))
+}
+
+test "a game counts for exactly the four who are shown at its table, whoever has sat in" (
+  crowd: samples.Crowd,
+  seed: u32,
+) {
+  var club = club_of(crowd), rng = random.new(seed)
+  for _ in 0..rng.below(5) { play_busy_round(edit club, edit rng) }
+  var tallies = List.filled_by(crowd, id => Tally.of(club, id, club.rounds))
+  for player in 0..crowd { club.set_present(player, true) }
+  club.start_round()
+
+  var desk = Desk(club)
+  for _ in 0..3 {
+    desk.press("3s")
+    if desk.app.dialog is :closed { break }
+    desk.press("{down.repeat(rng.below(4))}\r{down.repeat(rng.below(3))}\r{escape}")
+  }
+
+  shown = desk.shown_at_first_table()
+  expect shown.size == 4 and are_all_different(shown)
+  for edit tally in tallies {
+    seat = shown.find(tally.name) else continue
+    if seat < 2 { tally.won += 1 } else { tally.lost += 1 }
+    tally.margin += if seat < 2 { 63 } else { -63 }
+  }
+
+  expect standings_rows(desk.press("\r150\r87\r4t")) == plain_standings(tallies)
+}
+
 // Each single key, and a few whole actions that random keys would seldom finish.
 const some_keys = "12345 \rabcdgnrstuxy".char_list().map(key => "{key}")
   + ["\x1b[A", down, left, right, escape]

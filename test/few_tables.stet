@@ -10,6 +10,10 @@ fn main() {
 
   night.press("\r2t5\r", "up to 5 tables")
 
+  night.press("gs\r{"\x1b[B".repeat(179)}\r", "P200 sits in for P001 at table 1.")
+  night.press("", "Rested: 179 players")
+  night.press("uu", "No round has started")
+
   for round in 1..=20 {
     night.press("2", "Next: round {round} ")
     night.press("g", "Round {round} of {round}: 0 of 5")
