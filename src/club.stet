@@ -362,6 +362,9 @@ pub fn Club.last_round(self) -> read Round {
 // Those who rest in the last round and are still here, in alphabetical order.
 pub fn Club.substitutes(self) -> List<PlayerId> {
   require @rounds.size > 0
+  claim every id, player in @players {
+    result.count_of(id) == Int(player.is_present and @last_round().resting().has(id))
+  }
 
   @roster().filter(player => @players[player].is_present and @last_round().resting().has(player))
 }
@@ -377,6 +380,47 @@ pub fn Club.sit_in(edit self, seat: Size, substitute: PlayerId) {
   require @last_round().scores[seat / 4] is none
   require @last_round().resting().has(substitute), @players[substitute].is_present
 
+  spec last = old @rounds.size - 1
+  spec was = (old @rounds)[last]
+  claim succeeds == every player in was.resting() {
+    rests.taken(old @rounds, player) <= rests.taken(old @rounds, substitute)
+  }
+
+  claim if fails { self == old self }
+
+  // No earlier round changes, nor any score, nor any other seat.
+  claim @rounds.size == last + 1 and @rounds[..last] == (old @rounds)[..last]
+  claim @rounds[last].scores == was.scores
+  claim every other in 0..was.scores.size * 4 {
+    other == seat or @rounds[last].lineup[other] == was.lineup[other]
+  }
+
+  // The game is the substitute's, whose rest is the only one that's lost. The leaver has neither.
+  claim if succeeds {
+    @rounds[last].lineup[seat] == substitute and not @rounds[last].lineup.has(was.lineup[seat])
+  }
+
+  claim every player in 0..@players.size {
+    rests.taken(@rounds, player)
+      == rests.taken(old @rounds, player) - Int(succeeds and player == substitute)
+  }
+
+  claim @players.size == old @players.size
+  claim every id, player in old @players {
+    @players[id]
+      == if succeeds and id == was.lineup[seat] { Player { name: player.name } } else { player }
+  }
+
+  // Once the leaver is out of the next round, anyone else moves only to keep the rests in turn.
+  claim if succeeds {
+    if (old @next).find(was.lineup[seat]) is some(place) {
+      others = rests.without(@rounds, old @next, @limit, place)
+      rests.moved_only_for_turns(@rounds, others, @next, @limit)
+    } else {
+      rests.moved_only_for_turns(@rounds, old @next, @next, @limit)
+    }
+  }
+
   first = @last_round()
       .resting()
       .max_by(player => (rests.taken(@rounds, player), @players[player].is_present))
@@ -384,12 +428,39 @@ pub fn Club.sit_in(edit self, seat: Size, substitute: PlayerId) {
   if rests.taken(@rounds, first) > rests.taken(@rounds, substitute) { fail SeatOutOfTurn { first } }
 
   leaver = @last_round().lineup[seat]
+  prove @next.count(each => each == leaver) == Int(@players[leaver].is_present)
   @rounds[@rounds.size - 1].sit_in(seat, substitute)
-  @players[leaver].is_present = false
+  proof rests.sitting_in_keeps_turns(old @rounds, @rounds, seat, substitute)
+  send_home(edit @players, @rounds, edit @next, @limit, leaver)
+}
 
-  // The substitute now has one rest fewer, and so may have to take one in the next round.
-  if @next.find(leaver) is some(place) { @next = rests.without(@rounds, @next, @limit, place) }
-  rests.make_fair(@rounds, edit @next, @limit)
+// Marks the leaver away, and fits the next round to that. The substitute has one rest fewer in
+// `rounds` than when it was drawn, and so may have to rest in it.
+fn send_home(
+  edit players: List<Player>,
+  rounds: [Round],
+  edit next: List<PlayerId>,
+  limit: Limit?,
+  leaver: PlayerId,
+) {
+  require leaver < players.size
+  proved require every player in next { player < players.size }
+  proved require every id, player in players {
+    next.count(each => each == id) == Int(player.is_present)
+  }
+
+  claim every player in next { player < players.size }
+  claim every id, player in players { next.count(each => each == id) == Int(player.is_present) }
+  claim rests.are_fair(rounds, next, limit)
+
+  players[leaver].is_present = false
+  if next.find(leaver) is some(place) { next = rests.without(rounds, next, limit, place) }
+  prove every id in 0..players.size {
+    next.count_of(id) == if id == leaver { 0 } else { (old next).count_of(id) }
+  }
+
+  prove every id, player in players { next.count_of(id) == Int(player.is_present) }
+  rests.make_fair(rounds, edit next, limit)
 }
 
 pub data AlreadyScored {}

@@ -50,6 +50,42 @@ pub fn were_fair(rounds: [Round]) -> Bool {
   every index, round in rounds { are_fair(rounds[..index], round.lineup, round.limit) }
 }
 
+// A night's rounds stay fair if one who has rested most, of those resting in the last, gets a seat.
+pub proof fn sitting_in_keeps_turns(
+  before: [Round],
+  after: [Round],
+  seat: Size,
+  substitute: PlayerId,
+) {
+  require before.size > 0, after.size == before.size, were_fair(before)
+
+  spec last = before.size - 1
+
+  require after[..last] == before[..last], seat < before[last].seated().size
+  require after[last].seated() == before[last].seated().with_item_at(seat, substitute)
+  require before[last].resting().has(substitute)
+  require every player in after[last].resting() {
+    before[last].resting().has(player) and taken(before, player) <= taken(before, substitute)
+  }
+
+  claim were_fair(after)
+
+  earlier = before[..last]
+  prove every player in before[last].resting() {
+    taken(before, player) == taken(earlier, player) + 1
+  }
+
+  prove are_fair(earlier, before[last].lineup, before[last].limit)
+  prove every player in after[last].resting() {
+    every other in after[last].seated() { taken(earlier, player) <= taken(earlier, other) }
+  }
+
+  prove are_fair(earlier, after[last].lineup, after[last].limit)
+  prove every index in 0..last {
+    after[..index] == before[..index] and after[index] == before[index]
+  }
+}
+
 // Nobody rests while someone who has rested as often, and waited less, has a seat.
 pub spec fn longest_waits_sit(rounds: [Round], lineup: [PlayerId], limit: Limit?) -> Bool {
   every rest in seat_count(lineup, limit)..lineup.size {
@@ -184,6 +220,21 @@ pub fn with_free_seats_filled(
 // The lineup without the player in this place. If that frees a seat, it goes to the first in turn.
 pub fn without(rounds: [Round], lineup: [PlayerId], limit: Limit?, place: Size) -> List<PlayerId> {
   require place < lineup.size
+  proved require lineup.count(each => each == lineup[place]) == 1
+  claim every player in result { lineup.has(player) }
+  claim every player: PlayerId {
+    result.count_of(player) == lineup.count_of(player) - Int(player == lineup[place])
+  }
+
+  // If anyone is resting, no other seat changes hands. Any other place goes to whoever has the
+  // last.
+  spec seats = seat_count(lineup, limit)
+  claim if place < seats < lineup.size {
+    is_first_in_turn(rounds, result, limit, place)
+      and every seat in 0..seats { seat == place or result[seat] == lineup[seat] }
+  } else {
+    result == lineup.swap_removed(place)
+  }
 
   var others = copy lineup
   others.swap_remove(place)

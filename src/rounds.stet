@@ -43,10 +43,23 @@ pub fn Round.set_score(edit self, table: Size, score: Score?) {
 // Moves a resting player to this seat. Whoever had it is no longer in the round.
 pub fn Round.sit_in(edit self, seat: Size, substitute: PlayerId) {
   require seat < @seated().size, @resting().has(substitute)
+  claim @lineup.size == old @lineup.size - 1
+  claim @seated() == (old self).seated().with_item_at(seat, substitute)
+  claim every player: PlayerId {
+    @resting().has(player) == (player != substitute and (old self).resting().has(player))
+  }
+
+  claim every player in @lineup { player != (old @lineup)[seat] and (old @lineup).has(player) }
 
   rest = @lineup.find(substitute) else panic("whoever rests has a place")
+  spec seats = @scores.size * 4
+  prove rest >= seats
   @lineup.remove(rest)
   @lineup[seat] = substitute
+  prove @lineup[seats..] == (old @lineup)[seats..rest] + (old @lineup)[rest + 1..]
+  prove (old @lineup)[seats..]
+    == (old @lineup)[seats..rest] + [substitute] + (old @lineup)[rest + 1..]
+  prove @lineup.count_of((old @lineup)[seat]) == 0
 }
 
 pub fn Round.scored_count(self) -> Size { @scores.count(score => score is not none) }
