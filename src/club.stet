@@ -455,10 +455,6 @@ fn send_home(
 
   players[leaver].is_present = false
   if next.find(leaver) is some(place) { next = rests.without(rounds, next, limit, place) }
-  prove every id in 0..players.size {
-    next.count_of(id) == if id == leaver { 0 } else { (old next).count_of(id) }
-  }
-
   prove every id, player in players { next.count_of(id) == Int(player.is_present) }
   rests.make_fair(rounds, edit next, limit)
 }

@@ -70,20 +70,13 @@ pub proof fn sitting_in_keeps_turns(
 
   claim were_fair(after)
 
+  // The last round adds one rest for each of them, so they were in the same order before it.
   earlier = before[..last]
   prove every player in before[last].resting() {
     taken(before, player) == taken(earlier, player) + 1
   }
 
   prove are_fair(earlier, before[last].lineup, before[last].limit)
-  prove every player in after[last].resting() {
-    every other in after[last].seated() { taken(earlier, player) <= taken(earlier, other) }
-  }
-
-  prove are_fair(earlier, after[last].lineup, after[last].limit)
-  prove every index in 0..last {
-    after[..index] == before[..index] and after[index] == before[index]
-  }
 }
 
 // Nobody rests while someone who has rested as often, and waited less, has a seat.

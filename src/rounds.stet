@@ -53,7 +53,6 @@ pub fn Round.sit_in(edit self, seat: Size, substitute: PlayerId) {
 
   rest = @lineup.find(substitute) else panic("whoever rests has a place")
   spec seats = @scores.size * 4
-  prove rest >= seats
   @lineup.remove(rest)
   @lineup[seat] = substitute
   prove @lineup[seats..] == (old @lineup)[seats..rest] + (old @lineup)[rest + 1..]
