@@ -17,7 +17,7 @@ change is saved as it's made.
 |-|-|
 | 1 Players | `a` adds players, Space marks one here or away, `r` renames, `n` begins a new night |
 | 2 Seats | Space on two players swaps them, `a` `b` `c` take a suggested swap, `s` swaps until no suggestion is left, `d` draws new seats, `t` sets the limit on tables, `p` writes the list to tables.txt in the club's folder, `g` starts the round |
-| 3 Scores | Enter takes a table's points, `x` erases them, Left and Right change round, `p` writes that round's list, `b` takes back the last round if it has no scores |
+| 3 Scores | Enter takes a table's points, `x` erases them, `s` lets someone sit in, Left and Right change round, `p` writes that round's list, `b` takes back the last round if it has no scores |
 | 4 Standings | `t` switches between tonight and all nights |
 | 5 Rounds | Each player's partner and result in each round. Left and Right scroll |
 
@@ -47,6 +47,16 @@ if that repeats a partnership. A seat that comes free goes in the same order. Th
 seats gives a wait of two or more, as "waiting 2 rounds". If those who rested are too many to name
 on the scores screen, it gives their number, and `p` prints them all.
 
+If a player has to leave in mid-game, select their table on the scores screen and press `s`. Choose
+who is leaving, and then who sits in, from those who rest in that round and are still here. Esc at
+either question changes nothing, and one `u` undoes it all. It works only in the last round started,
+at a table that has no score.
+
+The substitute takes the leaver's seat. The whole game is theirs, for partners, opponents and
+standings, and the round is no longer a rest for them. The leaver is marked away, and has no game
+and no rest in that round. The next round isn't drawn again. It loses the leaver, and the substitute
+may have to rest in it, having one rest fewer.
+
 Undoing the entry, correction or erasure of a score shows that game on the scores screen, so Enter
 types its score again. The notice gives its round and table, and the points that had been entered or
 erased. There's no redo.
@@ -59,13 +69,15 @@ of points. The extra win and loss keep one lucky game from beating five wins in 
 - A latecomer has rested least, and so rests first until level with the others. That can take more
   than one round running, and a limit on tables lengthens the wait, since the others have rested
   more.
-- A crowd of exactly twice the seats plays in two shifts that never meet, unless you swap by hand.
-  You can do that every other round, when both shifts have rested equally.
+- Any crowd that's a whole multiple of the seats plays in fixed shifts that never meet, unless you
+  swap by hand. You can do that between shifts that have rested equally.
 - A swap that breaks the order of rests is refused. If someone wants to sit out, mark them away for
   that round.
-- An arrival, a departure, a new limit or taking back a round moves as few as it can, even if
-  someone then rests twice running. `d` draws new seats, which avoid that if the order of rests
-  allows.
+- A substitute is refused if someone else who rests in that round has rested more, even someone who
+  has since gone home. The screen says who.
+- An arrival, a departure, sitting in, a new limit or taking back a round moves as few as it can,
+  even if someone then rests twice running. `d` draws new seats, which avoid that if the order of
+  rests allows.
 - The draw looks one round ahead, since people come and go. So five players over five rounds usually
   get two repeated partnerships, where a plan for the whole night would have none.
 - One scored game is enough for a rank in the standings.
@@ -103,6 +115,15 @@ Seats and rests:
   started, on any night. Entering a score changes only that table's score, and a round that has a
   score can't be taken back.
 - Nothing but setting the limit changes it, not even a new night.
+
+Sitting in:
+- Those who are offered are exactly those who rest in the last round and are still here. One of them
+  is refused only if another who rests in it has rested more, and then nothing changes.
+- The substitute gets the leaver's seat and has one rest fewer. The leaver is away, and has no place
+  in that round. Nobody else's attendance or number of rests changes.
+- No other seat of that round changes, nor any score, nor any earlier round.
+- In the next round, the leaver's place is filled as in any departure, and anyone else moves only
+  for the rests, as above.
 
 Standings:
 - Each player's wins, ties, losses and margin are those of their own scored games.
@@ -152,6 +173,10 @@ after the fours that its limit allows.
 - That waits settle a tie when a player has to take another's seat to keep the rests in turn.
 - The standings screen: which players and rounds it asks for, the figures as they're printed, and
   the alphabetical order of those who are level. It's compared with a plain count on random nights.
+- That a game counts for the four names that the scores screen shows, after people have sat in. It's
+  tried on random nights.
+- That `s` is refused in an earlier round, at a table with a score, or with nobody to sit in, and
+  that the arrows reach all who could sit in.
 - That undoing a score selects its game, from any screen. It's tried on random nights.
 - The other screens and their keys, the colors of repeats, undo and the printed list.
 - That the cursor reaches all who rest, that the scores screen has their names or their number, and

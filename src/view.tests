@@ -241,6 +241,14 @@ test "a crowd of exactly twice the seats plays in two shifts, until a swap by ha
   expect desk.resting().join(" ") == "Ana Fela Goyo Hilda"
 }
 
+test "any crowd that's a whole multiple of the seats plays in fixed shifts" {
+  (tables, shifts) = (each(1, 2), each(2, 3, 4))
+  var desk = Desk(club_of(tables * 4 * shifts))
+  desk.press("2t{tables}\r{"2dsg".repeat(3 * shifts)}")
+  seated = desk.app.club.rounds.map(round => round.seated().sorted())
+  for index in shifts..3 * shifts { expect seated[index] == seated[index - shifts] }
+}
+
 // Ana and Beto have one rest each, and the others two. Caridad and Dani have waited longest.
 fn desk_after_three_short_rounds() -> Desk {
   var desk = desk_of_ten()
