@@ -375,6 +375,7 @@ pub data SeatOutOfTurn { first: PlayerId }
 // Gives a seat in the last round to someone who was resting. The player who had it is away, for
 // that round too. It fails if that would leave someone resting who has rested more than the
 // substitute.
+// allow(slow-guard): it goes through those who rest anyway.
 pub fn Club.sit_in(edit self, seat: Size, substitute: PlayerId) {
   require @rounds.size > 0, seat < @last_round().seated().size
   require @last_round().scores[seat / 4] is none
