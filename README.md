@@ -93,17 +93,6 @@ Seats and rests:
   allows another. A round starts with just those seats.
 - Nobody rests while someone who has rested less that night has a seat, in the next round or in any
   that has been started.
-- If a seated player leaves while someone is resting, no other seat changes hands. If a higher limit
-  opens tables, the old ones stay as they were. Either way, nobody is left resting who has rested
-  more than someone in a seat that came free, or as often and waited longer.
-- Someone who arrives takes the last place, and in any other departure, whoever has the last place
-  takes the one that's left. Then, or when a lower limit closes tables, or when a round starts and
-  before the next is drawn, anyone else moves only between a seat and a rest, and each who loses a
-  seat has rested less than each who gains one. A limit that leaves as many tables moves nobody.
-- A round that's taken back has just the seats that it had, if the same players are here and have as
-  many tables. Otherwise those who are still here get their places back, if there still are such
-  places. The free seats are filled in the order above, unless too few are left for the round's
-  tables, and then players move only for the rests in the same way.
 - The draw never leaves someone resting while it seats a player who has rested as often and waited
   less.
 - The draw rests someone two rounds running only if every seated player has rested more, or rested
@@ -116,14 +105,32 @@ Seats and rests:
   score can't be taken back.
 - Nothing but setting the limit changes it, not even a new night.
 
+Who moves in the next round:
+- A free seat goes "in turn" if nobody is left resting who has rested more than the one who gets it,
+  or as often and waited longer.
+- If a seated player leaves while someone is resting, their seat goes in turn, and no other seat
+  changes hands. In any other departure, the last player on the seats screen takes their place.
+- Someone who arrives goes last on the seats screen.
+- A higher limit leaves the old tables as they were, and any new seats go in turn. A limit that
+  leaves as many tables moves nobody.
+- A round that's taken back has just the seats that it had, if the same players are here and have as
+  many tables. Otherwise those who are still here get their places back, where those still exist.
+  Its free seats go in turn, unless too few are left for its tables.
+- After any of those, or when a lower limit closes tables, players move only to keep the rests fair:
+  a seat passes to someone who was resting and has rested more.
+
+It isn't proved that as few as possible move in all. A departure that breaks up the last table can
+unseat someone who could have stayed (see REVIEWS.md).
+
 Sitting in:
-- Those who are offered are exactly those who rest in the last round and are still here. One of them
-  is refused only if another who rests in it has rested more, and then nothing changes.
+- Those who are offered are exactly those who rest in the last round and are still here. The one you
+  choose is refused if, and only if, another who rests in it has rested more, even one who has gone
+  home. Then nothing changes.
 - The substitute gets the leaver's seat and has one rest fewer. The leaver is away, and has no place
   in that round. Nobody else's attendance or number of rests changes.
 - No other seat of that round changes, nor any score, nor any earlier round.
-- In the next round, the leaver's place is filled as in any departure, and anyone else moves only
-  for the rests, as above.
+- In the next round, the leaver's place is filled as in any departure. Anyone else moves only to
+  keep the rests fair, which can cost the substitute their seat in it.
 
 Standings:
 - Each player's wins, ties, losses and margin are those of their own scored games.
@@ -132,8 +139,8 @@ Standings:
 - Whoever has won more than they've lost is above everyone who hasn't, in the list and by rank. Of
   two who have played, with as many ties and losses, the one with more wins is higher. With as many
   ties and wins, so is the one with fewer losses.
-- The roster has each player once, and tonight's attendees are those who are here or have been in a
-  round. The standings have one row for each player that they're given.
+- The list of players has each one once. Tonight's list has just those who are here, or have a game
+  or a rest tonight. The standings have one row for each player on the list that they're made from.
 
 Players:
 - No player is removed, and adding or renaming one changes nobody else.
@@ -185,7 +192,8 @@ after the fours that its limit allows.
 - That the seats screen shows the cursor's row or "Window too small", on terminals of up to 100
   columns by 24 rows that can hold those words.
 - What `--print` says when it has no list to print, and that it creates nothing.
-- That long names are shortened so that no two look the same, on terminals of 60 to 140 columns.
+- That long names are shortened so that no two look the same, on terminals of 60 to 140 columns. Two
+  may still differ only by an ellipsis (see REVIEWS.md).
 - Saving, including a kill, a power cut or a failing disk in the middle of a save.
 - That a club.json which something else has changed is copied before it's overwritten. A change that
   comes during the save itself can still be lost.
