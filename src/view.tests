@@ -432,6 +432,33 @@ test "points that aren't a whole number are asked for again" {
   expect desk.press("150\r\r").contains("150 - 87")
 }
 
+// Round 1 of the first eight, with the question for table 1's score open.
+fn desk_at_first_score() -> Desk {
+  var desk = Desk(Club.new())
+  desk.press("aAna\rBeto\rCaridad\rDani\rElena\rFela\rGoyo\rHilda\r\r2g\r")
+  desk
+}
+
+// The notice in red after these keys, on one line. It's empty if there's none.
+fn Desk.refusal_after(edit self, keys: Str) -> Text { @words_in(:red, keys).join(" ") }
+
+test "a refused score that's typed again is saved as it was typed" {
+  (mistake, pair, again) = each(
+    ("15o\t87\r", "Ana & Beto", "150\r87\r"),
+    ("15o\r", "Ana & Beto", "150\r87\r"),
+    ("\r", "Ana & Beto", "150\r87\r"),
+    ("150\r8y\r", "Caridad & Dani", "87\r"),
+  )
+  var desk = desk_at_first_score()
+  refusal = desk.refusal_after(mistake)
+  desk.press(again)
+  expect desk.scores() == [[[150, 87], none]]
+  expect refusal.contains(pair)
+
+  desk.press("\x1b[A\r\r90\r")
+  expect desk.scores() == [[[150, 90], none]]
+}
+
 test "an earlier round can be scored, and only an unscored last one taken back" {
   var desk = Desk(club_of(4))
   expect desk.press("2g2g{left}{left}\r1\r2\r").contains("Round 1 of 2: 1 of 1 scored")
