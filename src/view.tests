@@ -459,6 +459,50 @@ test "a refused score that's typed again is saved as it was typed" {
   expect desk.scores() == [[[150, 90], none]]
 }
 
+// What the organizer might type for a pair, and the points that it stands for.
+table Entry | typed: Str   | points: u32? {
+  winning   | "150"        | 150
+  padded    | " 9 "        | 9
+  nothing   | ""           | none
+  spaces    | "  "         | none
+  slip      | "15o"        | none
+  too_many  | "4294967296" | none
+}
+
+// It ends with Enter, or else with Tab.
+data Attempt { entry: Entry, is_entered: Bool }
+
+test "after any refusal, typing from the pair that it names saves just what was typed" (
+  attempts: List<Attempt>,
+  is_correction: Bool,
+) {
+  var desk = desk_at_first_score()
+  if is_correction { desk.press("1\r2\r\x1b[A\r") }
+
+  var fields = [Entry.nothing, Entry.nothing], side = 0
+  for attempt in attempts.first_items(8) {
+    Attempt { entry, is_entered } = attempt
+    refusal = desk.refusal_after("\x15{entry.typed}{if is_entered { "\r" } else { "\t" }}")
+    fields[side] = entry
+    first_wrong = fields[..side + 1].find_where(
+      field => field.points is none and not (is_correction and field.typed.is_blank())
+    )
+    if is_entered and first_wrong is some(wrong) {
+      expect refusal.contains("Ana & Beto") == (wrong == 0)
+      expect refusal.contains("Caridad & Dani") == (wrong == 1)
+
+      first = if wrong == 0 { "163" } else { fields[0].typed.trim() }
+      screen = desk.press(if wrong == 0 { "163\r87\r" } else { "87\r" })
+      expect screen.contains("Table 1 Ana & Beto {first} - 87 Caridad & Dani")
+      return
+    }
+
+    expect refusal.is_empty()
+    if is_entered and side == 1 { return }
+    side = 1 - side
+  }
+}
+
 test "an earlier round can be scored, and only an unscored last one taken back" {
   var desk = Desk(club_of(4))
   expect desk.press("2g2g{left}{left}\r1\r2\r").contains("Round 1 of 2: 1 of 1 scored")
