@@ -24,6 +24,7 @@
 11. Changing the limit never changes a round that has started, or the standings.
 12. A game counts for exactly the four who are shown at its table.
 13. Sitting in changes no other seat of that round, no score, and no earlier round.
+14. When I retype a refused score, nothing left over is added to what I type.
 
 ## Other rules
 - A round counts toward rests and repeats from when it starts, and a game counts toward the
@@ -62,7 +63,7 @@
 - Those who could sit in are offered in alphabetical order. After a choice that's refused, the
   question stays open for another.
 - The pair with more points wins, whatever the target, and equal points are a tie. Points are whole
-  numbers from 0 to 4,294,967,295. In a correction, a pair that's left blank keeps its points.
+  numbers from 0 to 4,294,967,295.
 - The standings go by the rating in README.md. Players who are level on rating and margin share a
   rank. One scored game is enough for a rank, and a player with no scored game has none.
 - Names must differ by more than case and spacing. A player can be renamed but not removed.

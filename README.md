@@ -47,6 +47,10 @@ if that repeats a partnership. A seat that comes free goes in the same order. Th
 seats gives a wait of two or more, as "waiting 2 rounds". If those who rested are too many to name
 on the scores screen, it gives their number, and `p` prints them all.
 
+Points that aren't a whole number are refused at that pair's Enter, and the notice names the pair.
+Type again from there: their points are emptied, and if they're the first pair, so are the second's.
+A blank is refused too, except in a correction, where it keeps the pair's old points.
+
 If a player has to leave in mid-game, select their table on the scores screen and press `s`. Choose
 who is leaving, and then who sits in, from those who rest in that round and are still here. Esc at
 either question changes nothing, and one `u` undoes it all. It works only in the last round started,
@@ -184,6 +188,7 @@ after the fours that its limit allows.
   tried on random nights.
 - That `s` is refused in an earlier round, at a table with a score, or with nobody to sit in, and
   that the arrows reach all who could sit in.
+- That nothing is left over when a refused score is retyped. It's tried on random mistakes.
 - That undoing a score selects its game, from any screen. It's tried on random nights.
 - The other screens and their keys, the colors of repeats, undo and the printed list.
 - That the cursor reaches all who rest, that the scores screen has their names or their number, and

@@ -291,16 +291,25 @@ fn App.points_for(self, side: Side) -> Points? {
   Points.of(try typed.parse_digits(10))
 }
 
-// Returns the side whose points have to be typed again, if either does.
-pub fn App.enter_score(edit self) -> Side? {
+// The organizer types again from this pair on, so nothing may be left there to add to.
+fn App.refuse_points(edit self, side: Side) {
+  pair = @club.pair_name(@club.rounds[@shown_round].lineup, @table, side)
+  @refuse("Type the points as a whole number, such as 150, for {pair}.")
+  for again in side..2 { @typed_points[again].clear() }
+}
+
+// Checks the points as far as this pair's, and after the second pair's, enters the score. Returns
+// the side whose points are to be typed next, if either's are.
+pub fn App.enter_points(edit self, entered: Side) -> Side? {
   var score: Score = [0, 0]
-  for side in 0..2 {
+  for side in 0..=entered {
     score[side] = @points_for(side) else {
-      @refuse("Type the points as a whole number, such as 150.")
-      @typed_points[side].clear()
+      @refuse_points(side)
       return side
     }
   }
+
+  if entered == 0 { return 1 }
 
   points = points_text(score)
   @commit_score(score, "Scored {@shown_game_text()} as {points}.")

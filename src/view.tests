@@ -427,9 +427,9 @@ test "those who rested are named below more tables than the screen holds" {
 test "points that aren't a whole number are asked for again" {
   var desk = Desk(club_of(4))
   typed = each("", "-1", "1.5", "ten", "4294967296", "99999999999999999999999")
-  expect desk.press("2g\r{typed}\r87\r").contains("as a whole number")
+  expect desk.press("2g\r{typed}\r").contains("as a whole number")
   expect desk.app.club.rounds[0].scores == [none]
-  expect desk.press("150\r\r").contains("150 - 87")
+  expect desk.press("150\r87\r").contains("150 - 87")
 }
 
 // Round 1 of the first eight, with the question for table 1's score open.

@@ -73,8 +73,12 @@ fn score_text(score: Score?) -> Text {
 
 pub fn score_dialog(edit app: App) {
   ui.dialog("score", "Round {app.shown_round + 1}, table {app.table + 1}", () => {
-    if points_input(edit app, 0) { ui.focus("points 1") }
-    if points_input(edit app, 1) and app.enter_score() is some(side) { ui.focus("points {side}") }
+    for side in 0..2 {
+      if points_input(edit app, side) and app.enter_points(side) is some(next) {
+        ui.focus("points {next}")
+      }
+    }
+
     styles.notice_line(app.notice)
     ui.label("Enter after each pair's points. Esc cancels.", style: styles.muted)
     if ui.is_pressed(:escape) { app.dialog = :closed }
