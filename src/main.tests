@@ -222,6 +222,41 @@ test "a score that something else has saved in the club's file isn't overwritten
   })
 }
 
+const eight_players = "aAna\rBeto\rCaridad\rDani\rElena\rFela\rGoyo\rHilda\r\r"
+
+test "quitting saves the scores again if club.json was replaced or deleted" with scenarios {
+  scenarios.run(main, autostart: false, () => {
+    app = open()
+    press(app, "{eight_players}2g", "0 of 2 scored")
+    older = read_file("club/club.json") else panic("every change is saved")
+    press(app, "\r150\r87\r", "1 of 2 scored")
+    is_replaced = each(true, false)
+    if is_replaced { write_file("club/club.json", older) } else { remove_file("club/club.json") }
+
+    (key, code) = each(("q", 0), ("\x03", 130))
+    app.type_text(key)
+    expect app.wait_for_exit(1s) == code
+    expect read_file("club/club.json") is some(saved) and saved.contains("[150,87]")
+    expect read_file("club/replaced-1.json") == if is_replaced { older } else { none }
+    expect app.terminal_output().contains("replaced-1.json") == is_replaced
+  })
+}
+
+test "quitting writes nothing if nothing was changed" with scenarios {
+  scenarios.run(main, autostart: false, () => {
+    quit(open())
+    expect read_file("club/club.json") is none
+
+    write_file("club/club.json", json.encode(club_after(5, 2)))
+    app = open()
+    press(app, "2p", "club/tables.txt")
+    backup = json.encode(club_after(5, 1))
+    write_file("club/club.json", backup)
+    quit(app)
+    expect read_file("club/club.json") == backup and read_file("club/replaced-1.json") is none
+  })
+}
+
 type Step = change | replace_file | cut_file_short | remove_file | fail_disk(u8) | mend_disk
 
 fn other_files_in_club() -> List<Text> {
