@@ -1,4 +1,5 @@
 // These tests run the real main on a simulated machine, with its own disk and terminals.
+import unix
 import extra/tui
 import server/scenarios {
   HostProcess, becomes_true, count_files_containing, main_host, power_loss, read_file, remove_file,
@@ -305,6 +306,99 @@ test "the program destroys nothing that it didn't write, whatever happens to its
     kept = other_files_in_club()
     expect at_risk.all(version => kept.has(version))
     expect kept.all(version => from_outside.has(version))
+  })
+}
+
+type Event = score | undo | restore_backup | damage_file | delete_file
+type Stop = key_q | ctrl_c | signal(unix.SignalKind)
+
+// These don't end a program.
+const harmless_signals: List<unix.SignalKind> = [:winch, :chld, :cont, :tstp]
+
+// Opens a club, and stops the program after these events. If anything was changed, the club must
+// then be in its file, or else printed, and no other version may be destroyed or kept in silence.
+fn expect_no_loss(events: [Event], stop: Stop, is_disk_full: Bool) {
+  var versions: List<Club> = [club_after(5, 1)]
+  write_file("club/club.json", json.encode(versions[0]))
+  app = open()
+  press(app, "3", "0 of 1 scored")
+
+  var is_disturbed = false
+  for number, event in events {
+    if event is :undo and versions.size == 1 { continue }
+    is_disturbed = event is not (:score | :undo)
+    match event {
+      :score => {
+        var scored = copy versions[0]
+        scored.set_score(0, 0, [150, u32(number)])
+        versions.push(scored)
+        press(app, "\r150\r{number}\r", "is scored 150 - {number}.")
+      }
+      :undo => {
+        _ = versions.pop()
+        app.type_text("u")
+        wait(100ms)
+      }
+      :restore_backup => write_file("club/club.json", json.encode(club_of(number)))
+      :damage_file => write_file("club/club.json", "")
+      :delete_file => remove_file("club/club.json")
+    }
+  }
+
+  (found, copies) = (read_file("club/club.json"), other_files_in_club())
+  if is_disk_full { set_disk_fault(:full, optional: true) }
+  code: Int = match stop {
+    :key_q => {
+      app.type_text("q")
+      0
+    }
+    :ctrl_c => {
+      app.type_text("\x03")
+      130
+    }
+    :signal(kind) => {
+      app.signal(kind)
+      128 + kind.number
+    }
+  }
+
+  must_save = events.has(:score) and is_disturbed
+  expect app.wait_for_exit(6s) == if must_save and is_disk_full { 1 } else { code }
+  expect has_left_full_screen(app)
+
+  club = json.encode(versions[versions.size - 1])
+  if must_save and is_disk_full {
+    expect app.terminal_output().contains(club)
+  } else if events.has(:score) {
+    expect read_file("club/club.json") == "{club}\n"
+  }
+
+  if not must_save or is_disk_full {
+    expect read_file("club/club.json") == found and other_files_in_club() == copies
+  } else {
+    kept = "club/replaced-{copies.size + 1}.json"
+    expect read_file(kept) == found
+    expect app.terminal_output().contains(kept) == (found is not none)
+  }
+}
+
+test "however the program stops, the club is saved or printed, whatever became of its file" (
+  events: List<Event>,
+  is_disk_full: Bool,
+) with scenarios {
+  stop: Stop = each(:key_q, :ctrl_c, :signal(:term))
+  scenarios.run(main, autostart: false, () => {
+    expect_no_loss(events.first_items(6), stop, is_disk_full)
+  })
+}
+
+test "no signal that can be caught loses a score" with scenarios {
+  kind = each(
+    unix.SignalKind.all.filter(kind => kind.can_be_received and not harmless_signals.has(kind))
+  )
+  is_disk_full = each(false, true)
+  scenarios.run(main, autostart: false, () => {
+    expect_no_loss([:score, :restore_backup], :signal(kind), is_disk_full)
   })
 }
 
