@@ -90,5 +90,6 @@
 - If something else changes club.json while the club is open, the next save first copies that
   version to replaced-1.json (or the next free number) beside it. The screen says so until the
   program ends.
-- If a save fails, the screen says so and it's retried every second. If it still fails on quitting,
-  the club is printed instead, and the exit code is 1.
+- A change that was undone still counts as a change, for the save on quitting.
+- If a save fails, the screen says so and it's retried every second, and again on quitting. A save
+  fails if the club's folder has been removed.

@@ -68,6 +68,12 @@ erased. There's no redo.
 The standings go by a rating, (won + half of tied + 1) / (games + 2), and then by the average margin
 of points. The extra win and loss keep one lucky game from beating five wins in six.
 
+Quit before you restore a backup. If you've changed anything since opening, and club.json is then
+missing or isn't as the program left it, the club is saved again on `q`, Ctrl-C or a signal that can
+be caught. The other version is kept in replaced-1.json, or the next free number, and the program
+says so. If that save fails, the club is printed instead, and the exit code is 1. If you've changed
+nothing, nothing is written.
+
 ## Limits
 - Rests and repeats count over one night, and start from nothing on the next.
 - A latecomer has rested least, and so rests first until level with the others. That can take more
@@ -199,7 +205,8 @@ after the fours that its limit allows.
 - What `--print` says when it has no list to print, and that it creates nothing.
 - That long names are shortened so that no two look the same, on terminals of 60 to 140 columns. Two
   may still differ only by an ellipsis (see REVIEWS.md).
-- Saving, including a kill, a power cut or a failing disk in the middle of a save.
+- Saving, including a kill, a power cut or a failing disk in the middle of a save, and saving
+  again on quitting.
 - That a club.json which something else has changed is copied before it's overwritten. A change that
   comes during the save itself can still be lost.
 

@@ -5,7 +5,10 @@ import cli
 import io
 import json
 import screen_io { ScreenIo }
+import sockets
+import tasks
 import terminal
+import unix { SignalKind }
 import extra/term_ui as ui
 import ./app { App }
 import ./club { Club }
@@ -25,10 +28,18 @@ Options is cli.Cli { folder as "FOLDER" }
 const time_to_stop = 5s
 const retry_interval = 1s
 
+// The signals that would end the program, and that `terminal.full_screen` doesn't catch.
+const other_signals = SignalKind.all.filter(signal => {
+  signal.can_be_received
+    and signal is not (:term | :int | :hup | :quit | :winch | :chld | :cont | :tstp)
+})
+
 type Failure { message: LogLine }
 
-// `saved` is the club as it was last loaded or saved.
-type State { app: App, file: ClubFile, saved: Club }
+// `saved` is the club as it was last loaded or saved, and `has_saved` is whether it was saved.
+type State { app: App, file: ClubFile, saved: Club, has_saved: Bool = false }
+
+fn State.has_unsaved_change(self) -> Bool { @app.save_problem is not none or @app.club != @saved }
 
 fn report(failure: Failure) -> u8 { io.report(1, "dominoes: {failure.message}") }
 
@@ -38,7 +49,7 @@ fn load(edit file: ClubFile) -> Club? {
 
 // Saves a change before the screen shows it. The night goes on if that fails, under a warning.
 fn autosave(edit state: State) {
-  if state.app.save_problem is none and state.app.club == state.saved { return }
+  if not state.has_unsaved_change() { return }
   if state.app.save_problem is not none and not ui.every("retry", retry_interval) { return }
 
   state.file.save(state.app.club) catch e {
@@ -47,6 +58,7 @@ fn autosave(edit state: State) {
   }
 
   state.saved = state.app.club
+  state.has_saved = true
   state.app.save_problem = none
   state.app.kept_copy = state.file.kept_copy.map(file => "{file.display()}")
 }
@@ -57,29 +69,48 @@ fn write_sheet(folder: Path, edit app: App) {
   app.report("The table list is ready to print in {file.display()}")
 }
 
-// Takes over the terminal, runs the view until it ends, and then puts the terminal back.
-fn run_on_screen(folder: Path, edit state: State) -> ui.Ending {
-  (ending, received) = terminal.full_screen(time_to_stop, screen => with ScreenIo = screen.io() {
+// Takes over the terminal, runs the view until it ends, and then puts the terminal back. It also
+// returns the signal that ended it, if one did.
+fn run_on_screen(folder: Path, edit state: State) -> (ui.Ending, SignalKind?) {
+  terminal.full_screen(time_to_stop, screen => with ScreenIo = screen.io() {
     ui.run(edit state, (edit draft, edit provider) => with ui.View = edit provider {
       view.show(edit draft.app)
       autosave(edit draft)
       write_sheet(folder, edit draft.app)
     })
   })
-
-  // If a signal stopped the program, it exits by that signal once main has returned.
-  if received is some(signal) { Signals.exit_with_signal(signal) }
-  ending
 }
 
-// If the last save failed, this tries once more, and otherwise prints the club so it isn't lost.
-fn save_at_exit(edit state: State) {
-  if state.app.save_problem is none and state.app.club == state.saved { return }
+// Runs on the screen, and lets the other signals end that as SIGTERM does.
+fn run_until_stopped(folder: Path, edit state: State) -> (ui.Ending, SignalKind?) {
+  sockets.receive_signals(other_signals, signals => {
+    var other: SignalKind? = none
+    (ending, received) = tasks.cancel_when_with(
+      edit other,
+      () => run_on_screen(folder, edit state),
+      (edit caught) => { caught = signals.next() },
+    )
+    (ending, received else other)
+  })
+}
 
-  state.file.save(state.app.club) catch e {
-    Console.print(json.encode(state.app.club))
-    fail Failure { message: "can't save, so copy the line above into club.json: {e}" }
+// Saves once more if the last save failed, or its file has since been changed or removed. If that
+// fails, it prints the club so that it isn't lost.
+fn save_at_exit(edit state: State) {
+  if state.has_unsaved_change() or (state.has_saved and not state.file.is_as_left()) {
+    state.file.save(state.app.club) catch e {
+      report_kept_copy(state.file)
+      Console.print(json.encode(state.app.club))
+      fail Failure { message: "can't save, so copy the line above into club.json: {e}" }
+    }
   }
+
+  report_kept_copy(state.file)
+}
+
+fn report_kept_copy(file: ClubFile) {
+  kept = file.kept_copy else return
+  Log.line("dominoes: something else changed club.json, and its version is kept in {kept}")
 }
 
 fn run(folder: Path) -> ui.Ending {
@@ -94,16 +125,15 @@ fn run(folder: Path) -> ui.Ending {
   var file = ClubFile(folder)
   saved = load(edit file) else Club.new()
   var state = State { app: App.new(saved, Random.below(1 << 62)), file, saved }
-  ending = run_on_screen(folder, edit state) catch e {
+  (ending, received) = run_until_stopped(folder, edit state) catch e {
     save_at_exit(edit state)
     fail Failure { message: "can't use the terminal: {e}" }
   }
 
   save_at_exit(edit state)
-  if state.file.kept_copy is some(kept) {
-    Log.line("dominoes: something else changed club.json, and its version is kept in {kept}")
-  }
 
+  // This comes after the save, since it would hide the exit code of one that fails.
+  if received is some(signal) { Signals.exit_with_signal(signal) }
   ending
 }
 

@@ -402,6 +402,21 @@ test "no signal that can be caught loses a score" with scenarios {
   })
 }
 
+test "a signal during a slow save loses no score, and keeps no copy" with scenarios {
+  scenarios.run(main, autostart: false, () => {
+    app = open()
+    press(app, "{five_players}2g\r150\r", "Round 1, table 1")
+    set_disk_fault(:slow(100ms))
+    app.type_text("87\r")
+    wait(50ms + 100ms * each(0..4))
+    kind: unix.SignalKind = each(:term, :usr1)
+    app.signal(kind)
+    expect app.wait_for_exit(6s) == 128 + kind.number
+    expect read_file("club/club.json") is some(saved) and saved.contains("[150,87]")
+    expect other_files_in_club().is_empty()
+  })
+}
+
 test "a full disk is shown until a save succeeds" with scenarios {
   scenarios.run(main, autostart: false, () => {
     app = open()

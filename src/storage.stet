@@ -43,6 +43,12 @@ pub fn ClubFile.load(edit self) -> Club? {
   club
 }
 
+// It's false if the file is missing, can't be read or has been changed by something else.
+pub fn ClubFile.is_as_left(self) -> Bool {
+  found = @read() catch _ { return false }
+  found is some(contents) and @known.has(contents)
+}
+
 // If something else has changed the file, its version is first copied to a file beside it.
 pub fn ClubFile.save(edit self, club: Club) {
   if @read() is some(found) {
