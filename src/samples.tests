@@ -8,14 +8,14 @@ import ./rounds { Round }
 const names = ["Ana", "Beto", "Caro", "Dani", "Elena", "Fela", "Goyo", "Hilda", "Iván", "Juana"]
 
 // Everyone is here, and seated in the order of their ids.
-pub fn club_of(size: Size) -> Club {
+pub fn club_named(players: [Text]) -> Club {
   var club = Club.new()
-  for id in 0..size {
-    name: Text = if id < names.size { names[id] } else { "Player {id + 1}" }
-    club.set_present(club.add_player(name), true)
-  }
-
+  for name in players { club.set_present(club.add_player(name), true) }
   club
+}
+
+pub fn club_of(size: Size) -> Club {
+  club_named(List.filled_by(size, id => if id < names.size { Text(names[id]) } else { "Player {id + 1}" }))
 }
 
 // Has played so many rounds in the same seats, but for the rests.

@@ -7,7 +7,8 @@ import ./club { Club, NameProblem }
 import ./repeats { Repeats }
 import ./rounds { Round, Score }
 import ./samples {
-  at_tables, club_after, club_of, left_over, plain_repeats, play_busy_round, rest_counts, turns,
+  at_tables, club_after, club_named, club_of, left_over, plain_repeats, play_busy_round,
+  rest_counts, turns,
 }
 
 const down = "\x1b[B"
@@ -1290,6 +1291,28 @@ test "two players whose names differ only in an initial can be told apart" {
   desk.press("aJuan Carlos P\rAna\rJuan Carlos G\rBeto\r\r")
   seats = desk.press("2")
   expect seats.contains(" P & Ana vs ") and seats.contains(" G & Beto")
+}
+
+test "a namesake keeps their initial in every column of names" {
+  var club = club_named(["Juan Carlos", "Juan Carlos P", "José Luis", "José Luis G", "Ana"])
+  club.start_round()
+  var desk = Desk.sized(club, each(60..=140))
+
+  // The rounds screen has each of them at the left, and as a partner in two rounds.
+  for (key, rows, times) in [("1", 5, 1), ("2", 2, 1), ("3", 1, 1), ("4", 6, 1), ("5", 6, 3)] {
+    shown = desk.rows_after(key)[2..2 + rows].join(" ")
+    for initial in ["P", "G"] {
+      expect shown.words().list().count(word => word == initial) == times
+    }
+  }
+}
+
+test "a name isn't cut down to another player's" {
+  club = club_named(["Alejandro", "Alejandro Rodríguez", "Ana", "Beto"])
+  var desk = Desk.sized(club, each(60..=140))
+  for keys in ["2", "g", "1", "2", "4", "5"] {
+    expect not desk.press(keys).replace(" ", "").contains("Alejandro…")
+  }
 }
 
 // Four players whose names are long, and mostly the same.
