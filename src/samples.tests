@@ -15,7 +15,11 @@ pub fn club_named(players: [Text]) -> Club {
 }
 
 pub fn club_of(size: Size) -> Club {
-  club_named(List.filled_by(size, id => if id < names.size { Text(names[id]) } else { "Player {id + 1}" }))
+  club_named(List.filled_by(size, id => if id < names.size {
+    Text(names[id])
+  } else {
+    "Player {id + 1}"
+  }))
 }
 
 // Has played so many rounds in the same seats, but for the rests.

@@ -10,6 +10,7 @@ import ./samples {
   at_tables, club_after, club_named, club_of, left_over, plain_repeats, play_busy_round,
   rest_counts, turns,
 }
+import ./short_names
 
 const down = "\x1b[B"
 const left = "\x1b[D"
@@ -1373,6 +1374,31 @@ test "a table looks different if any two of its players trade places" (
   expect are_all_different(seats)
   expect are_all_different(scores)
   expect are_all_different(dialogs)
+}
+
+test "a line or a title that's too long never cuts a name off" (seed: u32, columns: Columns) {
+  var rng = random.new(seed)
+  var club = club_of_near_namesakes(edit rng)
+  club.set_present(club.add_player("Ana"), true)
+  club.start_round()
+  forms = club.roster()
+    .flat_map(player => List.filled_by(110, width => short_names.of(club, player, width)))
+
+  var desk = Desk.sized(club, columns)
+  line = desk.rows_after("2{right}{right}").first_where(row => row.contains(": 0 rests"))
+    else panic("no line")
+  for clause in line.split(',') {
+    name = clause.cut_text(" with ").1
+      else clause.cut_text(" against ").1
+      else clause.strip_suffix(": 0 rests")
+    if name is some(text) and text != "…" { expect forms.has(text) }
+  }
+
+  for (keys, start) in [("1r", "Rename "), ("3s\r", "Who sits in for ")] {
+    title = desk.press(keys).cut_text(start).1 else panic("no title")
+    expect forms.has(title.cut_text("╮").0.replace("─", "").trim().trim_suffix("?"))
+    desk.press(escape)
+  }
 }
 
 test "no two suggestions look the same, and none is cut short" (seed: u32, columns: Columns) {
