@@ -70,9 +70,8 @@
 - Names that differ by an invisible character are different, and a saved club opens whatever
   characters its names have.
 - Alphabetical order ignores case and accents, and Ñ comes after N.
-- A name that's too long for its column is shortened so that it can't be taken for another, by
-  initials if need be, as in "J Luis P". The last resort is a number for that player, as in
-  "Maximi…#2". The printed list has whole names.
+- A shortened name is compared with every player's in the club, here or away, and case doesn't count
+  as a difference. If another player's own name ends in its number, that gets a second "#".
 - The seats screen lists those who rest four to a row. The scores screen gives their number if their
   names don't fit in the rows that the tables leave, or in one row if they leave none.
 - The printed list wraps those who rest between names at 80 columns. A name that's too long for that

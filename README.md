@@ -68,6 +68,11 @@ erased. There's no redo.
 The standings go by a rating, (won + half of tied + 1) / (games + 2), and then by the average margin
 of points. The extra win and loss keep one lucky game from beating five wins in six.
 
+A name that's too long for its place is shortened, and then differs from every other player's name,
+whole or shortened, by more than "…" and spaces. An initial that tells namesakes apart is kept, as
+in "J Carlos P". The last resort is a number, as in "Maximi…#2", which means the second player who
+was added to the club. It's not a rank or a table, and it never changes.
+
 Quit before you restore a backup. If you've changed anything since opening, and club.json is then
 missing or isn't as the program left it, the club is saved again on `q`, Ctrl-C or a signal that can
 be caught. The other version is kept in replaced-1.json, or the next free number, and the program
@@ -203,8 +208,8 @@ after the fours that its limit allows.
 - That the seats screen shows the cursor's row or "Window too small", on terminals of up to 100
   columns by 24 rows that can hold those words.
 - What `--print` says when it has no list to print, and that it creates nothing.
-- That long names are shortened so that no two look the same, on terminals of 60 to 140 columns. Two
-  may still differ only by an ellipsis (see REVIEWS.md).
+- That shortened names can be told apart and keep their initials, for random namesakes and on
+  terminals of 60 to 140 columns.
 - Saving, including a kill, a power cut or a failing disk in the middle of a save, and saving
   again on quitting.
 - That a club.json which something else has changed is copied before it's overwritten. A change that

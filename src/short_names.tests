@@ -17,6 +17,15 @@ expect shortened(["María Caridad González", "María Caridad Rodríguez"], 9)
 expect shortened(["Maximiliano", "Maximiliana"], 9) == ["Maxi…iano", "Maxi…iana"]
 expect shortened(["Maximiliano Pérez", "Maximiliana Pérez"], 9) == ["Maximi…#1", "Maximi…#2"]
 
+expect shortened(["Juan Carlos", "Juan Carlos P"], 12) == ["Juan Carlos", "J Carlos P"]
+expect shortened(["Juan Carlos", "Juan Carlos P"], 9) == ["J Carlos", "JC P"]
+expect shortened(["Alejandro", "Alejandro Rodríguez"], 11) == ["Alejandro", "A Rodríguez"]
+expect shortened(["Alejandro", "Alejandro P"], 9) == ["Alejandro", "Alejan… P"]
+expect shortened(["Alejandro P", "Alejandra P"], 6) == ["Al…P#1", "Al…P#2"]
+
+expect shortened(["Maximiliano Pérez", "Maximiliana Pérez", "Maximi #1"], 9)
+  == ["Maxim…##1", "Maximi…#2", "Maximi #1"]
+
 const initials: List<Text> = ["P", "G", "R."]
 
 // Most of these names are another's with a word added.

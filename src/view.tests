@@ -1385,12 +1385,11 @@ test "a line or a title that's too long never cuts a name off" (seed: u32, colum
     .flat_map(player => List.filled_by(110, width => short_names.of(club, player, width)))
 
   var desk = Desk.sized(club, columns)
-  line = desk.rows_after("2{right}{right}").first_where(row => row.contains(": 0 rests"))
+  line = desk.rows_after("2{right}{right}").first_where(row => row.contains(": 0 rest"))
     else panic("no line")
+  expect forms.has(line.cut(':').0)
   for clause in line.split(',') {
-    name = clause.cut_text(" with ").1
-      else clause.cut_text(" against ").1
-      else clause.strip_suffix(": 0 rests")
+    name = clause.cut_text(" with ").1 else clause.cut_text(" against ").1
     if name is some(text) and text != "…" { expect forms.has(text) }
   }
 

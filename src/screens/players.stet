@@ -48,7 +48,8 @@ pub fn add_dialog(edit app: App) {
 }
 
 pub fn rename_dialog(edit app: App, player: PlayerId) {
-  ui.dialog("rename", "Rename {app.club.name(player)}", () => {
+  title = short_names.between(app.club, "Rename ", player, "", styles.dialog_title_width)
+  ui.dialog("rename", title, () => {
     if ui.text_input("name", edit app.typed_name) { app.rename(player) }
     styles.notice_line(app.notice)
     ui.label("Enter renames. Esc cancels.", style: styles.muted)

@@ -111,7 +111,8 @@ pub fn leaver_dialog(edit app: App) {
 
 pub fn substitute_dialog(edit app: App, seat: Size) {
   leaver = app.club.last_round().lineup[seat]
-  ui.dialog("substitute", "Who sits in for {app.club.name(leaver)}?", () => {
+  title = short_names.between(app.club, "Who sits in for ", leaver, "?", styles.dialog_title_width)
+  ui.dialog("substitute", title, () => {
     offered = app.club.substitutes()
     if player_choice(edit app, offered) is some(row) { app.sit_in(seat, offered[row]) }
   })

@@ -2,7 +2,7 @@
 import extra/term_ui as ui
 import extra/tui { Style }
 import ../app { App }
-import ../lineups
+import ../lineups { PlayerId }
 import ../repeats { History, Repeats }
 import ../rests
 import ../short_names
@@ -22,7 +22,7 @@ pub fn show(edit app: App) {
 
     history = History.of(app.club.rounds)
     lineup_rows(app, history)
-    ui.label(describe_place(app, history), style: styles.muted)
+    styles.fitted_label(styles.muted, width => describe_place(app, history, width))
     ui.separator()
     repeats = history.repeats_in(app.club.next, app.club.limit)
     totals(repeats)
@@ -137,14 +137,15 @@ fn place_cell(app: App, place: Size, base: Style) {
 }
 
 // What the player at the cursor has done so far.
-fn describe_place(app: App, history: History) -> Text {
+fn describe_place(app: App, history: History, width: Size) -> Text {
   player = app.club.next[app.place]
-  rested = rests.taken(app.club.rounds, player).with_noun("rest", "rests")
-  var text = "{app.club.name(player)}: {rested}"
+  var rested = ": {rests.taken(app.club.rounds, player).with_noun("rest", "rests")}"
   wait = rests.wait(app.club.rounds, player)
-  if wait >= 2 { text.add(", waiting {wait} rounds") }
+  if wait >= 2 { rested.add(", waiting {wait} rounds") }
+  text = short_names.between(app.club, "", player, rested, width)
   if app.place >= app.club.seated().size { return text }
 
+  var meetings = List<(Text, PlayerId)>()
   for seat, other in lineups.table_at(app.club.next, app.place / 4) {
     is_partner = seat / 2 == app.place % 4 / 2
     times = if is_partner {
@@ -155,10 +156,10 @@ fn describe_place(app: App, history: History) -> Text {
 
     if times == 0 { continue }
     games = times.with_noun("game", "games")
-    text.add(", {games} {if is_partner { "with" } else { "against" }} {app.club.name(other)}")
+    meetings.push((", {games} {if is_partner { "with" } else { "against" }} ", other))
   }
 
-  text
+  short_names.in_line(app.club, text, meetings, width)
 }
 
 fn totals(repeats: Repeats) {

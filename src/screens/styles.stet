@@ -12,6 +12,9 @@ pub const repeated_opponents = Style { color: :magenta }
 pub const good = Style { color: :green }
 pub const bad = Style { color: :red, bold: true }
 
+// What's left of a dialog's 50 columns, after its corners and a space on each side of the title.
+pub const dialog_title_width = 46
+
 // A label that fills its share of a row, and whose text depends on how wide that is.
 pub fn fitted_label(style: Style = plain, align: ui.Align = :left, text_for: fn(Size) -> Text) {
   ui.with_size(height: :fixed(1), (width, _) => {
