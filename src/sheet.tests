@@ -1,6 +1,6 @@
 import json
 import random
-import ./samples { club_after, club_of }
+import ./samples { club_after, club_named, club_of }
 
 test "the list has every table and those who rest, lined up whatever the accents" {
   expect of_next_round(club_after(10, 1)) == """
@@ -18,6 +18,54 @@ test "a round that has started prints with its own seats" {
   expect of_started_round(club_after(5, 2), 0).ends_with("Caro & Dani\n\nResting: Elena\n")
   expect of_started_round(club_after(4, 1), 0)
     == "Domino night 1, round 1\n\nTable 1  Ana & Beto  ____ - ____  Caro & Dani\n"
+}
+
+fn next_list(club: Club) -> Text { of_next_round(club) else panic("four are here") }
+
+test "a table has one line up to 80 columns, and then a line for each pair" {
+  var club = club_named(["Ana Fernández", "Beto Rodríguez", "Caridad Hernández", "Daniel"])
+  line = "Table 1  Ana Fernández & Beto Rodríguez  ____ - ____  Caridad Hernández & Daniel"
+  expect next_list(club).ends_with("\n\n{line}\n") and unicode.display_width(line) == 80
+
+  name = each("Daniel González", "Daniela")
+  club.rename(3, name)
+  expect next_list(club) == """
+    Domino night 1, round 1
+
+    Table 1  ____  Ana Fernández & Beto Rodríguez
+             ____  Caridad Hernández & {name}
+
+    """
+}
+
+test "if one table is too wide, each has a line for each pair, and a wide pair breaks after the &" {
+  var club = club_named([
+    "Ana Fernández",
+    "Beto Rodríguez",
+    "Caridad Hernández",
+    "Daniel González",
+    "María de los Ángeles Pérez Domínguez",
+    "Francisco Javier González Gutiérrez",
+    "Goyo",
+    "Hilda",
+    "Iván",
+  ])
+  list = next_list(club)
+  expect list == """
+    Domino night 1, round 1
+
+    Table 1  ____  Ana Fernández & Beto Rodríguez
+             ____  Caridad Hernández & Daniel González
+    Table 2  ____  María de los Ángeles Pérez Domínguez &
+                   Francisco Javier González Gutiérrez
+             ____  Goyo & Hilda
+
+    Resting: Iván
+
+    """
+
+  club.start_round()
+  expect of_started_round(club, 0) == list
 }
 
 test "a saved name can't send a command to the printer, or add a line to the list" {
