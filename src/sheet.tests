@@ -68,6 +68,43 @@ test "if one table is too wide, each has a line for each pair, and a wide pair b
   expect of_started_round(club, 0) == list
 }
 
+type Tables = Int where 1 <= it <= 12
+type Syllables = Int where 1 <= it <= 15
+
+test "every table is printed whole and in line, and only a single name can run off the page" (
+  tables: Tables,
+  longest: Syllables,
+  seed: u32,
+) {
+  var rng = random.new(seed)
+  names = List.filled_by(tables * 4, id => "N{"é李 o".repeat(rng.below(longest))}{id}")
+  lines = next_list(club_named(names)).lines()[2..].map(line => Text(line))
+  expect lines.all(line => unicode.display_width(line) <= 80 or line.count("N") == 1)
+
+  pairs = names.chunks(2).map(pair => pair.join(" & "))
+  widest = [0, 1].map(
+    side => pairs.chunks(2).map(table => unicode.display_width(table[side])).max()
+      else panic("there's a table")
+  )
+  margin = "Table {tables}  ".size
+  is_one_line = margin + widest.sum() + "  ____ - ____  ".size <= 80
+  expected = List.filled_by(tables, table => {
+    (first, second) = (pairs[table * 2], pairs[table * 2 + 1])
+    "Table {table + 1} "
+      + if is_one_line { "{first} ____ - ____ {second}" } else { "____ {first} ____ {second}" }
+  })
+
+  expect unicode.words(lines.join(" ")).join(" ") == expected.join(" ")
+  if is_one_line {
+    expect lines.size == tables
+  } else {
+    broken = pairs.count(pair => margin + unicode.display_width("____  {pair}") > 80)
+    expect lines.size == pairs.size + broken and lines.count(line => line.ends_with(" &")) == broken
+    expect lines.count(line => line.find('_') == margin) == pairs.size
+    expect lines.all(line => line.find('N') == margin + 6)
+  }
+}
+
 test "a saved name can't send a command to the printer, or add a line to the list" {
   name = each("Ana", "Elena")
   file = json.encode(club_of(5)).replace(name, name + `\u001b[2J\nTable 9`)
