@@ -73,6 +73,10 @@ whole or shortened, by more than "…" and spaces. An initial that tells namesak
 in "J Carlos P". The last resort is a number, as in "Maximi…#2", which means the second player who
 was added to the club. It's not a rank or a table, and it never changes.
 
+The printed list has a line for each table if they all fit in 80 columns. Otherwise it has a line
+for each pair, and a pair that's still too wide breaks after the "&". Names stay whole, so only a
+line with a single name can pass 80.
+
 Quit before you restore a backup. If you've changed anything since opening, and club.json is then
 missing or isn't as the program left it, the club is saved again on `q`, Ctrl-C or a signal that can
 be caught. The other version is kept in replaced-1.json, or the next free number, and the program
@@ -203,7 +207,7 @@ after the fours that its limit allows.
 - That undoing a score selects its game, from any screen. It's tried on random nights.
 - The other screens and their keys, the colors of repeats, undo and the printed list.
 - That the cursor reaches all who rest, that the scores screen has their names or their number, and
-  that the printed list wraps them at 80 columns.
+  that the printed list wraps them and the tables at 80 columns.
 - That a club which was saved before there were limits opens as it was.
 - That the seats screen shows the cursor's row or "Window too small", on terminals of up to 100
   columns by 24 rows that can hold those words.

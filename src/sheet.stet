@@ -23,20 +23,48 @@ fn resting_lines(club: Club, resting: [PlayerId]) -> Text {
   "{text}{line}\n"
 }
 
-// Each table has blanks for its score.
-fn table_list(club: Club, number: Size, lineup: [PlayerId], limit: Limit?) -> Text {
-  rows = List.filled_by(lineups.table_count(lineup, limit), table => {
+fn fits_page(text: Str) -> Bool {
+  text.lines().all(line => unicode.display_width(line) <= page_width)
+}
+
+fn line_per_table(club: Club, seated: [PlayerId]) -> Text {
+  rows = List.filled_by(seated.size / 4, table => {
     row: List<Text> = [
       "Table {table + 1}",
-      club.pair_name(lineup, table, 0),
+      club.pair_name(seated, table, 0),
       "____ - ____",
-      club.pair_name(lineup, table, 1),
+      club.pair_name(seated, table, 1),
     ]
     row
   })
 
+  unicode.format_table(rows, [])
+}
+
+// A pair that's too wide for the page breaks after its &.
+fn line_per_pair(club: Club, seated: [PlayerId]) -> Text {
+  title_width = "Table {seated.size / 4}".size
+  var text = ""
+  for pair in 0..seated.size / 2 {
+    title = (if pair % 2 == 0 { "Table {pair / 2 + 1}" } else { "" }).pad_end(title_width)
+    (first, second) = (club.name(seated[pair * 2]), club.name(seated[pair * 2 + 1]))
+    whole = unicode.format_table([[title, "____", "{first} & {second}"]], [])
+    if fits_page(whole) {
+      text.add(whole)
+    } else {
+      text.add(unicode.format_table([[title, "____", "{first} &"], ["", "", second]], []))
+    }
+  }
+
+  text
+}
+
+// Each table has blanks for its score.
+fn table_list(club: Club, number: Size, lineup: [PlayerId], limit: Limit?) -> Text {
   var text = "Domino night {club.earlier_nights.size + 1}, round {number}\n\n"
-  text.add(unicode.format_table(rows, []))
+  seated = lineups.seated(lineup, limit)
+  compact = line_per_table(club, seated)
+  text.add(if fits_page(compact) { compact } else { line_per_pair(club, seated) })
 
   resting = lineups.resting(lineup, limit)
   if not resting.is_empty() { text.add("\n{resting_lines(club, resting)}") }

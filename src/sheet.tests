@@ -106,8 +106,9 @@ test "every table is printed whole and in line, and only a single name can run o
 }
 
 test "a saved name can't send a command to the printer, or add a line to the list" {
-  name = each("Ana", "Elena")
-  file = json.encode(club_of(5)).replace(name, name + `\u001b[2J\nTable 9`)
+  name = each("Ana", "Beto", "Elena")
+  padding = "x".repeat(each(0, 30, 70))
+  file = json.encode(club_of(5)).replace(name, padding + name + `\u001b[2J\nTable 9`)
   list = of_next_round(json.decode_saved<Club>(file)) else panic("five are here")
   expect list.contains("{name}\u{fffd}[2J\u{fffd}Table 9")
 }
