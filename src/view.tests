@@ -1116,6 +1116,55 @@ test "a round that's taken back keeps its substitutes" {
   expect players.contains("[ ] Dani") and players.contains("[ ] Elena")
 }
 
+const thirteen: List<Text> =
+  "Ana Beto Caridad Dani Elena Fela Goyo Hilda Iván Juana Kiko Lázaro Mirta".words()
+    .map(name => Text(name))
+
+test "when a departure breaks up the last table, the free seat goes to whoever has rested most" {
+  var desk = Desk(club_named(thirteen))
+  desk.press("2g")
+  desk.toggle("Ana")
+  desk.press("2")
+  desk.seat("Beto Elena Hilda Kiko Caridad Fela Iván Lázaro Mirta Dani Goyo Juana")
+  desk.toggle("Fela")
+  expect desk.seated().join(" ") == "Beto Elena Hilda Kiko Caridad Mirta Iván Lázaro"
+  expect desk.resting().join(" ") == "Dani Goyo Juana"
+}
+
+test "if all at a table that breaks up are equal, the last of them takes the free seat" {
+  var desk = Desk(club_named(thirteen[..8]))
+  desk.toggle("Ana")
+  expect desk.seated().join(" ") == "Hilda Beto Caridad Dani"
+}
+
+// Iván rested in round 1, and is at table 2 in round 2, in which Ana rests.
+fn desk_of_nine_in_round_two() -> Desk {
+  var desk = Desk(club_named(thirteen[..9]))
+  desk.press("2g2")
+  desk.seat("Beto Caridad Dani Elena Iván Fela Goyo Hilda")
+  desk.press("g")
+  desk
+}
+
+test "a round that's taken back with a table too many unseats nobody at the other" {
+  var desk = desk_of_nine_in_round_two()
+  desk.toggle("Ana")
+  desk.toggle("Elena")
+  desk.press("b")
+  expect desk.seated().join(" ") == "Beto Caridad Dani Iván"
+  expect desk.resting().join(" ") == "Fela Goyo Hilda"
+}
+
+test "sitting in that breaks up the next round's last table unseats nobody at the other" {
+  var desk = desk_of_nine_in_round_two()
+  desk.toggle("Hilda")
+  desk.press("2")
+  desk.seat("Beto Caridad Dani Elena Iván Fela Goyo Ana")
+  expect desk.press("3s{down.repeat(3)}\r\r").contains("Ana sits in for Elena")
+  expect desk.seated().join(" ") == "Beto Caridad Dani Iván"
+  expect desk.resting().join(" ") == "Ana Fela Goyo"
+}
+
 // The last round rests Late, for the first time, and Ana, for the second.
 fn desk_with_latecomer_resting() -> Desk {
   var club = club_after(5, 5)
