@@ -223,6 +223,9 @@ pub fn Club.set_present(edit self, player: PlayerId, is_present: Bool) {
 
   claim if (old @next).has(player) == is_present { @next == old @next }
 
+  // No more players lose their seats than the order of rests requires.
+  claim rests.unseats_only_if_forced(@rounds, (old self).seated(), @next, @limit)
+
   // Someone who arrives takes the last place. Anyone else moves only to keep the rests in turn.
   claim if is_present and not (old @next).has(player) {
     rests.moved_only_for_turns(@rounds, old @next + [player], @next, @limit)
@@ -422,6 +425,8 @@ pub fn Club.sit_in(edit self, seat: Size, substitute: PlayerId) {
     }
   }
 
+  claim rests.unseats_only_if_forced(@rounds, (old self).seated(), @next, @limit)
+
   first = @last_round()
       .resting()
       .max_by(player => (rests.taken(@rounds, player), @players[player].is_present))
@@ -484,6 +489,10 @@ pub fn Club.take_back_round(edit self) {
     restored = lineups.restored(old @next, last.lineup)
     filled = rests.with_free_seats_filled(@rounds, restored, @limit, last.seated())
     rests.moved_only_for_turns(@rounds, filled, @next, @limit)
+  }
+
+  claim if succeeds {
+    rests.unseats_only_if_forced(@rounds, last.seated(), @next, @limit)
   }
 
   if @rounds[@rounds.size - 1].scored_count() > 0 { fail AlreadyScored {} }

@@ -374,6 +374,56 @@ test "sitting in changes one seat of one round, and moves as few as it can in th
   }
 }
 
+// As many are in the seats that they `had` as in any fair lineup, and a seat whose player has gone
+// is given in turn.
+fn expect_fewest_unseated(club: Club, had: [PlayerId]) {
+  seated = at_tables(club.next, club.limit)
+  if seated.is_empty() { return }
+
+  // All who have rested more than `cutoff` must sit, and those who are at it share the other seats.
+  counts = rest_counts(club)
+  cutoff = club.next.map(player => counts[player]).sorted().reversed()[seated.size - 1]
+  shared = seated.size - club.next.count(player => counts[player] > cutoff)
+  owners = had.first_items(seated.size).filter(player => club.next.has(player))
+  most = owners.count(player => counts[player] > cutoff)
+    + min(shared, owners.count(player => counts[player] == cutoff))
+  expect owners.count(player => seated.find(player) == had.find(player)) == most
+
+  turn = turns(club)
+  for seat, player in seated {
+    if had.get(seat) is some(owner) and not club.next.has(owner) {
+      expect left_over(club.next, club.limit).all(resting => turn[resting] <= turn[player])
+    }
+  }
+}
+
+test "however someone leaves, no more lose their seats than the order of rests requires" (
+  crowd: Crowd,
+  seed: u32,
+) {
+  var club = club_of(crowd), rng = random.new(seed)
+  for _ in 0..12 {
+    play_busy_round(edit club, edit rng)
+    mix_seats(edit club, edit rng)
+    club.start_round() catch _ { continue }
+    for _ in 0..3 {
+      mix_seats(edit club, edit rng)
+      had = copy at_tables(club.next, club.limit)
+      if rng.below(2) == 0 and rng.choice(club.substitutes()) is some(substitute) {
+        club.sit_in(rng.below(club.last_round().seated().size), substitute) catch _ {}
+      } else {
+        club.set_present(rng.below(crowd), false)
+      }
+
+      expect_fewest_unseated(club, had)
+    }
+
+    started = copy club.last_round().seated()
+    club.take_back_round()
+    expect_fewest_unseated(club, started)
+  }
+}
+
 test "each round has the tables of its own limit, and everyone else rests" {
   var club = club_after(10, 1)
   club.set_limit(1)

@@ -148,6 +148,26 @@ pub spec fn moved_only_for_turns(
     }
 }
 
+// `had` is who had each seat. Whoever has lost theirs, though they and their table are still here,
+// has rested less than everyone who has been given one. So they could sit only if all of those did
+// too, and no fair lineup leaves more players in their seats.
+pub spec fn unseats_only_if_forced(
+  rounds: [Round],
+  had: [PlayerId],
+  lineup: [PlayerId],
+  limit: Limit?,
+) -> Bool {
+  seats = tables_for(lineup.size, limit) * 4
+  every lost in 0..min(seats, had.size) {
+    every given in 0..seats {
+      lineup[lost] == had[lost]
+        or not lineup.has(had[lost])
+        or had.get(given) == some(lineup[given])
+        or taken(rounds, had[lost]) < taken(rounds, lineup[given])
+    }
+  }
+}
+
 // No resting player has rested more than the one in this seat, or as often and waited longer.
 pub spec fn is_first_in_turn(
   rounds: [Round],
