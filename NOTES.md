@@ -25,6 +25,8 @@
 12. A game counts for exactly the four who are shown at its table.
 13. Sitting in changes no other seat of that round, no score, and no earlier round.
 14. When I retype a refused score, nothing left over is added to what I type.
+15. When someone leaves, no more of us at the remaining tables lose our seats than the order of
+    rests requires.
 
 ## Other rules
 - A round counts toward rests and repeats from when it starts, and a game counts toward the
@@ -43,8 +45,8 @@
 - Someone who arrives rests, or completes a table if the limit allows another. A lower limit closes
   the highest-numbered tables, and a higher one opens tables after the others.
 - A seat that comes free goes to the resting player who has rested most, and among equals to the
-  longest wait. If nobody is resting, the last in the lineup takes the seat of someone who leaves,
-  and the last table breaks up.
+  longest wait. If someone leaves while nobody is resting, the last table breaks up, and its players
+  count as resting. If they're all equal, the last in the lineup takes the leaver's seat.
 - A round that's taken back gets its places back, and is then fitted to the limit now in force. The
   seat of someone who has left since, or at a table that it didn't have, is one that comes free. If
   too few are left for its tables, the last one breaks up.

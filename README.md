@@ -43,9 +43,10 @@ higher one opens more, without a new draw. A round that has started keeps its ta
 
 Rests go first to those who have rested least. A player's wait is how many rounds running they have
 just rested, and among those who have rested equally, the draw seats the longest waits first, even
-if that repeats a partnership. A seat that comes free goes in the same order. The line below the
-seats gives a wait of two or more, as "waiting 2 rounds". If those who rested are too many to name
-on the scores screen, it gives their number, and `p` prints them all.
+if that repeats a partnership. A seat that comes free goes in the same order, and if the last table
+breaks up, its players count as resting. The line below the seats gives a wait of two or more, as
+"waiting 2 rounds". If those who rested are too many to name on the scores screen, it gives their
+number, and `p` prints them all.
 
 Points that aren't a whole number are refused at that pair's Enter, and the notice names the pair.
 Type again from there: their points are emptied, and if they're the first pair, so are the second's.
@@ -127,19 +128,20 @@ Seats and rests:
 Who moves in the next round:
 - A free seat goes "in turn" if nobody is left resting who has rested more than the one who gets it,
   or as often and waited longer.
-- If a seated player leaves while someone is resting, their seat goes in turn, and no other seat
-  changes hands. In any other departure, the last player on the seats screen takes their place.
+- When someone arrives, leaves or sits in, or a round is taken back, no more players at the
+  remaining tables lose their seats than the order of rests requires: whoever loses one has rested
+  less than everyone who gets one.
+- If a seated player leaves and their table remains, their seat goes in turn. If someone was resting
+  already, no other seat changes hands. If the leaver was resting, or at the table that breaks up,
+  the last player on the seats screen takes their place.
 - Someone who arrives goes last on the seats screen.
 - A higher limit leaves the old tables as they were, and any new seats go in turn. A limit that
   leaves as many tables moves nobody.
 - A round that's taken back has just the seats that it had, if the same players are here and have as
   many tables. Otherwise those who are still here get their places back, where those still exist.
-  Its free seats go in turn, unless too few are left for its tables.
+  Its free seats go in turn.
 - After any of those, or when a lower limit closes tables, players move only to keep the rests fair:
   a seat passes to someone who was resting and has rested more.
-
-It isn't proved that as few as possible move in all. A departure that breaks up the last table can
-unseat someone who could have stayed (see REVIEWS.md).
 
 Sitting in:
 - Those who are offered are exactly those who rest in the last round and are still here. The one you
@@ -197,6 +199,7 @@ after the fours that its limit allows.
 - That the draw avoids repeats. It's a search of one round at a time, so it may miss the best
   lineup, or leave a later round with a repeat that planning ahead would have avoided.
 - That waits settle a tie when a player has to take another's seat to keep the rests in turn.
+- Who gets a free seat, of those who have the same rests and wait.
 - The standings screen: which players and rounds it asks for, the figures as they're printed, and
   the alphabetical order of those who are level. It's compared with a plain count on random nights.
 - That a game counts for the four names that the scores screen shows, after people have sat in. It's

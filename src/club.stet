@@ -231,16 +231,21 @@ pub fn Club.set_present(edit self, player: PlayerId, is_present: Bool) {
     rests.moved_only_for_turns(@rounds, old @next + [player], @next, @limit)
   }
 
-  // If anyone is resting, the seat of someone who leaves goes to the first in turn, and no other
-  // seat changes hands. Any other place that's left goes to whoever has the last.
+  // If anyone is resting, the seat of someone who leaves is the only one that changes hands.
+  // Otherwise, once their place is filled, anyone else moves only to keep the rests in turn.
   spec seats = lineups.seat_count(old @next, old @limit)
   claim if not is_present and (old @next).find(player) is some(place) {
     if place < seats < old @next.size {
-      rests.is_first_in_turn(@rounds, @next, @limit, place)
-        and every seat in 0..seats { seat == place or @next[seat] == (old @next)[seat] }
+      every seat in 0..seats { seat == place or @next[seat] == (old @next)[seat] }
     } else {
-      rests.moved_only_for_turns(@rounds, (old @next).swap_removed(place), @next, @limit)
+      others = rests.without(@rounds, old @next, @limit, place)
+      rests.moved_only_for_turns(@rounds, others, @next, @limit)
     }
+  }
+
+  // If their table remains, their seat goes to the first in turn, even when the last one breaks up.
+  claim if not is_present and (old @next).find(player) is some(place) {
+    if place < @seated().size { rests.is_first_in_turn(@rounds, @next, @limit, place) }
   }
 
   if @players[player].is_present == is_present { return }
@@ -252,18 +257,22 @@ pub fn Club.set_present(edit self, player: PlayerId, is_present: Bool) {
     left = @next.find(player) else panic("everyone who is here has a place")
     @next = rests.without(@rounds, @next, @limit, left)
 
-    // Either one seat came free, and filling it has kept the rests in turn, or none did.
+    // If someone was resting, filling the seat that came free has kept the rests in turn.
     spec was_freed = left < seats < old @next.size
-    prove if not was_freed { @next == (old @next).swap_removed(left) }
     prove if was_freed {
       every seat in 0..seats { seat == left or @next[seat] == (old @next)[seat] }
     }
 
-    prove if was_freed { rests.is_first_in_turn(@rounds, @next, @limit, left) }
+    prove if left < lineups.seat_count(@next, @limit) {
+      rests.is_first_in_turn(@rounds, @next, @limit, left)
+    }
+
     prove if was_freed { rests.are_fair(@rounds, @next, @limit) }
   }
 
+  spec filled = @next
   rests.make_fair(@rounds, edit @next, @limit)
+  proof rests.filling_first_spares_seats(@rounds, (old self).seated(), filled, @next, @limit)
 }
 
 // Closes the last tables, or opens more after them, and moves as few players as it can.
@@ -458,11 +467,20 @@ fn send_home(
   claim every player in next { player < players.size }
   claim every id, player in players { next.count(each => each == id) == Int(player.is_present) }
   claim rests.are_fair(rounds, next, limit)
+  claim rests.unseats_only_if_forced(rounds, lineups.seated(old next, limit), next, limit)
 
   players[leaver].is_present = false
   if next.find(leaver) is some(place) { next = rests.without(rounds, next, limit, place) }
   prove every id, player in players { next.count_of(id) == Int(player.is_present) }
+  spec filled = next
   rests.make_fair(rounds, edit next, limit)
+  proof rests.filling_first_spares_seats(
+    rounds,
+    lineups.seated(old next, limit),
+    filled,
+    next,
+    limit,
+  )
 }
 
 pub data AlreadyScored {}
@@ -506,7 +524,9 @@ pub fn Club.take_back_round(edit self) {
     if lineups.table_count(@next, @limit) == round.scores.size { @next == round.lineup }
   }
 
+  spec filled = @next
   rests.make_fair(@rounds, edit @next, @limit)
+  proof rests.filling_first_spares_seats(@rounds, round.seated(), filled, @next, @limit)
 }
 
 // Puts tonight's rounds away, and marks everyone as away.

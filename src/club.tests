@@ -114,10 +114,11 @@ fn moves_between(before: [PlayerId], after: [PlayerId]) -> Int {
 }
 
 // The next round without the player in this place. A seat goes to the resting player who is first
-// in turn, and of equals to the one in the last place, or else the earliest.
+// in turn, and of equals to the one in the last place, or else the earliest. Those from a table
+// that breaks up count as resting.
 fn without(club: Club, next: [PlayerId], place: Size) -> List<PlayerId> {
   var lineup = copy next
-  seats = at_tables(lineup, club.limit).size
+  seats = at_tables(lineup[1..], club.limit).size
   turn = turns(club)
   if place < seats {
     for rest in seats..lineup.size {

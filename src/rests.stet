@@ -123,7 +123,7 @@ pub fn allow_swap(rounds: [Round], lineup: [PlayerId], limit: Limit?, a: Size, b
 }
 
 // Whoever has another place in `after` has gone from a seat to a rest or from a rest to a seat, and
-// each who lost a seat has rested less than each who got one. So no move could have been spared.
+// each who lost a seat has rested less than each who got one.
 pub spec fn moved_only_for_turns(
   rounds: [Round],
   before: [PlayerId],
@@ -184,8 +184,56 @@ pub spec fn is_first_in_turn(
   }
 }
 
+// Each seat has the player who `had` it, or else was free and has the first in turn.
+pub spec fn only_free_seats_changed(
+  rounds: [Round],
+  had: [PlayerId],
+  lineup: [PlayerId],
+  limit: Limit?,
+) -> Bool {
+  every seat in 0..tables_for(lineup.size, limit) * 4 {
+    if seat < had.size and lineup.has(had[seat]) {
+      lineup[seat] == had[seat]
+    } else {
+      is_first_in_turn(rounds, lineup, limit, seat)
+    }
+  }
+}
+
+// Whoever has lost a seat in `after` has rested less than whoever has been given one.
+pub spec fn unseated_rested_less(
+  rounds: [Round],
+  before: [PlayerId],
+  after: [PlayerId],
+  limit: Limit?,
+) -> Bool {
+  seats = tables_for(before.size, limit) * 4
+  after.size == before.size and every lost in 0..seats {
+    every given in 0..seats {
+      after[lost] == before[lost]
+        or after[given] == before[given]
+        or taken(rounds, before[lost]) < taken(rounds, after[given])
+    }
+  }
+}
+
+// If the free seats are filled first, putting the rests in turn unseats nobody who could have
+// stayed.
+pub proof fn filling_first_spares_seats(
+  rounds: [Round],
+  had: [PlayerId],
+  filled: [PlayerId],
+  after: [PlayerId],
+  limit: Limit?,
+) {
+  require only_free_seats_changed(rounds, had, filled, limit)
+  require moved_only_for_turns(rounds, filled, after, limit)
+  require unseated_rested_less(rounds, filled, after, limit)
+  claim unseats_only_if_forced(rounds, had, after, limit)
+}
+
 // A seat is free if it's new, or if the one who had it in `seated` isn't there now. Each goes to
-// the resting player who is first in turn, unless there are too few players for the old tables.
+// the resting player who is first in turn. Those from a table that has broken up are resting.
 pub fn with_free_seats_filled(
   rounds: [Round],
   lineup: [PlayerId],
@@ -193,19 +241,25 @@ pub fn with_free_seats_filled(
   seated: [PlayerId],
 ) -> List<PlayerId> {
   claim is_permutation(result, lineup)
-  claim if lineup.size < seated.size { result == lineup }
-  claim if lineup.size >= seated.size {
-    every seat in 0..seat_count(lineup, limit) {
-      if seated.get(seat) == some(lineup[seat]) {
-        result[seat] == lineup[seat]
-      } else {
-        is_first_in_turn(rounds, result, limit, seat)
-      }
+  claim every seat in 0..seat_count(lineup, limit) {
+    if seated.get(seat) == some(lineup[seat]) {
+      result[seat] == lineup[seat]
+    } else {
+      is_first_in_turn(rounds, result, limit, seat)
     }
   }
 
-  // Nobody moves unless a seat is free, and no rest passes to someone who has rested more.
-  claim if every seat in 0..seat_count(lineup, limit) { seated.get(seat) == some(lineup[seat]) } {
+  claim if every seat in 0..min(seated.size, lineup.size) {
+    lineup[seat] == seated[seat] or not lineup.has(seated[seat])
+  } {
+    only_free_seats_changed(rounds, seated, result, limit)
+  }
+
+  // Nobody moves unless a free seat is held out of turn, and no rest passes to someone who has
+  // rested more.
+  claim if every seat in 0..seat_count(lineup, limit) {
+    seated.get(seat) == some(lineup[seat]) or is_first_in_turn(rounds, lineup, limit, seat)
+  } {
     result == lineup
   }
 
@@ -214,8 +268,6 @@ pub fn with_free_seats_filled(
   }
 
   var places = copy lineup
-  if lineup.size < seated.size { return places }
-
   seats = seat_count(lineup, limit)
   free = List.filled_by(seats, seat => seat).filter(seat => seated.get(seat) != some(lineup[seat]))
 
@@ -239,14 +291,21 @@ pub fn without(rounds: [Round], lineup: [PlayerId], limit: Limit?, place: Size) 
     result.count_of(player) == lineup.count_of(player) - Int(player == lineup[place])
   }
 
-  // If anyone is resting, no other seat changes hands. Any other place goes to whoever has the
+  // No other seat changes hands at the tables that remain. Any other place goes to whoever has the
   // last.
-  spec seats = seat_count(lineup, limit)
-  claim if place < seats < lineup.size {
+  spec seats = tables_for(lineup.size - 1, limit) * 4
+  claim if place < seats {
     is_first_in_turn(rounds, result, limit, place)
       and every seat in 0..seats { seat == place or result[seat] == lineup[seat] }
   } else {
     result == lineup.swap_removed(place)
+  }
+
+  claim only_free_seats_changed(rounds, lineups.seated(lineup, limit), result, limit)
+
+  // The rests stay in turn, unless a table breaks up.
+  claim if seats == seat_count(lineup, limit) and are_fair(rounds, lineup, limit) {
+    are_fair(rounds, result, limit)
   }
 
   var others = copy lineup
@@ -260,12 +319,25 @@ pub fn make_fair(rounds: [Round], edit lineup: List<PlayerId>, limit: Limit?) {
   claim are_fair(rounds, lineup, limit)
   claim is_permutation(lineup, old lineup)
   claim moved_only_for_turns(rounds, old lineup, lineup, limit)
+  claim unseated_rested_less(rounds, old lineup, lineup, limit)
+  claim every seat in 0..seat_count(lineup, limit) {
+    if is_first_in_turn(rounds, old lineup, limit, seat) {
+      is_first_in_turn(rounds, lineup, limit, seat)
+    }
+  }
+
   claim if are_fair(rounds, old lineup, limit) { lineup == old lineup }
 
   seats = seat_count(lineup, limit)
   loop {
     invariant moved_only_for_turns(rounds, old lineup, lineup, limit)
     invariant if are_fair(rounds, old lineup, limit) { lineup == old lineup }
+
+    invariant every seat in 0..seats {
+      lineup[seat] == (old lineup)[seat] or any rest in seats..lineup.size {
+        lineup[rest] == (old lineup)[seat] and lineup[rest] != (old lineup)[rest]
+      }
+    }
 
     // Whoever has moved is on the right side already, and so won't move again.
     invariant every moved in 0..seats {
