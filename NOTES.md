@@ -1,11 +1,7 @@
 # Notes
 
 ## Open questions
-- May someone sit in while another who rests in that round has rested more? The ticket offers all
-  who rest and are still here, but rule 3 forbids it, and the ticket doesn't lift that rule. For now
-  they're all offered, and a choice that's out of turn is refused, naming who has rested more.
-- Does that hold if the one who has rested more has gone home since the round started? For now it
-  does, since the round still counts as their rest. So it can happen that nobody may sit in.
+None.
 
 ## Rules that always hold
 1. If I'm here, I have one seat or one rest in the round. If I'm away, I have neither.
@@ -62,8 +58,9 @@
   even if someone then rests twice running.
 - After `s` on the seats screen, the notice is "Swapped until no suggestion was left." if a swap is
   held back for a second rest running, and otherwise "Swapped until no swap would help."
-- Those who could sit in are offered in alphabetical order. After a choice that's refused, the
-  question stays open for another.
+- All who rest and are still here are offered to sit in, in alphabetical order. By rule 3, a choice
+  is refused if another who rests in that round has rested more, even one who has gone home, so it
+  can happen that nobody may sit in. After a refusal, the question stays open for another.
 - The pair with more points wins, whatever the target, and equal points are a tie. Points are whole
   numbers from 0 to 4,294,967,295.
 - The standings go by the rating in README.md. Players who are level on rating and margin share a

@@ -93,8 +93,11 @@ nothing, nothing is written.
   swap by hand. You can do that between shifts that have rested equally.
 - A swap that breaks the order of rests is refused. If someone wants to sit out, mark them away for
   that round.
+- A swap isn't suggested if it raises how often the pairs have already played together, even when it
+  leaves fewer repeated partnerships.
 - A substitute is refused if someone else who rests in that round has rested more, even someone who
   has since gone home. The screen says who.
+- Sitting in can't be undone after quitting.
 - An arrival, a departure, sitting in, a new limit or taking back a round moves as few as it can,
   even if someone then rests twice running. `d` draws new seats, which avoid that if the order of
   rests allows.
@@ -103,8 +106,10 @@ nothing, nothing is written.
 - One scored game is enough for a rank in the standings.
 - Two names that differ only by an invisible character, as a pasted one may, are two players who
   look the same. Rename one of them. A saved club opens whatever characters its names have.
-- At 80 columns the seats screen needs 12 rows to show a table, and more under a warning or in a
-  narrower window. With fewer it says "Window too small".
+- A pasted list becomes one name.
+- The screens are meant for at least 60 columns by 24 rows. At 80 columns the seats screen needs 12
+  rows to show a table, and more under a warning or in a narrower window. With fewer it says "Window
+  too small".
 
 ## What's proved
 Seats and rests:
