@@ -48,6 +48,19 @@ fn letters(text: Str) -> Text {
   unicode.name_key(unicode.words(text).join("").replace("…", ""))
 }
 
+// The letters of each of a name's spellings. Folding case is slow, so it's done once for each word.
+fn spelled_letters(name: Str) -> List<Text> {
+  var found = List<Text>(), initials = ""
+  words = unicode.words(name)
+  folded = words.map(word => letters(word))
+  for index, word in words {
+    found.push(initials + folded[index..].join(""))
+    initials.add(letters(unicode.first_graphemes(word, 1)))
+  }
+
+  found
+}
+
 // Whether taking one stretch out of `long`, or none, leaves `short`.
 fn is_cut_from(short: [u8], long: [u8]) -> Bool {
   if short.size > long.size { return false }
@@ -59,10 +72,9 @@ fn is_cut_from(short: [u8], long: [u8]) -> Bool {
 
 // `others` has the letters of the other players' spellings. A form that's cut could be any of them
 // with a cut anywhere, since they may be in a column of another width.
-fn is_mistakable(form: Str, name: Str, others: [Text]) -> Bool {
+fn is_mistakable(form: Str, others: [Text], is_cut: Bool) -> Bool {
   shown = letters(form)
-  if spellings(name).has(form) { return others.has(shown) }
-  others.any(other => is_cut_from(shown, other))
+  if is_cut { others.any(other => is_cut_from(shown, other)) } else { others.has(shown) }
 }
 
 // Returns the first form of the player's name that couldn't be anyone else's, so one that has lost
@@ -74,20 +86,19 @@ pub fn of(club: Club, player: PlayerId, width: Int) -> Text {
 
   var others = List<Text>()
   for id, other in club.players {
-    if id != player {
-      others.append(spellings(other.name).map(spelling => letters(spelling)))
-    }
+    if id != player { others.append(spelled_letters(other.name)) }
   }
 
+  uncut = spellings(name)
   for form in forms(name, width) {
-    if not is_mistakable(form, name, others) { return form }
+    if not is_mistakable(form, others, is_cut: not uncut.has(form)) { return form }
   }
 
   // Another player's own name may end in that number.
   var number = "#{player + 1}"
   loop {
     form = cut_to_end_in(name, "{final_initial(name) else ""}{number}", width)
-    if not is_mistakable(form, name, others) { return form }
+    if not is_mistakable(form, others, is_cut: true) { return form }
     number.insert(0, "#")
   }
 }
