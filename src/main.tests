@@ -373,13 +373,13 @@ fn expect_no_loss(events: [Event], stop: Stop, is_disk_full: Bool) {
     expect read_file("club/club.json") == "{club}\n"
   }
 
-  if not must_save or is_disk_full {
-    expect read_file("club/club.json") == found and other_files_in_club() == copies
-  } else {
-    kept = "club/replaced-{copies.size + 1}.json"
-    expect read_file(kept) == found
-    expect app.terminal_output().contains(kept) == (found is not none)
-  }
+  if not must_save or is_disk_full { expect read_file("club/club.json") == found }
+
+  // A full disk still has room for the copy of an empty file.
+  is_kept = must_save and found is some(other) and (other.is_empty() or not is_disk_full)
+  kept = "club/replaced-{copies.size + 1}.json"
+  expect app.terminal_output().contains("is kept in {kept}") == is_kept
+  if is_kept { expect read_file(kept) == found } else { expect other_files_in_club() == copies }
 }
 
 test "however the program stops, the club is saved or printed, whatever became of its file" (

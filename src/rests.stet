@@ -333,6 +333,7 @@ pub fn make_fair(rounds: [Round], edit lineup: List<PlayerId>, limit: Limit?) {
     invariant moved_only_for_turns(rounds, old lineup, lineup, limit)
     invariant if are_fair(rounds, old lineup, limit) { lineup == old lineup }
 
+    // Whoever has lost a seat is resting.
     invariant every seat in 0..seats {
       lineup[seat] == (old lineup)[seat] or any rest in seats..lineup.size {
         lineup[rest] == (old lineup)[seat] and lineup[rest] != (old lineup)[rest]

@@ -493,7 +493,8 @@ test "after any refusal, typing from the pair that it names saves just what was 
       expect refusal.contains("Ana & Beto") == (wrong == 0)
       expect refusal.contains("Caridad & Dani") == (wrong == 1)
 
-      first = if wrong == 0 { "163" } else { fields[0].typed.trim() }
+      // A blank that was accepted keeps the old points.
+      first = if wrong == 0 { 163 } else { fields[0].points else 1 }
       screen = desk.press(if wrong == 0 { "163\r87\r" } else { "87\r" })
       expect screen.contains("Table 1 Ana & Beto {first} - 87 Caridad & Dani")
       return
