@@ -311,7 +311,8 @@ test "a substitute takes the leaver's seat and gives up the rest, and the leaver
 }
 
 test "a substitute who has then rested least gives up a seat in the next round" {
-  // Everyone has rested once, counting Caro and Dani in the last round. Elena and Fela rest next.
+  // Everyone has rested once, counting Caridad and Dani in the last round. Elena and Fela rest
+  // next.
   var club = club_after(6, 3)
   expect club.last_round().lineup == [4, 5, 0, 1, 2, 3]
   club.swap_places(0, 4)

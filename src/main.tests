@@ -5,9 +5,7 @@ import server/scenarios {
   HostProcess, becomes_true, count_files_containing, main_host, power_loss, read_file, remove_file,
   run_command, set_disk_fault, start_command, wait, write_file,
 }
-import ./samples { club_after, club_of }
-
-const five_players = "aAna\rBeto\rCaro\rDani\rElena\r\r"
+import ./samples { club_after, club_json, club_of, keys_to_add, round_json }
 
 fn screen(app: HostProcess) -> Text {
   var pane = tui.Pane.new(80, 24, 0)
@@ -64,7 +62,7 @@ test "it says so if there's no terminal" with scenarios {
 test "a score that's on the screen survives a kill or a power cut" with scenarios {
   scenarios.run(main, autostart: false, () => {
     app = open()
-    press(app, "{five_players}2g\r150\r87\r", "1 of 1 scored")
+    press(app, "{keys_to_add(5)}2g\r150\r87\r", "1 of 1 scored")
     if each(true, false) { power_loss() } else { app.signal(:kill) }
     expect app.wait_for_exit(1s) is not none
     press(open(), "3", "150 - 87")
@@ -74,7 +72,7 @@ test "a score that's on the screen survives a kill or a power cut" with scenario
 test "a stop during a slow save loses no score that has been on the screen" with scenarios {
   scenarios.run(main, autostart: false, () => {
     app = open()
-    press(app, "{five_players}2g\r150\r87\r2g\r3\r", "Round 2, table 1")
+    press(app, "{keys_to_add(5)}2g\r150\r87\r2g\r3\r", "Round 2, table 1")
 
     // The first of these stops comes before the save has finished, and the last comes after it.
     set_disk_fault(:slow(100ms))
@@ -94,8 +92,6 @@ test "a stop during a slow save loses no score that has been on the screen" with
   })
 }
 
-const ten_players = "aAna\rBeto\rCaridad\rDani\rElena\rFela\rGoyo\rHilda\rIván\rJuana\r\r"
-
 fn quit(app: HostProcess) {
   app.type_text("q")
   expect app.wait_for_exit(1s) == 0
@@ -104,7 +100,7 @@ fn quit(app: HostProcess) {
 test "the limit is saved, and lasts into later nights" with scenarios {
   scenarios.run(main, autostart: false, () => {
     app = open()
-    press(app, "{ten_players}2t1\r", "up to 1 table")
+    press(app, "{keys_to_add(10)}2t1\r", "up to 1 table")
     printed = run_command("club --print").stdout
     expect printed.contains("Table 1  Ana & Beto") and not printed.contains("Table 2")
     expect printed.ends_with("Resting: Elena, Fela, Goyo, Hilda, Iván, Juana\n")
@@ -130,7 +126,7 @@ test "a round that started before a lower limit is the same when the club is reo
     with scenarios {
   scenarios.run(main, autostart: false, () => {
     app = open()
-    press(app, "{ten_players}2pg\r150\r87\r\r60\r150\r", "2 of 2 scored")
+    press(app, "{keys_to_add(10)}2pg\r150\r87\r\r60\r150\r", "2 of 2 scored")
     before = started_round_in(app)
     press(app, "2t1\r", "up to 1 table")
     quit(app)
@@ -155,7 +151,7 @@ test "a substitute still has the game when the club is reopened, and the leaver 
     with scenarios {
   scenarios.run(main, autostart: false, () => {
     app = open()
-    press(app, "{ten_players}2gs\r\x1b[B\r", "Juana sits in for Ana at table 1.")
+    press(app, "{keys_to_add(10)}2gs\r\x1b[B\r", "Juana sits in for Ana at table 1.")
     press(app, "\r150\r87\r1\x1b[H ", "Ana is here.")
     before = every_screen_in(app)
     quit(app)
@@ -169,14 +165,10 @@ test "a substitute still has the game when the club is reopened, and the leaver 
 }
 
 test "a club that was saved before there were limits opens as it was, with none" with scenarios {
-  players = "Ana Beto Caridad Dani Elena Fela Goyo Hilda Iván Juana".words()
-    .map(name => `{"name":"` + name + `","is_present":true}`)
-  file = `{"players":[`
-    + players.join(",")
-    + `],`
-    + `"earlier_nights":[{"rounds":[{"lineup":[0,1,2,3,4,5,6,7,8,9],"scores":[[150,0],null]}]}],`
-    + `"rounds":[{"lineup":[0,1,2,3,4,5,6,7,8,9],"scores":[[150,87],[60,150]]}],`
-    + `"next":[8,0,9,4,1,6,2,5,3,7]}`
+  lineup = "[0,1,2,3,4,5,6,7,8,9]"
+  earlier = round_json(lineup, "[[150,0],null]")
+  tonight = round_json(lineup, "[[150,87],[60,150]]")
+  file = club_json(10, [[earlier]], [tonight], "[8,0,9,4,1,6,2,5,3,7]")
   scenarios.run(main, autostart: false, () => {
     write_file("club/club.json", file)
     expect run_command("club --print").stdout.ends_with("""
@@ -202,7 +194,7 @@ test "a second copy can't open the same club" with scenarios {
     first = open()
     second = run_command("club")
     expect second.exit_code == 1 and second.stderr.contains("already open")
-    press(first, five_players, "5 of 5 here")
+    press(first, keys_to_add(5), "5 of 5 here")
     press(open("other"), "", "0 of 0 here")
   })
 }
@@ -210,7 +202,7 @@ test "a second copy can't open the same club" with scenarios {
 test "a score that something else has saved in the club's file isn't overwritten" with scenarios {
   scenarios.run(main, autostart: false, () => {
     app = open()
-    press(app, "{five_players}2g", "0 of 1 scored")
+    press(app, "{keys_to_add(5)}2g", "0 of 1 scored")
     saved = read_file("club/club.json") else panic("every change is saved")
     write_file("club/club.json", saved.replace("[null]", "[[150,87]]"))
 
@@ -223,12 +215,10 @@ test "a score that something else has saved in the club's file isn't overwritten
   })
 }
 
-const eight_players = "aAna\rBeto\rCaridad\rDani\rElena\rFela\rGoyo\rHilda\r\r"
-
 test "quitting saves the scores again if club.json was replaced or deleted" with scenarios {
   scenarios.run(main, autostart: false, () => {
     app = open()
-    press(app, "{eight_players}2g", "0 of 2 scored")
+    press(app, "{keys_to_add(8)}2g", "0 of 2 scored")
     older = read_file("club/club.json") else panic("every change is saved")
     press(app, "\r150\r87\r", "1 of 2 scored")
     is_replaced = each(true, false)
@@ -272,7 +262,7 @@ test "the program destroys nothing that it didn't write, whatever happens to its
 ) with scenarios {
   scenarios.run(main, autostart: false, () => {
     app = open()
-    press(app, five_players, "5 of 5 here")
+    press(app, keys_to_add(5), "5 of 5 here")
 
     // `at_risk` leaves out the versions that these steps themselves replace or remove.
     var from_outside = List<Text>(), at_risk = List<Text>()
@@ -405,7 +395,7 @@ test "no signal that can be caught loses a score" with scenarios {
 test "a signal during a slow save loses no score, and keeps no copy" with scenarios {
   scenarios.run(main, autostart: false, () => {
     app = open()
-    press(app, "{five_players}2g\r150\r", "Round 1, table 1")
+    press(app, "{keys_to_add(5)}2g\r150\r", "Round 1, table 1")
     set_disk_fault(:slow(100ms))
     app.type_text("87\r")
     wait(50ms + 100ms * each(0..4))
@@ -421,7 +411,7 @@ test "a full disk is shown until a save succeeds" with scenarios {
   scenarios.run(main, autostart: false, () => {
     app = open()
     set_disk_fault(:full)
-    press(app, five_players, "NOT SAVED")
+    press(app, keys_to_add(5), "NOT SAVED")
     set_disk_fault(:ok)
     expect becomes_true(2s, () => not screen(app).contains("NOT SAVED"))
     expect read_file("club/club.json") is some(saved) and saved.contains("Elena")
@@ -432,7 +422,7 @@ test "a club that can't be saved is printed at the end" with scenarios {
   scenarios.run(main, autostart: false, () => {
     app = open()
     set_disk_fault(:full)
-    app.type_text("{five_players}q")
+    app.type_text("{keys_to_add(5)}q")
     expect app.wait_for_exit(1s) == 1 and app.terminal_output().contains(`"name":"Elena"`)
   })
 }
@@ -467,17 +457,8 @@ test "a file that breaks a rule is refused, and left alone" with scenarios {
 
 // A file for five players, of whom Elena rests in each of these rounds, and Ana in the next.
 fn file_where_elena_rests(earlier_rounds: Size, rounds: Size) -> Text {
-  round = `{"lineup":[0,1,2,3,4],"scores":[null]}`
-  players = ["Ana", "Beto", "Caro", "Dani", "Elena"].map(
-    name => `{"name":"` + name + `","is_present":true}`
-  )
-  `{"players":[`
-    + players.join(",")
-    + `],"earlier_nights":[{"rounds":[`
-    + List.filled(earlier_rounds, round).join(",")
-    + `]}],"rounds":[`
-    + List.filled(rounds, round).join(",")
-    + `],"next":[4,1,2,3,0]}`
+  round = round_json("[0,1,2,3,4]", "[null]")
+  club_json(5, [List.filled(earlier_rounds, round)], List.filled(rounds, round), "[4,1,2,3,0]")
 }
 
 // Opening the club and printing its list both refuse the file, say why and leave it alone.
@@ -583,7 +564,7 @@ test "--print gives the true reason when it has no list, and changes nothing" (f
 test "p writes the table list, and --print prints the same" with scenarios {
   scenarios.run(main, autostart: false, () => {
     app = open()
-    press(app, "aAna\rBeto\rCaro\r\r", "3 of 3 here")
+    press(app, keys_to_add(3), "3 of 3 here")
     too_few = run_command("club --print")
     expect too_few.exit_code == 1 and too_few.stderr.contains("at least four")
 

@@ -5,7 +5,18 @@ import ./lineups { Limit, PlayerId }
 import ./repeats { Repeats }
 import ./rounds { Round }
 
-const names = ["Ana", "Beto", "Caro", "Dani", "Elena", "Fela", "Goyo", "Hilda", "Iván", "Juana"]
+const roster = [
+  "Ana", "Beto", "Caridad", "Dani", "Elena", "Fela", "Goyo", "Hilda", "Iván", "Juana", "Kiko",
+  "Lázaro", "Mirta",
+]
+
+// The first so many of the roster. Any more are Player 14 and so on.
+fn first_names(count: Size) -> List<Text> {
+  List.filled_by(count, id => if id < roster.size { Text(roster[id]) } else { "Player {id + 1}" })
+}
+
+// The keys that add the first so many players, on the players screen.
+pub fn keys_to_add(count: Size) -> Text { "a{first_names(count).join("\r")}\r\r" }
 
 // Everyone is here, and seated in the order of their ids.
 pub fn club_named(players: [Text]) -> Club {
@@ -14,13 +25,7 @@ pub fn club_named(players: [Text]) -> Club {
   club
 }
 
-pub fn club_of(size: Size) -> Club {
-  club_named(List.filled_by(size, id => if id < names.size {
-    Text(names[id])
-  } else {
-    "Player {id + 1}"
-  }))
-}
+pub fn club_of(size: Size) -> Club { club_named(first_names(size)) }
 
 // Has played so many rounds in the same seats, but for the rests.
 pub fn club_after(size: Size, round_count: Size) -> Club {
@@ -29,6 +34,27 @@ pub fn club_after(size: Size, round_count: Size) -> Club {
   club
 }
 
+// A club.json in which the first so many players are here. It's written by hand, so it can break
+// the club's rules, and like a file from before there were limits, it has no "limit".
+pub fn club_json(size: Size, earlier_nights: [List<Text>], rounds: [Text], next: Str) -> Text {
+  players = first_names(size).map(name => `{"name":"` + name + `","is_present":true}`)
+  nights = earlier_nights.map(night => `{"rounds":[` + night.join(",") + `]}`)
+  `{"players":[`
+    + players.join(",")
+    + `],"earlier_nights":[`
+    + nights.join(",")
+    + `],"rounds":[`
+    + rounds.join(",")
+    + `],"next":`
+    + next
+    + `}`
+}
+
+pub fn round_json(lineup: Str, scores: Str) -> Text {
+  `{"lineup":` + lineup + `,"scores":` + scores + `}`
+}
+
+// Enough players for a round.
 pub type Crowd = Int where 4 <= it <= 14
 
 // Makes random swaps, which is far quicker than a draw. Those that rest someone out of turn fail.

@@ -6,7 +6,7 @@ test "the list has every table and those who rest, lined up whatever the accents
   expect of_next_round(club_after(10, 1)) == """
     Domino night 1, round 2
 
-    Table 1  Iván & Juana  ____ - ____  Caro & Dani
+    Table 1  Iván & Juana  ____ - ____  Caridad & Dani
     Table 2  Elena & Fela  ____ - ____  Goyo & Hilda
 
     Resting: Ana, Beto
@@ -15,9 +15,9 @@ test "the list has every table and those who rest, lined up whatever the accents
 }
 
 test "a round that has started prints with its own seats" {
-  expect of_started_round(club_after(5, 2), 0).ends_with("Caro & Dani\n\nResting: Elena\n")
+  expect of_started_round(club_after(5, 2), 0).ends_with("Caridad & Dani\n\nResting: Elena\n")
   expect of_started_round(club_after(4, 1), 0)
-    == "Domino night 1, round 1\n\nTable 1  Ana & Beto  ____ - ____  Caro & Dani\n"
+    == "Domino night 1, round 1\n\nTable 1  Ana & Beto  ____ - ____  Caridad & Dani\n"
 }
 
 fn next_list(club: Club) -> Text { of_next_round(club) else panic("four are here") }

@@ -7,13 +7,13 @@ fn after_swap(lineup: [PlayerId], a: Size, b: Size) -> List<PlayerId> {
   after
 }
 
-type Crowd = Int where 4 <= it <= 15
+type LineupSize = Int where 4 <= it <= 15
 type FewTables = Int where 1 <= it <= 3
 type RoundCount = Int where 0 <= it <= 12
 
 // Some rounds and a next one, with random seats and up to three players away from each.
 fn random_night(
-  size: Crowd,
+  size: LineupSize,
   round_count: RoundCount,
   limit: FewTables?,
   seed: u32,
@@ -30,7 +30,7 @@ fn random_night(
 }
 
 test "the first suggestion is the best of all swaps, and each says what it changes" (
-  size: Crowd,
+  size: LineupSize,
   round_count: RoundCount,
   limit: FewTables?,
   seed: u32,
@@ -63,7 +63,7 @@ test "the first suggestion is the best of all swaps, and each says what it chang
 }
 
 test "improving leaves nothing to suggest" (
-  size: Crowd,
+  size: LineupSize,
   round_count: RoundCount,
   limit: FewTables?,
   seed: u32,

@@ -7,8 +7,8 @@ import ./club { Club, NameProblem }
 import ./repeats { Repeats }
 import ./rounds { Round, Score }
 import ./samples {
-  at_tables, club_after, club_named, club_of, left_over, plain_repeats, play_busy_round,
-  rest_counts, turns,
+  Crowd, at_tables, club_after, club_json, club_named, club_of, keys_to_add, left_over,
+  plain_repeats, play_busy_round, random_limit, rest_counts, round_json, turns,
 }
 import ./short_names
 
@@ -68,13 +68,13 @@ test "the selection follows a renamed player" {
 test "those who are here are seated in fours, and two of them can swap places" {
   var desk = Desk(club_of(6))
   screen = desk.press("2")
-  expect screen.contains("Table 1 Ana & Beto vs Caro & Dani")
+  expect screen.contains("Table 1 Ana & Beto vs Caridad & Dani")
   expect screen.contains("Resting Elena Fela")
 
-  expect desk.press("{right}{right} ").contains("»Caro")
+  expect desk.press("{right}{right} ").contains("»Caridad")
   swapped = desk.press("{down} ")
   expect swapped.contains("Table 1 Ana & Beto vs Fela & Dani")
-  expect swapped.contains("Resting Elena Caro")
+  expect swapped.contains("Resting Elena Caridad")
 }
 
 test "Esc puts a picked player back" {
@@ -102,7 +102,7 @@ test "a window that has no room for a table says so" {
 
 test "a window that has room for a table shows it" {
   short = seats_at_size((80, 12))
-  expect short.contains("Table 1 Ana & Beto vs Caro & Dani") and not short.contains(too_small)
+  expect short.contains("Table 1 Ana & Beto vs Caridad & Dani") and not short.contains(too_small)
   tall = seats_at_size((80, 24))
   expect tall.contains("Table 1 Ana") and tall.contains("Table 2 Elena")
   expect not tall.contains(too_small)
@@ -119,7 +119,7 @@ test "the seats screen shows either the cursor's row or that the window is too s
 ) {
   var club = club_of(here), rng = random.new(seed)
   if here >= 4 and rng.below(2) == 0 { club.start_round() }
-  club.set_limit(samples.random_limit(edit rng))
+  club.set_limit(random_limit(edit rng))
 
   // Warnings and notices take rows too.
   var desk = Desk(club)
@@ -143,7 +143,7 @@ test "the seats screen shows either the cursor's row or that the window is too s
 // Ana and Beto face Caridad and Dani, Elena and Fela face Goyo and Hilda, and Iván and Juana rest.
 fn desk_of_ten() -> Desk {
   var desk = Desk(Club.new())
-  desk.press("aAna\rBeto\rCaridad\rDani\rElena\rFela\rGoyo\rHilda\rIván\rJuana\r\r2")
+  desk.press("{keys_to_add(10)}2")
   desk
 }
 
@@ -235,7 +235,7 @@ test "a crowd of exactly twice the seats plays in two shifts, until a swap by ha
   for _ in 0..4 {
     expect desk.resting().join(" ") == "Elena Fela Goyo Hilda"
     desk.press("g2ds")
-    expect desk.resting().join(" ") == "Ana Beto Caro Dani"
+    expect desk.resting().join(" ") == "Ana Beto Caridad Dani"
     desk.press("g2ds")
   }
 
@@ -380,7 +380,7 @@ test "scores are entered table after table, corrected and erased" {
 
   screen = desk.press("\r150\r87\r\r0\r163\r")
   expect screen.contains("Round 1 of 1: 2 of 2 scored")
-  expect screen.contains("Table 1 Ana & Beto 150 - 87 Caro & Dani")
+  expect screen.contains("Table 1 Ana & Beto 150 - 87 Caridad & Dani")
   expect screen.contains("Table 2 Elena & Fela 0 - 163 Goyo & Hilda")
 
   expect desk.press("\r\r153\r").contains("Fela 0 - 153 Goyo")
@@ -437,7 +437,7 @@ test "points that aren't a whole number are asked for again" {
 // Round 1 of the first eight, with the question for table 1's score open.
 fn desk_at_first_score() -> Desk {
   var desk = Desk(Club.new())
-  desk.press("aAna\rBeto\rCaridad\rDani\rElena\rFela\rGoyo\rHilda\r\r2g\r")
+  desk.press("{keys_to_add(8)}2g\r")
   desk
 }
 
@@ -535,19 +535,10 @@ test "it says so when the repeats can't be helped" {
 
 // Goyo and Dani are partners again in the next round, and both rested in the last.
 fn club_with_swap_held_back() -> Club {
-  players = ["Ana", "Beto", "Caridad", "Dani", "Elena", "Fela", "Goyo"].map(
-    name => `{"name":"` + name + `","is_present":true}`
+  rounds = ["[0,1,2,3,4,5,6]", "[5,4,6,3,2,0,1]", "[2,6,0,5,1,4,3]", "[4,1,0,5,3,6,2]"].map(
+    lineup => round_json(lineup, "[null]")
   )
-  rounds = ["0,1,2,3,4,5,6", "5,4,6,3,2,0,1", "2,6,0,5,1,4,3", "4,1,0,5,3,6,2"].map(
-    lineup => `{"lineup":[` + lineup + `],"scores":[null]}`
-  )
-  json.decode<Club>(
-    `{"players":[`
-      + players.join(",")
-      + `],"earlier_nights":[],"rounds":[`
-      + rounds.join(",")
-      + `],"next":[1,2,6,3,4,5,0]}`
-  )
+  json.decode<Club>(club_json(7, [], rounds, "[1,2,6,3,4,5,0]"))
 }
 
 test "it says so when only a second rest running would help, and allows that swap by hand" {
@@ -593,7 +584,7 @@ fn helpful_swaps(club: Club) -> List<Bool> {
 }
 
 test "whatever the seats screen says about swaps that would help is true" (
-  crowd: samples.Crowd,
+  crowd: Crowd,
   seed: u32,
 ) {
   var club = club_of(crowd), rng = random.new(seed)
@@ -625,12 +616,14 @@ test "whatever the seats screen says about swaps that would help is true" (
 test "repeated partners and opponents are marked, until they're parted" {
   var desk = Desk(club_after(4, 1))
   screen = desk.press("2")
-  expect screen.contains("Table 1 Ana ×2 Beto vs* Caro ×2 Dani")
+  expect screen.contains("Table 1 Ana ×2 Beto vs* Caridad ×2 Dani")
   expect screen.contains("Repeated partnerships: 2 Repeated opponents (*): 4")
-  expect screen.contains("Ana: 0 rests, 1 game with Beto, 1 game against Caro, 1 game against Dani")
+  expect screen.contains(
+    "Ana: 0 rests, 1 game with Beto, 1 game against Caridad, 1 game against Dani"
+  )
 
   parted = desk.press("{right} {right} ")
-  expect parted.contains("Table 1 Ana & Caro vs* Beto & Dani")
+  expect parted.contains("Table 1 Ana & Caridad vs* Beto & Dani")
   expect parted.contains("Repeated partnerships: 0 Repeated opponents (*): 2")
 }
 
@@ -640,12 +633,12 @@ test "a repeated partnership is yellow on the seats screen, and nobody else is" 
 
   // Iván has taken Ana's seat, and the cursor is on him.
   desk = Desk(club_after(9, 1))
-  lit: List<Text> = ["Caro ×2 Dani", "Elena ×2 Fela Goyo ×2 Hilda", "Repeated partnerships: 3"]
+  lit: List<Text> = ["Caridad ×2 Dani", "Elena ×2 Fela Goyo ×2 Hilda", "Repeated partnerships: 3"]
   expect desk.words_in(:yellow, "2") == lit
 
   // The cursor doesn't hide the color, and a picked player gives it up only while picked.
   expect desk.words_in(:yellow, "{right}{right}") == lit
-  expect desk.words_in(:yellow, " ")[0] == "×2 Dani" and desk.words_in(:cyan, "") == ["»Caro"]
+  expect desk.words_in(:yellow, " ")[0] == "×2 Dani" and desk.words_in(:cyan, "") == ["»Caridad"]
   expect desk.words_in(:yellow, "{down} ") == ["Elena ×2 Fela", "Repeated partnerships: 1"]
   expect desk.words_in(:yellow, "s").is_empty()
 }
@@ -661,12 +654,12 @@ test "a partnership is yellow on the rounds screen from its second game on" {
   club.set_score(1, 0, [150, 87])
   club.swap_places(0, 2)
   var desk = Desk(club)
-  expect desk.press("5").contains("Caro Dani L×Dani Ana")
+  expect desk.press("5").contains("Caridad Dani L×Dani Ana")
 
-  // Caro and Dani repeat in round 2, and are parted in the next until they're swapped back.
-  expect desk.words_in(:yellow, "") == ["L×Dani", "L×Caro"]
-  expect desk.words_in(:yellow, "2 {right}{right} 5") == ["L×Dani ×Dani", "L×Caro ×Caro"]
-  expect desk.words_in(:yellow, down.repeat(2)) == ["L×Dani ×Dani", "L×Caro ×Caro"]
+  // Caridad and Dani repeat in round 2, and are parted in the next until they're swapped back.
+  expect desk.words_in(:yellow, "") == ["L×Dani", "L×Caridad"]
+  expect desk.words_in(:yellow, "2 {right}{right} 5") == ["L×Dani ×Dani", "L×Caridad ×Caridad"]
+  expect desk.words_in(:yellow, down.repeat(2)) == ["L×Dani ×Dani", "L×Caridad ×Caridad"]
 }
 
 test "the seats are drawn when a round starts, and again on request" {
@@ -691,7 +684,7 @@ fn expect_second_rests_are_forced(club: Club) {
 }
 
 test "a draw rests someone two rounds running only if it must, as people come and go" (
-  crowd: samples.Crowd,
+  crowd: Crowd,
   seed: u32,
 ) {
   var club = club_of(crowd), rng = random.new(seed)
@@ -715,7 +708,7 @@ fn expect_seats_in_turn(club: Club) {
 }
 
 test "a draw seats those who have rested most, and among equals the longest waits" (
-  crowd: samples.Crowd,
+  crowd: Crowd,
   seed: u32,
 ) {
   var club = club_of(crowd), rng = random.new(seed)
@@ -760,7 +753,7 @@ test "someone who leaves keeps their standing, and someone who hasn't played has
   var desk = Desk(club_after(5, 1))
   screen = desk.press("3\r150\r87\r1 4")
   expect screen.contains("1 Ana 1 1 0 0 66.7% +63.0") and screen.contains("1 Beto 1 1 0 0")
-  expect screen.contains("3 Caro 1 0 0 1 33.3% -63.0")
+  expect screen.contains("3 Caridad 1 0 0 1 33.3% -63.0")
   expect screen.contains("- Elena 0 0 0 0 - -")
 }
 
@@ -811,7 +804,7 @@ fn standings_rows(screen: Str) -> List<Text> {
 }
 
 test "the standings on the screen are those of a plain count, tonight and over all nights" (
-  crowd: samples.Crowd,
+  crowd: Crowd,
   seed: u32,
 ) {
   var club = club_of(crowd), rng = random.new(seed), earlier = List<Round>()
@@ -847,7 +840,7 @@ test "the overview has each player's partners, results, rests and absences" {
   expect screen.contains("Player Round 1 Round 2 Next")
   expect screen.contains("Ana W Beto (rest) Elena")
   expect screen.contains("Beto W Ana T Elena ·")
-  expect screen.contains("Caro L Dani T×Dani ×Dani")
+  expect screen.contains("Caridad L Dani T×Dani ×Dani")
 }
 
 test "the overview scrolls back to the first round" {
@@ -887,7 +880,7 @@ test "u undoes one change at a time" {
 // Eight players, with two rounds started and no scores. The scores screen shows round 2.
 fn desk_after_two_rounds() -> Desk {
   var desk = Desk(Club.new())
-  desk.press("aAna\rBeto\rCaridad\rDani\rElena\rFela\rGoyo\rHilda\r\r2g2g")
+  desk.press("{keys_to_add(8)}2g2g")
   desk
 }
 
@@ -967,7 +960,7 @@ fn Desk.make_random_change(edit self, points: Int, edit rng: Rng) {
 }
 
 test "after undoing a score, Enter types that game's, and any other undo stays on its screen" (
-  crowd: samples.Crowd,
+  crowd: Crowd,
   seed: u32,
 ) {
   var club = club_after(crowd, 1), rng = random.new(seed)
@@ -1117,12 +1110,8 @@ test "a round that's taken back keeps its substitutes" {
   expect players.contains("[ ] Dani") and players.contains("[ ] Elena")
 }
 
-const thirteen: List<Text> =
-  "Ana Beto Caridad Dani Elena Fela Goyo Hilda Iván Juana Kiko Lázaro Mirta".words()
-    .map(name => Text(name))
-
 test "when a departure breaks up the last table, the free seat goes to whoever has rested most" {
-  var desk = Desk(club_named(thirteen))
+  var desk = Desk(club_of(13))
   desk.press("2g")
   desk.toggle("Ana")
   desk.press("2")
@@ -1133,14 +1122,14 @@ test "when a departure breaks up the last table, the free seat goes to whoever h
 }
 
 test "if all at a table that breaks up are equal, the last of them takes the free seat" {
-  var desk = Desk(club_named(thirteen[..8]))
+  var desk = Desk(club_of(8))
   desk.toggle("Ana")
   expect desk.seated().join(" ") == "Hilda Beto Caridad Dani"
 }
 
 // Iván rested in round 1, and is at table 2 in round 2, in which Ana rests.
 fn desk_of_nine_in_round_two() -> Desk {
-  var desk = Desk(club_named(thirteen[..9]))
+  var desk = Desk(club_of(9))
   desk.press("2g2")
   desk.seat("Beto Caridad Dani Elena Iván Fela Goyo Hilda")
   desk.press("g")
@@ -1228,7 +1217,7 @@ fn Desk.shown_at_first_table(edit self) -> List<Text> {
 }
 
 test "a game counts for exactly the four who are shown at its table, whoever has sat in" (
-  crowd: samples.Crowd,
+  crowd: Crowd,
   seed: u32,
 ) {
   var club = club_of(crowd), rng = random.new(seed)
@@ -1261,7 +1250,8 @@ const some_keys = "12345 \rabcdgnrstuxy".char_list().map(key => "{key}")
   + ["1 ", "2g", "3\r150\r87\r", "2 {down} ", "1aZoe\r\r", "1ny"]
   + ["2t1\r", "2t2\r", "2t\r", "3b", "3s\r\r", "3s{down}\r{down}\r"]
 
-type Crowd = Int where 0 <= it <= 14
+// Unlike a Crowd, it may be too few for a round.
+type ClubSize = Int where 0 <= it <= 14
 
 // The rules are worded afresh here, from the places alone.
 fn expect_rules_hold(club: Club) {
@@ -1294,7 +1284,7 @@ fn repeated_pairs(club: Club) -> Int {
 }
 
 test "no key on the seats screen changes a played round, and no suggestion adds a repeat" (
-  crowd: samples.Crowd,
+  crowd: Crowd,
   seed: u32,
 ) {
   var club = club_of(crowd), rng = random.new(seed)
@@ -1313,7 +1303,7 @@ test "no key on the seats screen changes a played round, and no suggestion adds 
 }
 
 test "any keys on any screen keep the rules, and can all be undone" (
-  crowd: Crowd,
+  crowd: ClubSize,
   choices: List<u8>,
   columns: u8,
   rows: u8,

@@ -3,7 +3,7 @@ import ./driver
 
 fn main() {
   var first = driver.start()
-  first.press("aAna\rBeto\rCaro\rDani\rIván\r\r", "5 of 5 here")
+  first.press("aAna\rBeto\rCaridad\rDani\rIván\r\r", "5 of 5 here")
   first.press("2", "Iván")
   first.press("gs\r\r", "Iván sits in for Ana at table 1.")
   first.press("\r150\r87\r", "1 of 1 scored")
