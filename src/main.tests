@@ -5,6 +5,7 @@ import server/scenarios {
   HostProcess, becomes_true, count_files_containing, main_host, power_loss, read_file, remove_file,
   run_command, set_disk_fault, start_command, wait, write_file,
 }
+import ./desks { down, home, left }
 import ./samples { club_after, club_json, club_of, keys_to_add, round_json }
 
 fn screen(app: HostProcess) -> Text {
@@ -88,7 +89,7 @@ test "a stop during a slow save loses no score that has been on the screen" with
     reopened = open()
     press(reopened, "3", "Round 2 of 2")
     if was_shown { expect screen(reopened).contains("3 - 152") }
-    press(reopened, "\x1b[D", "150 - 87")
+    press(reopened, left, "150 - 87")
   })
 }
 
@@ -151,8 +152,8 @@ test "a substitute still has the game when the club is reopened, and the leaver 
     with scenarios {
   scenarios.run(main, autostart: false, () => {
     app = open()
-    press(app, "{keys_to_add(10)}2gs\r\x1b[B\r", "Juana sits in for Ana at table 1.")
-    press(app, "\r150\r87\r1\x1b[H ", "Ana is here.")
+    press(app, "{keys_to_add(10)}2gs\r{down}\r", "Juana sits in for Ana at table 1.")
+    press(app, "\r150\r87\r1{home} ", "Ana is here.")
     before = every_screen_in(app)
     quit(app)
 

@@ -10,6 +10,8 @@ const roster = [
   "Lázaro", "Mirta",
 ]
 
+pub const two_hundred = List.filled_by(200, id => "P{(id + 1).zero_pad(3)}")
+
 // The first so many of the roster. Any more are Player 14 and so on.
 fn first_names(count: Size) -> List<Text> {
   List.filled_by(count, id => if id < roster.size { Text(roster[id]) } else { "Player {id + 1}" })
@@ -146,3 +148,5 @@ pub fn at_tables(lineup: [PlayerId], limit: Limit?) -> [PlayerId] {
 pub fn left_over(lineup: [PlayerId], limit: Limit?) -> [PlayerId] {
   lineup[at_tables(lineup, limit).size..]
 }
+
+pub fn are_all_different(texts: [Text]) -> Bool { Set.of(texts).size == texts.size }

@@ -2,46 +2,16 @@
 import json
 import random { Rng }
 import unicode
-import extra/tui
 import ./club { Club, NameProblem }
+import ./desks { Columns, Desk, desk_of_ten, down, escape, home, left, right, up }
 import ./repeats { Repeats }
-import ./rounds { Round, Score }
+import ./rounds { Round }
 import ./samples {
-  Crowd, at_tables, club_after, club_json, club_named, club_of, keys_to_add, left_over,
-  plain_repeats, play_busy_round, random_limit, rest_counts, round_json, turns,
+  Crowd, are_all_different, at_tables, club_after, club_json, club_named, club_of, keys_to_add,
+  left_over, plain_repeats, play_busy_round, random_limit, rest_counts, round_json, turns,
+  two_hundred,
 }
 import ./short_names
-
-const down = "\x1b[B"
-const left = "\x1b[D"
-const right = "\x1b[C"
-const escape = "\x1b"
-
-type Desk { app: App, session: ui.Session }
-
-fn Desk.new(take club: Club) -> Desk {
-  Desk { app: App.new(club, 1), session: ui.Session.new((80, 24)) }
-}
-
-fn Desk.frame_after(edit self, keys: Str) -> tui.Frame {
-  @session.send_keys(keys)
-  edit app = @app
-  @session.render((edit provider) => with ui.View = edit provider { show(edit app) })
-}
-
-// Returns the text on the screen after these keys are typed, with single spaces between its words.
-fn Desk.press(edit self, keys: Str) -> ignorable Text {
-  @frame_after(keys).text().lines().map(line => unicode.words(line).join(" ")).join("\n")
-}
-
-// Returns the words that have this color after these keys are typed, for each row that has any.
-fn Desk.words_in(edit self, color: tui.Color, keys: Str) -> List<Text> {
-  @frame_after(keys)
-    .runs()
-    .map(row => row.filter(run => run.style.color == color).map(run => run.text).join(" "))
-    .map(line => unicode.words(line).join(" "))
-    .filter(line => not line.is_empty())
-}
 
 test "players are added one after another, and marked here or away" {
   var desk = Desk(Club.new())
@@ -127,7 +97,7 @@ test "the seats screen shows either the cursor's row or that the window is too s
   if rng.below(3) == 0 { desk.app.kept_copy = "club/replaced-1.json" }
   desk.press("2")
 
-  keys = [down, down.repeat(9), "\x1b[A", right, " ", "a", "u"]
+  keys = [down, down.repeat(9), up, right, " ", "a", "u"]
   for rows in (if columns < too_small.size { 3 } else { 1 })..=24 {
     desk.session.resize((columns, rows))
     screen = desk.press(keys[rng.below(keys.size)])
@@ -138,42 +108,6 @@ test "the seats screen shows either the cursor's row or that the window is too s
     expect shows_row != says_so
     if says_so and columns >= too_small.size { expect screen.contains(too_small) }
   }
-}
-
-// Ana and Beto face Caridad and Dani, Elena and Fela face Goyo and Hilda, and Iván and Juana rest.
-fn desk_of_ten() -> Desk {
-  var desk = Desk(Club.new())
-  desk.press("{keys_to_add(10)}2")
-  desk
-}
-
-fn Desk.seated(self) -> List<Text> {
-  at_tables(@app.club.next, @app.club.limit).map(player => Text(@app.club.name(player)))
-}
-
-fn Desk.resting(self) -> List<Text> {
-  left_over(@app.club.next, @app.club.limit).map(player => Text(@app.club.name(player))).sorted()
-}
-
-// The keys that take the cursor from wherever it is to this player, on the seats screen.
-fn Desk.way_to(self, name: Str) -> Text {
-  place = @app.club.next.find_where(player => @app.club.name(player) == name) else panic("away")
-  "{left.repeat(@app.place)}{right.repeat(place)}"
-}
-
-fn Desk.swap(edit self, a: Str, b: Str) -> ignorable Text {
-  @press("{@way_to(a)} ")
-  @press("{@way_to(b)} ")
-}
-
-// Swaps by hand until these players have the first seats. A swap is refused while its seat holds
-// someone who has rested more, who has moved on by the second pass.
-fn Desk.seat(edit self, names: Str) {
-  for _ in 0..2 {
-    for seat, name in names.words().list() { @swap(name, @seated()[seat]) }
-  }
-
-  expect @seated().join(" ").starts_with(names)
 }
 
 test "a limit closes the last table, and u brings it back" {
@@ -281,7 +215,7 @@ test "every draw seats the longest waits, and any two with equal rests can swap 
 test "a seat that comes free goes to the most rests, and then to the longest wait" {
   var desk = desk_after_three_short_rounds()
   desk.seat("Caridad Elena Dani Fela")
-  desk.press("1\x1b[H{down}{down} 2")
+  desk.press("1{home}{down}{down} 2")
   expect desk.seated().join(" ") is "Goyo Elena Dani Fela" | "Hilda Elena Dani Fela"
 
   desk.press("ut2\r")
@@ -329,17 +263,9 @@ test "those who arrive rest if the limit allows no other table" {
   expect desk.seated() == before and desk.resting().join(" ") == "Iván Juana Kiko Lázaro"
 }
 
-const two_hundred = List.filled_by(200, id => "P{(id + 1).zero_pad(3)}")
-
-fn desk_of_two_hundred() -> Desk {
-  var club = Club.new()
-  for name in two_hundred { club.set_present(club.add_player(name), true) }
-  Desk(club)
-}
-
 test "200 players at five tables each sit twice in 20 rounds, and all are shown" {
   set_time_limit(120s)
-  var desk = desk_of_two_hundred()
+  var desk = Desk(club_named(two_hundred))
   scores = desk.press("2t5\r{"2g".repeat(20)}")
   expect desk.app.club.rounds.size == 20 and rest_counts(desk.app.club) == List.filled(200, 18)
   expect ["1", "2", "3", "4", "5"].all(table => scores.contains("│ Table {table} "))
@@ -441,9 +367,6 @@ fn desk_at_first_score() -> Desk {
   desk
 }
 
-// The notice in red after these keys, on one line. It's empty if there's none.
-fn Desk.refusal_after(edit self, keys: Str) -> Text { @words_in(:red, keys).join(" ") }
-
 test "a refused score that's typed again is saved as it was typed" {
   (mistake, pair, again) = each(
     ("15o\t87\r", "Ana & Beto", "150\r87\r"),
@@ -457,7 +380,7 @@ test "a refused score that's typed again is saved as it was typed" {
   expect desk.scores() == [[[150, 87], none]]
   expect refusal.contains(pair)
 
-  desk.press("\x1b[A\r\r90\r")
+  desk.press("{up}\r\r90\r")
   expect desk.scores() == [[[150, 90], none]]
 }
 
@@ -479,7 +402,7 @@ test "after any refusal, typing from the pair that it names saves just what was 
   is_correction: Bool,
 ) {
   var desk = desk_at_first_score()
-  if is_correction { desk.press("1\r2\r\x1b[A\r") }
+  if is_correction { desk.press("1\r2\r{up}\r") }
 
   var fields = [Entry.nothing, Entry.nothing], side = 0
   for attempt in attempts.first_items(8) {
@@ -884,15 +807,6 @@ fn desk_after_two_rounds() -> Desk {
   desk
 }
 
-fn Desk.scores(self) -> List<List<Score?>> { @app.club.rounds.map(round => copy round.scores) }
-
-// The scores screen is at this round, with the cursor on this table. Both count from 1.
-fn Desk.is_at_game(edit self, round: Int, table: Int) -> Bool {
-  frame = @frame_after("")
-  frame.text().contains("Round {round} of ")
-    and ui.highlighted_text(frame).contains("Table {table} ")
-}
-
 test "a score that's retyped after undo goes to the same game" {
   var desk = desk_after_two_rounds()
   screen = desk.press("{left}{down}\r1500\r87\ru")
@@ -948,10 +862,10 @@ fn game_that_differs(a: Club, b: Club) -> (Size, Size)? {
 }
 
 // Moves to any game, and enters, corrects or erases its score, or else changes something else.
-fn Desk.make_random_change(edit self, points: Int, edit rng: Rng) {
-  if @app.club.rounds.is_empty() { return }
+fn make_random_change(edit desk: Desk, points: Int, edit rng: Rng) {
+  if desk.app.club.rounds.is_empty() { return }
   to_game = "3{left.repeat(rng.below(3))}{down.repeat(rng.below(3))}"
-  @press(match rng.below(10) {
+  desk.press(match rng.below(10) {
     0..=4 => "{to_game}\r{points}\r87\r"
     5..=7 => "{to_game}x"
     8 => "1{down} "
@@ -966,7 +880,7 @@ test "after undoing a score, Enter types that game's, and any other undo stays o
   var club = club_after(crowd, 1), rng = random.new(seed)
   for _ in 0..2 { play_busy_round(edit club, edit rng) }
   var desk = Desk(club)
-  for points in 100..108 { desk.make_random_change(points, edit rng) }
+  for points in 100..108 { make_random_change(edit desk, points, edit rng) }
 
   while desk.app.versions.size > 1 {
     desk.press("{1 + rng.below(5)}")
@@ -1028,7 +942,7 @@ test "a substitute takes the leaver's seat on every screen, and in the printed l
 
 test "the whole game is the substitute's, and the leaver has neither a game nor a rest" {
   var desk = desk_of_ten()
-  expect desk.press("g{juana_for_ana}\r150\r87\r1\x1b[H ").contains("[x] Ana 0 rests")
+  expect desk.press("g{juana_for_ana}\r150\r87\r1{home} ").contains("[x] Ana 0 rests")
   standings = desk.press("4")
   expect standings.contains("1 Juana 1 1 0 0 66.7% +63.0")
   expect standings.contains("1 Beto 1 1 0 0 66.7% +63.0")
@@ -1058,13 +972,6 @@ test "Esc at either question about sitting in changes nothing, and one u undoes 
   expect desk.app.club == before.club
 }
 
-// Marks a player here or away, and goes to the scores screen.
-fn Desk.toggle(edit self, name: Str) {
-  row = @app.club.roster().find_where(player => @app.club.name(player) == name)
-    else panic("unknown")
-  @press("1\x1b[H{down.repeat(row)} 3")
-}
-
 test "nobody sits in at a scored table, but someone can for a player who is marked away" {
   var desk = desk_of_ten()
   desk.press("g{down}\r60\r150\r")
@@ -1077,11 +984,6 @@ test "nobody sits in at a scored table, but someone can for a player who is mark
   expect screen.contains("Table 1 Ana & Beto - Iván & Dani")
   expect screen.contains("Table 2 Elena & Fela 60 - 150 Goyo & Hilda")
   expect desk.press("1").contains("[ ] Caridad")
-}
-
-// The name that's selected in a dialog, after these keys.
-fn Desk.choice_after(edit self, keys: Str) -> Text {
-  ui.highlighted_text(@frame_after(keys)).replace("3 Scores", "").trim()
 }
 
 test "only those who rest in the last round and are still here can sit in" {
@@ -1169,7 +1071,7 @@ test "a substitute who is out of turn is refused, and another can be chosen" {
   before = copy desk.app
   expect desk.press("3s\r{down}\r").contains("Ana has rested more than Late, so Ana sits in")
   expect desk.app.club == before.club and desk.app.versions == before.versions
-  expect desk.press("\x1b[A\r").contains("Ana sits in for ")
+  expect desk.press("{up}\r").contains("Ana sits in for ")
 }
 
 test "it says so if the one who is first in turn to sit in has left" {
@@ -1182,12 +1084,12 @@ test "it says so if the one who is first in turn to sit in has left" {
 
 test "the arrows reach each of 180 who could sit in, and the one selected is on the screen" {
   set_time_limit(120s)
-  var desk = desk_of_two_hundred()
+  var desk = Desk(club_named(two_hundred))
   desk.press("2t5\rg")
   before = copy desk.app.club
   expect desk.choice_after("s") == "P001" and desk.choice_after("\r") == "P021"
   for name in two_hundred[21..] { expect desk.choice_after(down) == name }
-  for name in reverse two_hundred[20..199] { expect desk.choice_after("\x1b[A") == name }
+  for name in reverse two_hundred[20..199] { expect desk.choice_after(up) == name }
 
   desk.press(escape)
   expect desk.app.dialog is :closed and desk.app.club == before
@@ -1211,8 +1113,8 @@ test "the one selected to leave or to sit in is on the screen in a short window 
 }
 
 // The four names at table 1, as the scores screen shows them while it has no score.
-fn Desk.shown_at_first_table(edit self) -> List<Text> {
-  row = unicode.words(@rows_after("3")[2].trim_prefix("Table 1")).join(" ")
+fn shown_at_first_table(edit desk: Desk) -> List<Text> {
+  row = unicode.words(desk.rows_after("3")[2].trim_prefix("Table 1")).join(" ")
   row.replace(" - ", " & ").split_text(" & ").map(name => Text(name))
 }
 
@@ -1233,7 +1135,7 @@ test "a game counts for exactly the four who are shown at its table, whoever has
     desk.press("{down.repeat(rng.below(4))}\r{down.repeat(rng.below(3))}\r{escape}")
   }
 
-  shown = desk.shown_at_first_table()
+  shown = shown_at_first_table(edit desk)
   expect shown.size == 4 and are_all_different(shown)
   for edit tally in tallies {
     seat = shown.find(tally.name) else continue
@@ -1246,7 +1148,7 @@ test "a game counts for exactly the four who are shown at its table, whoever has
 
 // Each single key, and a few whole actions that random keys would seldom finish.
 const some_keys = "12345 \rabcdgnrstuxy".char_list().map(key => "{key}")
-  + ["\x1b[A", down, left, right, escape]
+  + [up, down, left, right, escape]
   + ["1 ", "2g", "3\r150\r87\r", "2 {down} ", "1aZoe\r\r", "1ny"]
   + ["2t1\r", "2t2\r", "2t\r", "3b", "3s\r\r", "3s{down}\r{down}\r"]
 
@@ -1337,7 +1239,7 @@ test "two players whose names differ only in an initial can be told apart" {
 test "a namesake keeps their initial in every column of names" {
   var club = club_named(["Juan Carlos", "Juan Carlos P", "José Luis", "José Luis G", "Ana"])
   club.start_round()
-  var desk = Desk.sized(club, each(60..=140))
+  var desk = Desk(club, each(60..=140))
 
   // The rounds screen has each of them at the left, and as a partner in two rounds.
   for (key, rows, times) in [("1", 5, 1), ("2", 2, 1), ("3", 1, 1), ("4", 6, 1), ("5", 6, 3)] {
@@ -1350,7 +1252,7 @@ test "a namesake keeps their initial in every column of names" {
 
 test "a name isn't cut down to another player's" {
   club = club_named(["Alejandro", "Alejandro Rodríguez", "Ana", "Beto"])
-  var desk = Desk.sized(club, each(60..=140))
+  var desk = Desk(club, each(60..=140))
   for keys in ["2", "g", "1", "2", "4", "5"] {
     expect not desk.press(keys).replace(" ", "").contains("Alejandro…")
   }
@@ -1371,22 +1273,9 @@ fn club_of_near_namesakes(edit rng: Rng) -> Club {
   club
 }
 
-fn Desk.sized(take club: Club, columns: Int) -> Desk {
-  Desk { app: App.new(club, 1), session: ui.Session.new((columns, 24)) }
-}
-
-// The screen's rows after these keys, without the spaces and borders at their ends.
-fn Desk.rows_after(edit self, keys: Str) -> List<Text> {
-  @frame_after(keys).text().lines().map(row => Text(row.replace("│", "").trim()))
-}
-
-fn are_all_different(texts: [Text]) -> Bool { Set.of(texts).size == texts.size }
-
-type Columns = Int where 60 <= it <= 140
-
 test "no two players look the same in a list" (seed: u32, columns: Columns) {
   var rng = random.new(seed)
-  var desk = Desk.sized(club_of_near_namesakes(edit rng), columns)
+  var desk = Desk(club_of_near_namesakes(edit rng), columns)
   expect are_all_different(desk.rows_after("1")[2..6])
   expect are_all_different(desk.rows_after("4")[3..7])
 
@@ -1405,7 +1294,7 @@ test "a table looks different if any two of its players trade places" (
   for (a, b) in [(0, 0), (0, 1), (0, 2), (0, 3), (1, 2), (1, 3), (2, 3)] {
     var traded = copy club
     traded.swap_places(a, b)
-    var desk = Desk.sized(traded, columns)
+    var desk = Desk(traded, columns)
     seats.push(desk.rows_after("2")[2])
     scores.push(desk.rows_after("g")[2])
     dialogs.push(desk.rows_after("\r").filter(row => row.ends_with(" points")).join("\n"))
@@ -1424,7 +1313,7 @@ test "a line or a title that's too long never cuts a name off" (seed: u32, colum
   forms = club.roster()
     .flat_map(player => List.filled_by(110, width => short_names.of(club, player, width)))
 
-  var desk = Desk.sized(club, columns)
+  var desk = Desk(club, columns)
   line = desk.rows_after("2{right}{right}").first_where(row => row.contains(": 0 rest"))
     else panic("no line")
   expect forms.has(line.cut(':').0)
@@ -1444,7 +1333,7 @@ test "no two suggestions look the same, and none is cut short" (seed: u32, colum
   var rng = random.new(seed)
   var club = club_of_near_namesakes(edit rng)
   club.start_round()
-  var desk = Desk.sized(club, columns + 20)
+  var desk = Desk(club, columns + 20)
   swaps = desk.rows_after("2").filter_map(row => row.cut_text("  Swap ").1)
   expect swaps.size == 2 and swaps[0] != swaps[1]
   expect swaps.all(swap => swap.ends_with(": partnerships -2, opponents -2"))
