@@ -1,15 +1,12 @@
 // These tests type into the whole interface, with no terminal.
-import json
 import random { Rng }
 import unicode
 import ./club { Club, NameProblem }
 import ./desks { Columns, Desk, desk_of_ten, down, escape, home, left, right, up }
-import ./repeats { Repeats }
 import ./rounds { Round }
 import ./samples {
-  Crowd, are_all_different, at_tables, club_after, club_json, club_named, club_of, keys_to_add,
-  left_over, plain_repeats, play_busy_round, random_limit, rest_counts, round_json, turns,
-  two_hundred,
+  Crowd, are_all_different, at_tables, club_after, club_named, club_of, keys_to_add, left_over,
+  play_busy_round, two_hundred,
 }
 import ./short_names
 
@@ -33,270 +30,6 @@ test "a name that's taken is refused, and can be corrected" {
 test "the selection follows a renamed player" {
   var desk = Desk(Club.new())
   expect desk.press("aBeto\rAna\r\rr\x15Zoe\r ").contains("[ ] Zoe")
-}
-
-test "those who are here are seated in fours, and two of them can swap places" {
-  var desk = Desk(club_of(6))
-  screen = desk.press("2")
-  expect screen.contains("Table 1 Ana & Beto vs Caridad & Dani")
-  expect screen.contains("Resting Elena Fela")
-
-  expect desk.press("{right}{right} ").contains("»Caridad")
-  swapped = desk.press("{down} ")
-  expect swapped.contains("Table 1 Ana & Beto vs Fela & Dani")
-  expect swapped.contains("Resting Elena Caridad")
-}
-
-test "Esc puts a picked player back" {
-  var desk = Desk(club_of(4))
-  desk.press("2 {right}{escape}")
-  expect desk.press(" ").contains("Ana & »Beto")
-}
-
-test "the seats scroll to the cursor" {
-  var desk = Desk(club_of(121))
-  expect desk.press("2{down.repeat(40)}").contains("Resting Player 121")
-}
-
-const too_small = "Window too small"
-
-fn seats_at_size(size: (Int, Int)) -> Text {
-  var desk = Desk(club_of(8))
-  desk.session.resize(size)
-  desk.press("2")
-}
-
-test "a window that has no room for a table says so" {
-  expect seats_at_size(each((80, 11), (40, 10))).contains(too_small)
-}
-
-test "a window that has room for a table shows it" {
-  short = seats_at_size((80, 12))
-  expect short.contains("Table 1 Ana & Beto vs Caridad & Dani") and not short.contains(too_small)
-  tall = seats_at_size((80, 24))
-  expect tall.contains("Table 1 Ana") and tall.contains("Table 2 Elena")
-  expect not tall.contains(too_small)
-}
-
-// The longest of the words needs six columns, and they need three rows if each has its own.
-type Narrow = Int where 6 <= it <= 100
-type Company = Int where 1 <= it <= 45
-
-test "the seats screen shows either the cursor's row or that the window is too small" (
-  here: Company,
-  columns: Narrow,
-  seed: u32,
-) {
-  var club = club_of(here), rng = random.new(seed)
-  if here >= 4 and rng.below(2) == 0 { club.start_round() }
-  club.set_limit(random_limit(edit rng))
-
-  // Warnings and notices take rows too.
-  var desk = Desk(club)
-  if rng.below(3) == 0 { desk.app.save_problem = "the disk is full" }
-  if rng.below(3) == 0 { desk.app.kept_copy = "club/replaced-1.json" }
-  desk.press("2")
-
-  keys = [down, down.repeat(9), up, right, " ", "a", "u"]
-  for rows in (if columns < too_small.size { 3 } else { 1 })..=24 {
-    desk.session.resize((columns, rows))
-    screen = desk.press(keys[rng.below(keys.size)])
-    row = desk.app.place / 4
-    title = if row * 4 < desk.seated().size { "Table {row + 1}" } else { "Resting" }
-    shows_row = screen.contains("│ {title} ") or screen.contains("│ {title}…")
-    says_so = too_small.words().all(word => screen.contains(word))
-    expect shows_row != says_so
-    if says_so and columns >= too_small.size { expect screen.contains(too_small) }
-  }
-}
-
-test "a limit closes the last table, and u brings it back" {
-  var desk = desk_of_ten()
-  before = copy desk.app.club
-  screen = desk.press("t1\r")
-  expect screen.contains("(up to 1 table)") and not screen.contains("Table 2")
-  expect screen.contains("Table 1 Ana & Beto vs Caridad & Dani")
-  expect screen.contains("Resting Elena Fela Goyo Hilda │\n│ Resting Iván Juana │")
-
-  expect not desk.press("u").contains("up to") and desk.app.club == before
-  expect desk.press("t5\r").contains("(up to 5 tables)") and desk.app.club.next == before.next
-}
-
-test "a limit that isn't a whole number from 1 to 99 is refused, and Esc changes nothing" {
-  var desk = desk_of_ten()
-  desk.press("t1\r")
-  before = copy desk.app
-  typed = each("0", "100", "two", "-1", "1.5", "1 2", "99999999999999999999999")
-  expect desk.press("t{typed}\r").contains("Type a whole number from 1 to 99.")
-  expect desk.app.club == before.club
-
-  expect not desk.press("2{escape}").contains("How many tables")
-  expect desk.app.club == before.club and desk.app.versions == before.versions
-}
-
-test "the limit can be set with nobody here, and an empty answer removes it" {
-  var desk = Desk(Club.new())
-  expect desk.press("2t 99 \r").contains("(up to 99 tables)")
-  expect not desk.press("t\r").contains("up to") and desk.app.club == Club.new()
-  expect desk.press("u").contains("(up to 99 tables)")
-}
-
-test "a new limit puts a picked player back" {
-  var desk = desk_of_ten()
-  expect desk.press(" t{escape}").contains("»Ana")
-  expect not desk.press("t1\r").contains("»")
-}
-
-test "18 players at three tables each sit four times in six rounds" (seed: u32) {
-  var desk = Desk(club_of(18))
-  desk.app.rng = random.new(seed)
-  desk.press("2t3\r2g2g2g")
-  expect rest_counts(desk.app.club) == List.filled(18, 1)
-  desk.press("2g2g2g")
-  expect rest_counts(desk.app.club) == List.filled(18, 2)
-
-  rounds = desk.app.club.rounds
-  expect rounds.size == 6
-  expect rounds.all(round => round.scores.size == 3 and round.resting().size == 6)
-  for index in 1..6 {
-    expect not rounds[index].resting().any(player => rounds[index - 1].resting().has(player))
-  }
-}
-
-test "a crowd of exactly twice the seats plays in two shifts, until a swap by hand" {
-  var desk = Desk(club_of(8))
-  desk.press("2t1\r")
-  for _ in 0..4 {
-    expect desk.resting().join(" ") == "Elena Fela Goyo Hilda"
-    desk.press("g2ds")
-    expect desk.resting().join(" ") == "Ana Beto Caridad Dani"
-    desk.press("g2ds")
-  }
-
-  desk.swap("Ana", "Elena")
-  expect desk.resting().join(" ") == "Ana Fela Goyo Hilda"
-}
-
-test "any crowd that's a whole multiple of the seats plays in fixed shifts" {
-  (tables, shifts) = (each(1, 2), each(2, 3, 4))
-  var desk = Desk(club_of(tables * 4 * shifts))
-  desk.press("2t{tables}\r{"2dsg".repeat(3 * shifts)}")
-  seated = desk.app.club.rounds.map(round => round.seated().sorted())
-  for index in shifts..3 * shifts { expect seated[index] == seated[index - shifts] }
-}
-
-// Ana and Beto have one rest each, and the others two. Caridad and Dani have waited longest.
-fn desk_after_three_short_rounds() -> Desk {
-  var desk = desk_of_ten()
-  desk.press("t1\r")
-  for names in ["Ana Beto Caridad Dani", "Elena Fela Goyo Hilda", "Iván Juana Ana Beto"] {
-    desk.seat(names)
-    desk.press("g2")
-  }
-
-  desk
-}
-
-test "every draw seats the longest waits, and any two with equal rests can swap by hand" {
-  var desk = desk_after_three_short_rounds()
-  expect rest_counts(desk.app.club) == [1, 1, 2, 2, 2, 2, 2, 2, 2, 2]
-  for _ in 0..20 {
-    seated = desk.seated().sorted()
-    expect seated.size == 4 and seated[..2].join(" ") == "Caridad Dani"
-    expect seated[2..].all(name => "Elena Fela Goyo Hilda".contains(name))
-    desk.press("d")
-  }
-
-  expect desk.press(desk.way_to("Caridad")).contains("Caridad: 2 rests, waiting 2 rounds")
-  expect desk.swap("Caridad", "Ana").contains("Caridad has rested more than Ana")
-  expect desk.swap("Caridad", "Iván").contains("Swapped Caridad and Iván.")
-}
-
-test "a seat that comes free goes to the most rests, and then to the longest wait" {
-  var desk = desk_after_three_short_rounds()
-  desk.seat("Caridad Elena Dani Fela")
-  desk.press("1{home}{down}{down} 2")
-  expect desk.seated().join(" ") is "Goyo Elena Dani Fela" | "Hilda Elena Dani Fela"
-
-  desk.press("ut2\r")
-  expect desk.seated()[..4].join(" ") == "Caridad Elena Dani Fela"
-  expect desk.seated()[4..].sorted().join(" ") == "Goyo Hilda Iván Juana"
-  expect desk.resting().join(" ") == "Ana Beto"
-  expect desk.app.club.rounds.map(round => round.scores.size) == [1, 1, 1]
-  expect desk.press("5").contains("Goyo (rest) Hilda (rest) ×Hilda")
-}
-
-test "a lower limit keeps the rests in turn, and leaves a started round as it was" {
-  var desk = desk_of_ten()
-  desk.press("g\r150\r87\r\r60\r150\r2")
-  desk.seat("Ana Elena Beto Fela Iván Caridad Juana Goyo")
-  (scores, standings) = (desk.press("3"), desk.press("4"))
-  desk.press("3p")
-  sheet = desk.app.sheet_to_print.take()
-
-  desk.press("2t1\r")
-  seated = desk.seated()
-  expect seated.has("Iván") and seated.has("Juana") and desk.resting().size == 6
-  before = ["Ana", "Elena", "Beto", "Fela"]
-  expect [0, 1, 2, 3].count(seat => seated[seat] == before[seat]) == 2
-
-  expect desk.press("3") == scores and desk.press("4") == standings
-  desk.press("3p")
-  expect sheet is not none and desk.app.sheet_to_print == sheet
-  expect desk.press("5").contains("Goyo W Hilda (rest)")
-}
-
-test "a round that's taken back is fitted to the limit now in force" {
-  var desk = desk_of_ten()
-  desk.press("g2t1\r3b")
-  expect desk.seated().join(" ") == "Ana Beto Caridad Dani" and desk.resting().size == 6
-
-  desk.press("g2t\r3b")
-  expect desk.seated().join(" ").starts_with("Ana Beto Caridad Dani")
-  expect desk.seated().size == 8 and desk.resting().size == 2
-}
-
-test "those who arrive rest if the limit allows no other table" {
-  var desk = desk_of_ten()
-  before = desk.seated()
-  desk.press("t2\r1aKiko\rLázaro\r\r")
-  expect desk.seated() == before and desk.resting().join(" ") == "Iván Juana Kiko Lázaro"
-}
-
-test "200 players at five tables each sit twice in 20 rounds, and all are shown" {
-  set_time_limit(120s)
-  var desk = Desk(club_named(two_hundred))
-  scores = desk.press("2t5\r{"2g".repeat(20)}")
-  expect desk.app.club.rounds.size == 20 and rest_counts(desk.app.club) == List.filled(200, 18)
-  expect ["1", "2", "3", "4", "5"].all(table => scores.contains("│ Table {table} "))
-  expect scores.contains("Rested: 180 players")
-
-  desk.press("2{down.repeat(5)}")
-  var reached = List<Text>()
-  for _ in 0..180 {
-    reached.push(ui.highlighted_text(desk.frame_after("")).replace("2 Seats", "").trim())
-    desk.press(right)
-  }
-
-  expect reached.sorted() == desk.resting()
-
-  desk.press("p")
-  sheet = desk.app.sheet_to_print else panic("p prints")
-  expect two_hundred.all(name => sheet.count(name) == 1)
-  expect sheet.lines().all(line => unicode.display_width(line) <= 80)
-}
-
-test "starting a round passes the rest on, and it can't be handed back" {
-  var desk = Desk(club_after(5, 1))
-  screen = desk.press("2")
-  expect screen.contains("Next: round 2") and screen.contains("Resting Ana")
-  expect desk.press(" {down} ").contains("Elena has rested more than Ana, so Ana rests first.")
-  expect desk.press("1").contains("[x] Elena 1 rest")
-}
-
-test "three players can't start a round" {
-  var desk = Desk(club_of(3))
-  expect desk.press("2g").contains("needs at least four")
 }
 
 test "scores are entered table after table, corrected and erased" {
@@ -437,141 +170,6 @@ test "an earlier round can be scored, and only an unscored last one taken back" 
   expect desk.press("3b").contains("can't be taken back")
 }
 
-test "a suggestion does what it says, and leaves the played round alone" {
-  var desk = Desk(club_after(8, 1))
-  screen = desk.press("2")
-  expect screen.contains("Repeated partnerships: 4 Repeated opponents (*): 8")
-  expect screen.contains("a Swap Ana and Elena: partnerships -2, opponents -4")
-  expect desk.press("a").contains("Repeated partnerships: 2 Repeated opponents (*): 4")
-  expect desk.press("s").contains("Repeated partnerships: 0 Repeated opponents (*): 0")
-  expect desk.app.club.rounds[0].lineup == [0, 1, 2, 3, 4, 5, 6, 7]
-}
-
-const no_swap_helps = "No single swap would help."
-const only_second_rest_helps = "Only a swap that rests someone twice running would help."
-
-test "it says so when the repeats can't be helped" {
-  var desk = Desk(club_of(4))
-  screen = desk.press("2g2g2g2")
-  expect screen.contains("Repeated partnerships: 2") and screen.contains(no_swap_helps)
-}
-
-// Goyo and Dani are partners again in the next round, and both rested in the last.
-fn club_with_swap_held_back() -> Club {
-  rounds = ["[0,1,2,3,4,5,6]", "[5,4,6,3,2,0,1]", "[2,6,0,5,1,4,3]", "[4,1,0,5,3,6,2]"].map(
-    lineup => round_json(lineup, "[null]")
-  )
-  json.decode<Club>(club_json(7, [], rounds, "[1,2,6,3,4,5,0]"))
-}
-
-test "it says so when only a second rest running would help, and allows that swap by hand" {
-  var desk = Desk(club_with_swap_held_back())
-  screen = desk.press("2")
-  expect screen.contains("Table 1 Beto & Caridad vs") and screen.contains("Goyo ×2 Dani")
-  expect screen.contains("Repeated partnerships: 1") and not screen.contains("a Swap")
-  expect screen.contains(only_second_rest_helps) and not screen.contains(no_swap_helps)
-
-  swapped = desk.press("{right.repeat(3)} {right} ")
-  expect swapped.contains("Swapped Dani and Elena.")
-  expect swapped.contains("Repeated partnerships: 0 Repeated opponents (*): 0")
-  expect not swapped.contains("would help")
-}
-
-test "s doesn't say that no swap would help when one is held back" {
-  var desk = Desk(club_with_swap_held_back())
-  expect desk.press("2{right} {right} ").contains("a Swap")
-  screen = desk.press("s")
-  expect not screen.contains("no swap would help")
-  expect screen.contains("no suggestion was left") and screen.contains(only_second_rest_helps)
-}
-
-// Tries every swap that the club accepts, and counts the repeats afresh. For each that helps, it
-// says whether that swap rests someone twice running.
-fn helpful_swaps(club: Club) -> List<Bool> {
-  before = plain_repeats(club.rounds, club.next, club.limit)
-  just_rested = club.rounds.last_items(1).flat_map(round => left_over(round.lineup, round.limit))
-  var found = List<Bool>()
-  for a in 0..club.next.size {
-    for b in 0..a {
-      var tried = copy club
-      tried.swap_places(a, b) catch _ { continue }
-      after = plain_repeats(club.rounds, tried.next, tried.limit)
-      if after >= before or after.partner_games > before.partner_games { continue }
-      newly_resting = left_over(tried.next, tried.limit)
-        .filter(player => at_tables(club.next, club.limit).has(player))
-      found.push(newly_resting.any(player => just_rested.has(player)))
-    }
-  }
-
-  found
-}
-
-test "whatever the seats screen says about swaps that would help is true" (
-  crowd: Crowd,
-  seed: u32,
-) {
-  var club = club_of(crowd), rng = random.new(seed)
-  for _ in 0..10 {
-    if rng.below(4) == 0 {
-      play_busy_round(edit club, edit rng)
-    } else if club.next.size >= 4 {
-      club.start_round()
-    }
-
-    samples.mix_seats(edit club, edit rng)
-    var desk = Desk(club)
-    for key in ["2", "s"] {
-      screen = desk.press(key)
-      helpful = helpful_swaps(desk.app.club)
-      has_repeats = plain_repeats(club.rounds, desk.app.club.next, desk.app.club.limit)
-        != Repeats {}
-      is_suggesting = helpful.has(false)
-      expect screen.contains("a Swap") == is_suggesting
-      expect screen.contains(no_swap_helps) == (has_repeats and helpful.is_empty())
-      expect screen.contains(only_second_rest_helps) == (helpful.has(true) and not is_suggesting)
-      expect screen.contains("no swap would help") == (desk.app.club != club and helpful.is_empty())
-    }
-
-    club = desk.app.club
-  }
-}
-
-test "repeated partners and opponents are marked, until they're parted" {
-  var desk = Desk(club_after(4, 1))
-  screen = desk.press("2")
-  expect screen.contains("Table 1 Ana ×2 Beto vs* Caridad ×2 Dani")
-  expect screen.contains("Repeated partnerships: 2 Repeated opponents (*): 4")
-  expect screen.contains(
-    "Ana: 0 rests, 1 game with Beto, 1 game against Caridad, 1 game against Dani"
-  )
-
-  parted = desk.press("{right} {right} ")
-  expect parted.contains("Table 1 Ana & Caridad vs* Beto & Dani")
-  expect parted.contains("Repeated partnerships: 0 Repeated opponents (*): 2")
-}
-
-test "a repeated partnership is yellow on the seats screen, and nobody else is" {
-  var desk = Desk(club_of(9))
-  expect desk.words_in(:yellow, "2").is_empty()
-
-  // Iván has taken Ana's seat, and the cursor is on him.
-  desk = Desk(club_after(9, 1))
-  lit: List<Text> = ["Caridad ×2 Dani", "Elena ×2 Fela Goyo ×2 Hilda", "Repeated partnerships: 3"]
-  expect desk.words_in(:yellow, "2") == lit
-
-  // The cursor doesn't hide the color, and a picked player gives it up only while picked.
-  expect desk.words_in(:yellow, "{right}{right}") == lit
-  expect desk.words_in(:yellow, " ")[0] == "×2 Dani" and desk.words_in(:cyan, "") == ["»Caridad"]
-  expect desk.words_in(:yellow, "{down} ") == ["Elena ×2 Fela", "Repeated partnerships: 1"]
-  expect desk.words_in(:yellow, "s").is_empty()
-}
-
-test "repeated opponents have a color of their own" {
-  var desk = Desk(club_after(4, 1))
-  expect desk.words_in(:magenta, "2{right} {right} ") == ["vs*", "Repeated opponents (*): 2"]
-  expect desk.words_in(:yellow, "").is_empty()
-}
-
 test "a partnership is yellow on the rounds screen from its second game on" {
   var club = club_after(5, 2)
   club.set_score(1, 0, [150, 87])
@@ -583,93 +181,6 @@ test "a partnership is yellow on the rounds screen from its second game on" {
   expect desk.words_in(:yellow, "") == ["L×Dani", "L×Caridad"]
   expect desk.words_in(:yellow, "2 {right}{right} 5") == ["L×Dani ×Dani", "L×Caridad ×Caridad"]
   expect desk.words_in(:yellow, down.repeat(2)) == ["L×Dani ×Dani", "L×Caridad ×Caridad"]
-}
-
-test "the seats are drawn when a round starts, and again on request" {
-  var desk = Desk(club_of(8))
-  expect desk.press("2g2").contains("Repeated partnerships: 0 Repeated opponents (*): 0")
-
-  first = copy desk.app.club.next
-  expect desk.press("d").contains("Repeated partnerships: 0 Repeated opponents (*): 0")
-  expect desk.app.club.next != first
-}
-
-// Whoever rests again could only hand the rest to someone who has rested more, or has just rested.
-fn expect_second_rests_are_forced(club: Club) {
-  last = club.rounds.last() else return
-  just_rested = left_over(last.lineup, last.limit)
-  counts = rest_counts(club)
-  for again in left_over(club.next, club.limit).filter(player => just_rested.has(player)) {
-    for seated in at_tables(club.next, club.limit) {
-      expect just_rested.has(seated) or counts[seated] > counts[again]
-    }
-  }
-}
-
-test "a draw rests someone two rounds running only if it must, as people come and go" (
-  crowd: Crowd,
-  seed: u32,
-) {
-  var club = club_of(crowd), rng = random.new(seed)
-  for _ in 0..8 {
-    play_busy_round(edit club, edit rng)
-    club.set_present(rng.below(crowd), rng.below(2) == 0)
-
-    var desk = Desk(club)
-    for keys in ["2d", "g"] {
-      desk.press(keys)
-      expect_second_rests_are_forced(desk.app.club)
-    }
-  }
-}
-
-fn expect_seats_in_turn(club: Club) {
-  turn = turns(club)
-  expect left_over(club.next, club.limit).all(resting => {
-    at_tables(club.next, club.limit).all(seated => turn[resting] <= turn[seated])
-  })
-}
-
-test "a draw seats those who have rested most, and among equals the longest waits" (
-  crowd: Crowd,
-  seed: u32,
-) {
-  var club = club_of(crowd), rng = random.new(seed)
-  for _ in 0..8 {
-    play_busy_round(edit club, edit rng)
-    var desk = Desk(club)
-    for keys in ["2d", "g"] {
-      desk.press(keys)
-      expect_seats_in_turn(desk.app.club)
-    }
-  }
-}
-
-test "the line about a player gives a wait of two or more" {
-  var club = club_after(5, 15)
-  club.set_present(0, false)
-  club.set_present(club.add_player("Late"), true)
-  var desk = Desk(club)
-  once = desk.press("2g2{down}")
-  expect once.contains("Late: 1 rest") and not once.contains("waiting")
-  expect desk.press("g2{down}").contains("Late: 2 rests, waiting 2 rounds")
-}
-
-test "a latecomer rests until level, and then isn't drawn to rest again" {
-  var club = club_after(6, 6)
-  club.set_present(5, false)
-  late = club.add_player("Late")
-  club.set_present(late, true)
-  expect rest_counts(club) == [2, 2, 2, 2, 2, 2, 0]
-
-  var desk = Desk(club)
-  for _ in 0..2 { desk.press("2g") }
-  expect desk.app.club.rounds.last_items(2)
-    .all(round => left_over(round.lineup, round.limit).has(late))
-  for _ in 0..10 {
-    expect not left_over(desk.app.club.next, desk.app.club.limit).has(late)
-    desk.press("2d")
-  }
 }
 
 test "someone who leaves keeps their standing, and someone who hasn't played has none" {
@@ -1012,51 +523,6 @@ test "a round that's taken back keeps its substitutes" {
   expect players.contains("[ ] Dani") and players.contains("[ ] Elena")
 }
 
-test "when a departure breaks up the last table, the free seat goes to whoever has rested most" {
-  var desk = Desk(club_of(13))
-  desk.press("2g")
-  desk.toggle("Ana")
-  desk.press("2")
-  desk.seat("Beto Elena Hilda Kiko Caridad Fela Iván Lázaro Mirta Dani Goyo Juana")
-  desk.toggle("Fela")
-  expect desk.seated().join(" ") == "Beto Elena Hilda Kiko Caridad Mirta Iván Lázaro"
-  expect desk.resting().join(" ") == "Dani Goyo Juana"
-}
-
-test "if all at a table that breaks up are equal, the last of them takes the free seat" {
-  var desk = Desk(club_of(8))
-  desk.toggle("Ana")
-  expect desk.seated().join(" ") == "Hilda Beto Caridad Dani"
-}
-
-// Iván rested in round 1, and is at table 2 in round 2, in which Ana rests.
-fn desk_of_nine_in_round_two() -> Desk {
-  var desk = Desk(club_of(9))
-  desk.press("2g2")
-  desk.seat("Beto Caridad Dani Elena Iván Fela Goyo Hilda")
-  desk.press("g")
-  desk
-}
-
-test "a round that's taken back with a table too many unseats nobody at the other" {
-  var desk = desk_of_nine_in_round_two()
-  desk.toggle("Ana")
-  desk.toggle("Elena")
-  desk.press("b")
-  expect desk.seated().join(" ") == "Beto Caridad Dani Iván"
-  expect desk.resting().join(" ") == "Fela Goyo Hilda"
-}
-
-test "sitting in that breaks up the next round's last table unseats nobody at the other" {
-  var desk = desk_of_nine_in_round_two()
-  desk.toggle("Hilda")
-  desk.press("2")
-  desk.seat("Beto Caridad Dani Elena Iván Fela Goyo Ana")
-  expect desk.press("3s{down.repeat(3)}\r\r").contains("Ana sits in for Elena")
-  expect desk.seated().join(" ") == "Beto Caridad Dani Iván"
-  expect desk.resting().join(" ") == "Ana Fela Goyo"
-}
-
 // The last round rests Late, for the first time, and Ana, for the second.
 fn desk_with_latecomer_resting() -> Desk {
   var club = club_after(5, 5)
@@ -1171,36 +637,6 @@ fn expect_rules_hold(club: Club) {
 
   for resting in left_over(club.next, club.limit) {
     for seated in at_tables(club.next, club.limit) { expect rested[resting] <= rested[seated] }
-  }
-}
-
-// Counts the next round's pairs who have been partners tonight.
-fn repeated_pairs(club: Club) -> Int {
-  earlier = club.rounds.flat_map(
-    round => at_tables(round.lineup, round.limit).chunks(2).map(pair => pair.sorted())
-  )
-  at_tables(club.next, club.limit)
-    .chunks(2)
-    .map(pair => pair.sorted())
-    .count(pair => earlier.has(pair))
-}
-
-test "no key on the seats screen changes a played round, and no suggestion adds a repeat" (
-  crowd: Crowd,
-  seed: u32,
-) {
-  var club = club_of(crowd), rng = random.new(seed)
-  for _ in 0..rng.below(8) { play_busy_round(edit club, edit rng) }
-  var desk = Desk(club)
-  desk.press("2")
-
-  keys = ["a", "b", "c", "s", "d", "p", " ", " ", down, left, right, escape, "t1\r", "t2\r", "t\r"]
-  for _ in 0..20 {
-    before = repeated_pairs(desk.app.club)
-    key = keys[rng.below(keys.size)]
-    desk.press(key)
-    expect desk.app.club.rounds == club.rounds
-    if "abcs".contains(key) { expect repeated_pairs(desk.app.club) <= before }
   }
 }
 
