@@ -284,7 +284,6 @@ test "those who are still here get their places back, unless the rests move them
       }
     }
 
-    if club.next.size < had_seat.size { continue }
     for seat, player in at_tables(club.next, club.limit) {
       if had_seat.get(seat) is some(owner) and club.next.has(owner) { continue }
       expect left_over(club.next, club.limit).all(resting => turn[resting] <= turn[player])
