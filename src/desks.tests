@@ -31,6 +31,13 @@ pub fn desk_of_ten() -> Desk {
   desk
 }
 
+// Twelve have played round 1. Ana and Beto won, and so did Goyo and Hilda. Table 3 was a tie.
+pub fn desk_of_three_scores() -> Desk {
+  var desk = Desk(Club.new())
+  desk.press("{keys_to_add(12)}2g\r150\r87\r\r60\r150\r\r90\r90\r")
+  desk
+}
+
 pub fn Desk.frame_after(edit self, keys: Str) -> tui.Frame {
   @session.send_keys(keys)
   edit app = @app
@@ -47,13 +54,17 @@ pub fn Desk.rows_after(edit self, keys: Str) -> List<Text> {
   @frame_after(keys).text().lines().map(row => Text(row.replace("│", "").trim()))
 }
 
-// Returns the words that have this color after these keys are typed, for each row that has any.
-pub fn Desk.words_in(edit self, color: tui.Color, keys: Str) -> List<Text> {
+// Returns the words that have such a style after these keys are typed, for each row that has any.
+pub fn Desk.words_where(edit self, keys: Str, is_wanted: fn(tui.Style) -> Bool) -> List<Text> {
   @frame_after(keys)
     .runs()
-    .map(row => row.filter(run => run.style.color == color).map(run => run.text).join(" "))
+    .map(row => row.filter(run => is_wanted(run.style)).map(run => run.text).join(" "))
     .map(line => unicode.words(line).join(" "))
     .filter(line => not line.is_empty())
+}
+
+pub fn Desk.words_in(edit self, color: tui.Color, keys: Str) -> List<Text> {
+  @words_where(keys, style => style.color == color)
 }
 
 // The notice in red after these keys, on one line. It's empty if there's none.

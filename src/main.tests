@@ -112,6 +112,20 @@ test "the limit is saved, and lasts into later nights" with scenarios {
   })
 }
 
+test "undoing a new night brings back the old one, in the file too" with scenarios {
+  scenarios.run(main, autostart: false, () => {
+    app = open()
+    press(app, "{keys_to_add(8)}2g2g\r150\r87\r", "Round 2 of 2: 1 of 2 scored")
+    before = read_file("club/club.json") else panic("every change is saved")
+    press(app, "1n", "3 games have no score yet.")
+    press(app, "y", "Night 2 has begun.")
+    expect read_file("club/club.json") != before
+
+    press(app, "u", "Undone: Night 2 has begun.")
+    expect screen(app).contains("Night 1: 8 of 8 here") and read_file("club/club.json") == before
+  })
+}
+
 // The scores screen, the standings and the list for the last round that was started.
 fn started_round_in(app: HostProcess) -> (Text, Text, Text?) {
   press(app, "4", "Tonight's standings")
@@ -425,6 +439,30 @@ test "a club that can't be saved is printed at the end" with scenarios {
     set_disk_fault(:full)
     app.type_text("{keys_to_add(5)}q")
     expect app.wait_for_exit(1s) == 1 and app.terminal_output().contains(`"name":"Elena"`)
+  })
+}
+
+fn remove_folder(name: Str) {
+  main_host().edit_disk(disk => {
+    disk.files.retain((path, _) => not path.starts_with("{name}/"))
+    disk.folders.retain((path, _) => path != name)
+  })
+}
+
+test "if the club's folder is removed, quitting prints the club and doesn't make it again"
+    with scenarios {
+  scenarios.run(main, autostart: false, () => {
+    app = open()
+    press(app, "{keys_to_add(4)}2g\r150\r87\r", "1 of 1 scored")
+    saved = read_file("club/club.json") else panic("every change is saved")
+    remove_folder("club")
+    app.type_text("q")
+    expect app.wait_for_exit(1s) == 1
+
+    output = app.terminal_output()
+    expect output.contains(saved.trim()) and saved.contains("[150,87]")
+    expect output.contains("dominoes: can't save, so copy the line above into club.json")
+    expect not main_host().edit_disk(disk => disk.is_folder("club"))
   })
 }
 

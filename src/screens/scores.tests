@@ -1,6 +1,6 @@
 // The scores screen, and the question that takes a table's points.
 import ../club { Club }
-import ../desks { Columns, Desk, left, right, up }
+import ../desks { Columns, Desk, desk_of_three_scores, left, right, up }
 import ../samples { club_after, club_of, keys_to_add }
 
 test "scores are entered table after table, corrected and erased" {
@@ -15,6 +15,11 @@ test "scores are entered table after table, corrected and erased" {
 
   expect desk.press("\r\r153\r").contains("Fela 0 - 153 Goyo")
   expect desk.press("x").contains("Fela - Goyo")
+}
+
+test "the pairs who won are green, and those who lost or tied aren't" {
+  var desk = desk_of_three_scores()
+  expect desk.words_in(:green, "3") == ["Ana & Beto", "Goyo & Hilda"]
 }
 
 type Throng = Int where 13 <= it <= 70

@@ -3,8 +3,8 @@ import random
 import ../club { Club }
 import ../desks { Desk, down, escape, right, up }
 import ../samples {
-  Crowd, at_tables, club_after, club_of, left_over, play_busy_round, random_limit, rest_counts,
-  turns,
+  Crowd, at_tables, club_after, club_named, club_of, keys_to_add, left_over, play_busy_round,
+  random_limit, rest_counts, turns,
 }
 
 test "those who are here are seated in fours, and two of them can swap places" {
@@ -23,6 +23,35 @@ test "Esc puts a picked player back" {
   var desk = Desk(club_of(4))
   desk.press("2 {right}{escape}")
   expect desk.press(" ").contains("Ana & »Beto")
+}
+
+test "a second Space puts a picked player back, and the cursor stops at the last who rests" {
+  var desk = Desk(Club.new())
+  without_notice = desk.press("{keys_to_add(5)}2")
+  expect desk.press(" ").contains("»Ana")
+  expect desk.press(" ") == without_notice and desk.rows_after("")[22].is_empty()
+
+  expect desk.press("{right.repeat(3)}{down}").contains("│ Elena: 0 rests │")
+  for key in [down, right] { expect desk.press(key).contains("│ Elena: 0 rests │") }
+  expect desk.press(up).contains("│ Ana: 0 rests │")
+  expect desk.press("u").contains("Undone: Added Elena.")
+}
+
+// The numbers of the tables on the screen.
+fn tables_in(screen: Str) -> List<Int> {
+  screen.lines().filter_map(line => (try line.strip_prefix("│ Table ")).cut(' ').0.to_int())
+}
+
+test "the page of tables turns when the cursor leaves it" {
+  var desk = Desk(club_named(List.filled_by(60, id => "P{(id + 1).zero_pad(2)}")))
+  for screen in [desk.press("2"), desk.press(down.repeat(11))] {
+    expect tables_in(screen) == List.filled_by(12, row => row + 1)
+    expect screen.contains("Page 1 of 2")
+  }
+
+  turned = desk.press(down)
+  expect tables_in(turned) == [13, 14, 15]
+  expect turned.contains("Page 2 of 2") and turned.contains("P49: 0 rests")
 }
 
 test "the seats scroll to the cursor" {

@@ -2,7 +2,7 @@
 import random
 import unicode
 import ../club { Club }
-import ../desks { Desk, down, escape }
+import ../desks { Desk, desk_of_three_scores, down, escape }
 import ../rounds { Round }
 import ../samples { Crowd, are_all_different, at_tables, club_after, club_of, play_busy_round }
 
@@ -12,6 +12,21 @@ test "someone who leaves keeps their standing, and someone who hasn't played has
   expect screen.contains("1 Ana 1 1 0 0 66.7% +63.0") and screen.contains("1 Beto 1 1 0 0")
   expect screen.contains("3 Caridad 1 0 0 1 33.3% -63.0")
   expect screen.contains("- Elena 0 0 0 0 - -")
+}
+
+fn is_dim(edit desk: Desk, name: Str) -> Bool {
+  desk.words_where("", style => style.dim).any(row => row.contains(name))
+}
+
+test "someone who is away is dim among the players and in the standings, and keeps their rank" {
+  var desk = desk_of_three_scores()
+  desk.toggle("Beto")
+  for (key, ana, beto) in [("1", "[x] Ana", "[ ] Beto"), ("4", "│ 3 Ana ", "│ 3 Beto ")] {
+    screen = desk.press(key)
+    expect screen.contains(ana) and screen.contains(beto)
+    expect is_dim(edit desk, "Beto")
+    expect not is_dim(edit desk, "Ana")
+  }
 }
 
 // A player's results, added up from the scores alone.

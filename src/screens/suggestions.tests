@@ -9,6 +9,9 @@ import ../samples {
   play_busy_round, round_json,
 }
 
+const no_swap_helps = "No single swap would help."
+const only_second_rest_helps = "Only a swap that rests someone twice running would help."
+
 test "a suggestion does what it says, and leaves the played round alone" {
   var desk = Desk(club_after(8, 1))
   screen = desk.press("2")
@@ -19,8 +22,25 @@ test "a suggestion does what it says, and leaves the played round alone" {
   expect desk.app.club.rounds[0].lineup == [0, 1, 2, 3, 4, 5, 6, 7]
 }
 
-const no_swap_helps = "No single swap would help."
-const only_second_rest_helps = "Only a swap that rests someone twice running would help."
+test "when every partnership is a repeat, the less frequent ones are suggested" {
+  var desk = Desk(club_of(4))
+  desk.press("2")
+  for partner in ["Beto", "Beto", "Caridad", "Dani"] {
+    desk.seat("Ana {partner}")
+    desk.press("g2")
+  }
+
+  desk.seat("Ana Beto Caridad Dani")
+  expect desk.press("").contains("Ana ×3 Beto vs* Caridad ×3 Dani")
+  expect desk.rows_after("").filter(row => row.contains("  Swap ")) == [
+    "a  Swap Beto and Caridad: less frequent partners",
+    "b  Swap Beto and Dani: less frequent partners",
+  ]
+
+  screen = desk.press("a")
+  expect screen.contains("Ana ×2 Caridad vs* Beto ×2 Dani")
+  expect screen.contains("Repeated partnerships: 2") and screen.contains(no_swap_helps)
+}
 
 test "it says so when the repeats can't be helped" {
   var desk = Desk(club_of(4))

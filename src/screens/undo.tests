@@ -13,6 +13,13 @@ test "u undoes one change at a time" {
   expect desk.app.club == club_of(5)
 }
 
+test "erasing where there's no score says nothing, and leaves nothing to undo" {
+  var desk = Desk(Club.new())
+  without_notice = desk.press("{keys_to_add(5)}2g3")
+  expect desk.press("x") == without_notice and desk.rows_after("")[22].is_empty()
+  expect desk.press("u").contains("Undone: Round 1 has started, so its seats are fixed.")
+}
+
 // Eight players, with two rounds started and no scores. The scores screen shows round 2.
 fn desk_after_two_rounds() -> Desk {
   var desk = Desk(Club.new())
