@@ -230,6 +230,23 @@ test "a score that something else has saved in the club's file isn't overwritten
   })
 }
 
+test "the screen names a kept copy only once its version has been overwritten" with scenarios {
+  scenarios.run(main, autostart: false, () => {
+    app = open()
+    press(app, keys_to_add(5), "5 of 5 here")
+
+    // A full disk still has room for the copy of an empty file.
+    write_file("club/club.json", "")
+    set_disk_fault(:full)
+    press(app, " ", "NOT SAVED")
+    expect read_file("club/replaced-1.json") == "" and not screen(app).contains("is kept in")
+
+    set_disk_fault(:ok)
+    press(app, "", "Its version is kept in club/replaced-1.json")
+    expect other_files_in_club() == [""]
+  })
+}
+
 test "quitting saves the scores again if club.json was replaced or deleted" with scenarios {
   scenarios.run(main, autostart: false, () => {
     app = open()
@@ -520,7 +537,7 @@ test "a file is refused if someone rested out of turn in any round" with scenari
     expect_refused(file_where_elena_rests(2, 1), `breaks a rule on "earlier_nights"`)
 
     rests_again = file_where_elena_rests(1, 1).replace("[4,1,2,3,0]", "[0,1,2,3,4]")
-    expect_refused(rests_again, `breaks a rule on "rounds" and "next"`)
+    expect_refused(rests_again, "saved club: breaks a rule on \"rounds\" and \"next\"\n")
   })
 }
 

@@ -113,6 +113,12 @@ test "a saved name can't send a command to the printer, or add a line to the lis
   expect list.contains("{name}\u{fffd}[2J\u{fffd}Table 9")
 }
 
+test "a direction mark in a saved name is left out at a table, and replaced among those who rest" {
+  file = json.encode(club_of(5)).replace("na\"", `na\u200f"`)
+  list = next_list(json.decode_saved<Club>(file))
+  expect list.contains("Table 1  Ana & Beto") and list.ends_with("Resting: Elena\u{fffd}\n")
+}
+
 // The lines from "Resting:" on, if these players are here after four who have the only table.
 fn lines_for(names: [Text]) -> List<Text> {
   var club = club_of(4)
