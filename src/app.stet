@@ -13,7 +13,7 @@ pub table Screen | key: Char | title: Str {
   seats          | '2'       | "Seats"
   scores         | '3'       | "Scores"
   standings      | '4'       | "Standings"
-  overview       | '5'       | "Rounds"
+  rounds         | '5'       | "Rounds"
 }
 
 // The question that's being asked over the screen.
@@ -64,8 +64,8 @@ pub data App {
   choice_row: Size = 0,
   standings_row: Size = 0,
   shows_all_nights: Bool = false,
-  overview_row: Size = 0,
-  // How far the overview has been scrolled from the latest rounds.
+  rounds_row: Size = 0,
+  // How far the rounds screen has been scrolled from the latest rounds.
   rounds_back: Size = 0,
 }
 

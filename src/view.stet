@@ -1,11 +1,11 @@
 // The frame around the screens, and the keys that work on all of them.
 import extra/term_ui as ui
 import ./app { App, Screen }
-import ./screens/overview
 import ./screens/players
-import ./screens/ranking
+import ./screens/rounds
 import ./screens/scores
 import ./screens/seats
+import ./screens/standings
 import ./screens/styles
 
 // This runs again after every key or timer, so change the state only inside a handler, such as
@@ -26,8 +26,8 @@ pub fn show(edit app: App) {
     :players => players.show(edit app)
     :seats => seats.show(edit app)
     :scores => scores.show(edit app)
-    :standings => ranking.show(edit app)
-    :overview => overview.show(edit app)
+    :standings => standings.show(edit app)
+    :rounds => rounds.show(edit app)
   }
 
   if ui.is_pressed(:char('u'), help: "undo") { app.undo() }

@@ -1,4 +1,4 @@
-// The standings.
+// The table of standings, for tonight or for all nights.
 import extra/term_ui as ui
 import ../app { App }
 import ../short_names

@@ -41,7 +41,7 @@ fn grid(edit app: App, room: Size) {
     for column in columns { ui.label(column.title, width: :fixed(round_width)) }
   })
 
-  app.overview_row = ui.list("overview", roster.size, app.overview_row, row => {
+  app.rounds_row = ui.list("rounds", roster.size, app.rounds_row, row => {
     player = roster[row]
     ui.row(gap: 1, () => {
       ui.label(short_names.of(app.club, player, name_width), width: :fixed(name_width))
