@@ -7,6 +7,7 @@ import ./screens/scores
 import ./screens/seats
 import ./screens/standings
 import ./screens/styles
+import ./screens/widgets
 
 // This runs again after every key or timer, so change the state only inside a handler, such as
 // `if ui.is_pressed(…)`.
@@ -34,7 +35,7 @@ pub fn show(edit app: App) {
   if ui.is_pressed(:char('q'), help: "quit") { ui.quit() }
 
   // An open dialog shows the notice itself.
-  styles.notice_line(if app.dialog is :closed { app.notice } else { none })
+  widgets.notice_line(if app.dialog is :closed { app.notice } else { none })
   ui.key_help()
 
   match app.dialog {

@@ -5,6 +5,7 @@ import ../lineups { PlayerId }
 import ../rests
 import ../short_names
 import ./styles
+import ./widgets
 
 const name_width = 30
 
@@ -41,19 +42,15 @@ pub fn show(edit app: App) {
 pub fn add_dialog(edit app: App) {
   ui.dialog("add", "Add players", () => {
     if ui.text_input("name", edit app.typed_name, placeholder: "Name") { app.add_player() }
-    styles.notice_line(app.notice)
-    ui.label("Enter adds each one. Esc when you're done.", style: styles.muted)
-    if ui.is_pressed(:escape) { app.dialog = :closed }
+    widgets.dialog_footer(edit app, "Enter adds each one. Esc when you're done.")
   })
 }
 
 pub fn rename_dialog(edit app: App, player: PlayerId) {
-  title = short_names.between(app.club, "Rename ", player, "", styles.dialog_title_width)
+  title = short_names.between(app.club, "Rename ", player, "", widgets.dialog_title_width)
   ui.dialog("rename", title, () => {
     if ui.text_input("name", edit app.typed_name) { app.rename(player) }
-    styles.notice_line(app.notice)
-    ui.label("Enter renames. Esc cancels.", style: styles.muted)
-    if ui.is_pressed(:escape) { app.dialog = :closed }
+    widgets.dialog_footer(edit app, "Enter renames. Esc cancels.")
   })
 }
 

@@ -6,6 +6,7 @@ import ../lineups { PlayerId, Side }
 import ../rounds { Round, Score }
 import ../short_names
 import ./styles
+import ./widgets
 
 pub fn show(edit app: App) {
   round = app.club.rounds.get(app.shown_round)
@@ -58,7 +59,7 @@ fn game_row(app: App, round: Round, table: Size) {
 fn pair_label(app: App, round: Round, table: Size, side: Side, align: ui.Align) {
   has_won = round.margin_at(table * 4 + side * 2) is some(margin) and margin > 0
   style = if has_won { styles.good } else { styles.plain }
-  styles.fitted_label(style, align, width => pair_text(app, round, table, side, width))
+  widgets.fitted_label(style, align, width => pair_text(app, round, table, side, width))
 }
 
 fn pair_text(app: App, round: Round, table: Size, side: Side, width: Size) -> Text {
@@ -79,9 +80,7 @@ pub fn score_dialog(edit app: App) {
       }
     }
 
-    styles.notice_line(app.notice)
-    ui.label("Enter after each pair's points. Esc cancels.", style: styles.muted)
-    if ui.is_pressed(:escape) { app.dialog = :closed }
+    widgets.dialog_footer(edit app, "Enter after each pair's points. Esc cancels.")
   })
 }
 
@@ -90,7 +89,7 @@ fn points_input(edit app: App, side: Side) -> Bool {
   var is_entered = false
   ui.row(gap: 2, () => {
     round = app.club.rounds[app.shown_round]
-    styles.fitted_label(width => pair_text(app, round, app.table, side, width))
+    widgets.fitted_label(width => pair_text(app, round, app.table, side, width))
     is_entered = ui.text_input(
       "points {side}",
       edit app.typed_points[side],
@@ -111,7 +110,7 @@ pub fn leaver_dialog(edit app: App) {
 
 pub fn substitute_dialog(edit app: App, seat: Size) {
   leaver = app.club.last_round().lineup[seat]
-  title = short_names.between(app.club, "Who sits in for ", leaver, "?", styles.dialog_title_width)
+  title = short_names.between(app.club, "Who sits in for ", leaver, "?", widgets.dialog_title_width)
   ui.dialog("substitute", title, () => {
     offered = app.club.substitutes()
     if player_choice(edit app, offered) is some(row) { app.sit_in(seat, offered[row]) }
@@ -121,11 +120,9 @@ pub fn substitute_dialog(edit app: App, seat: Size) {
 // Returns the selected row when Enter is pressed.
 fn player_choice(edit app: App, players: [PlayerId]) -> Size? {
   app.choice_row = ui.list("players", players.size, app.choice_row, height: :at_most(10), row => {
-    styles.fitted_label(width => short_names.of(app.club, players[row], width))
+    widgets.fitted_label(width => short_names.of(app.club, players[row], width))
   })
 
-  styles.notice_line(app.notice)
-  ui.label("Choose with the arrows and Enter. Esc cancels.", style: styles.muted)
-  if ui.is_pressed(:escape) { app.dialog = :closed }
+  widgets.dialog_footer(edit app, "Choose with the arrows and Enter. Esc cancels.")
   if ui.is_pressed(:enter) { app.choice_row } else { none }
 }

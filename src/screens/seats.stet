@@ -8,6 +8,7 @@ import ../rests
 import ../short_names
 import ../swaps { Suggestion }
 import ./styles
+import ./widgets
 
 const suggestion_keys: [Char; 3] = ['a', 'b', 'c']
 
@@ -22,13 +23,13 @@ pub fn show(edit app: App) {
 
     history = History.of(app.club.rounds)
     lineup_rows(app, history)
-    styles.fitted_label(styles.muted, width => describe_place(app, history, width))
+    widgets.fitted_label(styles.muted, width => describe_place(app, history, width))
     ui.separator()
     repeats = history.repeats_in(app.club.next, app.club.limit)
     totals(repeats)
     ui.column(height: :fixed(suggestion_keys.size), () => {
       for rank, swap in suggestions {
-        styles.fitted_label(width => describe_swap(app, suggestion_keys[rank], swap, width))
+        widgets.fitted_label(width => describe_swap(app, suggestion_keys[rank], swap, width))
       }
 
       if suggestions.is_empty() and repeats != Repeats {} {
@@ -63,9 +64,7 @@ pub fn show(edit app: App) {
 pub fn limit_dialog(edit app: App) {
   ui.dialog("limit", "How many tables does the club have?", () => {
     if ui.text_input("tables", edit app.typed_limit, placeholder: "1 to 99") { app.enter_limit() }
-    styles.notice_line(app.notice)
-    ui.label("Leave it empty for no limit. Esc cancels.", style: styles.muted)
-    if ui.is_pressed(:escape) { app.dialog = :closed }
+    widgets.dialog_footer(edit app, "Leave it empty for no limit. Esc cancels.")
   })
 }
 
@@ -133,7 +132,7 @@ fn place_cell(app: App, place: Size, base: Style) {
   is_picked = app.picked == some(place)
   style = Style { ..if is_picked { styles.picked } else { base }, reverse: place == app.place }
   mark = if is_picked { "»" } else { " " }
-  styles.fitted_label(style, width => "{mark}{short_names.of(app.club, player, width - 1)}")
+  widgets.fitted_label(style, width => "{mark}{short_names.of(app.club, player, width - 1)}")
 }
 
 // What the player at the cursor has done so far.

@@ -4,6 +4,7 @@ import ../app { App }
 import ../short_names
 import ../standings { Standing }
 import ./styles
+import ./widgets
 
 const columns = [
   ui.TableColumn { title: "#", width: :fixed(4), align: :right },
@@ -37,7 +38,7 @@ pub fn show(edit app: App) {
           styles.muted
         }
 
-        styles.fitted_label(
+        widgets.fitted_label(
           style,
           columns[column].align,
           width => cell_text(app, standing, column, width),

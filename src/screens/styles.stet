@@ -1,7 +1,5 @@
-// The styles and small widgets that the screens share.
-import extra/term_ui as ui
+// The colors and other styles that the screens share.
 import extra/tui { Style }
-import ../app { Notice }
 
 pub const plain = Style {}
 pub const muted = Style { dim: true }
@@ -11,19 +9,3 @@ pub const repeated_partners = Style { color: :yellow, bold: true }
 pub const repeated_opponents = Style { color: :magenta }
 pub const good = Style { color: :green }
 pub const bad = Style { color: :red, bold: true }
-
-// What's left of a dialog's 50 columns, after its corners and a space on each side of the title.
-pub const dialog_title_width = 46
-
-// A label that fills its share of a row, and whose text depends on how wide that is.
-pub fn fitted_label(style: Style = plain, align: ui.Align = :left, text_for: fn(Size) -> Text) {
-  ui.with_size(height: :fixed(1), (width, _) => {
-    ui.label(text_for(width), style: style, align: align)
-  })
-}
-
-// It takes a row even when there's nothing to say, so that the screen doesn't jump.
-pub fn notice_line(notice: Notice?) {
-  shown = notice else return ui.label(" ")
-  ui.text(shown.text, style: if shown.is_problem { bad } else { good })
-}
