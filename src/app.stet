@@ -293,7 +293,7 @@ fn App.points_for(self, side: Side) -> Points? {
 
 // The organizer types again from this pair on, so nothing may be left there to add to.
 fn App.refuse_points(edit self, side: Side) {
-  pair = @club.pair_name(@club.rounds[@shown_round].lineup, @table, side)
+  pair = @club.pair_name(lineups.pair_at(@club.rounds[@shown_round].lineup, @table, side))
   @refuse("Type the points as a whole number, such as 150, for {pair}.")
   for again in side..2 { @typed_points[again].clear() }
 }

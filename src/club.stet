@@ -5,7 +5,7 @@ import random { Rng }
 import text_search
 import unicode
 import ./draw
-import ./lineups { Limit, PlayerId, Side }
+import ./lineups { Limit, Pair, PlayerId }
 import ./repeats { History }
 import ./rests
 import ./rounds { Round, Score }
@@ -90,10 +90,7 @@ pub fn Club.names(self, players: [PlayerId]) -> Text {
   players.map(player => @name(player)).join(", ")
 }
 
-pub fn Club.pair_name(self, lineup: [PlayerId], table: Size, side: Side) -> Text {
-  seats = lineups.table_at(lineup, table)
-  "{@name(seats[side * 2])} & {@name(seats[side * 2 + 1])}"
-}
+pub fn Club.pair_name(self, pair: Pair) -> Text { "{@name(pair[0])} & {@name(pair[1])}" }
 
 // The next round's tables, and the players at them.
 pub fn Club.table_count(self) -> Size { lineups.table_count(@next, @limit) }

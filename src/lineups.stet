@@ -7,6 +7,8 @@ pub type PlayerId = Size
 
 pub type Table = [PlayerId; 4]
 
+pub type Pair = [PlayerId; 2]
+
 // A table's first pair, or its second.
 pub type Side = Int where 0 <= it <= 1
 
@@ -33,6 +35,11 @@ pub fn table_at(lineup: [PlayerId], index: Size) -> Table {
 
   first = index * 4
   [lineup[first], lineup[first + 1], lineup[first + 2], lineup[first + 3]]
+}
+
+pub fn pair_at(lineup: [PlayerId], table: Size, side: Side) -> Pair {
+  seats = table_at(lineup, table)
+  [seats[side * 2], seats[side * 2 + 1]]
 }
 
 pub fn seated(lineup: [PlayerId], limit: Limit?) -> [PlayerId] {
@@ -72,6 +79,7 @@ pub spec fn swapped(lineup: [PlayerId], a: Int, b: Int) -> [PlayerId] {
 }
 
 expect table_at([9, 8, 7, 6, 5, 4, 3, 2, 1], 1) == [5, 4, 3, 2]
+expect pair_at([9, 8, 7, 6, 5, 4, 3, 2, 1], 1, 1) == [3, 2]
 expect resting([9, 8, 7, 6, 5, 4], none) == [5, 4]
 expect resting([9, 8, 7, 6], none).is_empty()
 expect resting([9, 8, 7, 6, 5, 4, 3, 2, 1], 1) == [5, 4, 3, 2, 1]

@@ -1,17 +1,23 @@
 // A round's table list as plain text, to print and pin up.
+//
+// A saved name may have control characters, which mustn't reach the printer. `format_table`
+// replaces them at the tables, and `printable_name` does so for a name that's outside a table.
 import printf
 import unicode
 import ./club { Club }
-import ./lineups { Limit, PlayerId }
+import ./lineups { Limit, Pair, PlayerId }
 
 const page_width = 80
+
+fn printable_name(club: Club, player: PlayerId) -> Text {
+  printf.replace_control_chars(club.name(player))
+}
 
 // Breaks only between names, so one that's too long for the page has a line to itself.
 fn resting_lines(club: Club, resting: [PlayerId]) -> Text {
   var text = "", line = "Resting:"
   for index, player in resting {
-    name = printf.replace_control_chars(club.name(player))
-    entry = "{name}{if index < resting.size - 1 { "," } else { "" }}"
+    entry = "{printable_name(club, player)}{if index < resting.size - 1 { "," } else { "" }}"
     if unicode.display_width("{line} {entry}") <= page_width {
       line.add(" {entry}")
     } else {
@@ -31,9 +37,9 @@ fn line_per_table(club: Club, seated: [PlayerId]) -> Text {
   rows = List.filled_by(seated.size / 4, table => {
     row: List<Text> = [
       "Table {table + 1}",
-      club.pair_name(seated, table, 0),
+      club.pair_name(lineups.pair_at(seated, table, 0)),
       "____ - ____",
-      club.pair_name(seated, table, 1),
+      club.pair_name(lineups.pair_at(seated, table, 1)),
     ]
     row
   })
@@ -42,17 +48,23 @@ fn line_per_table(club: Club, seated: [PlayerId]) -> Text {
 }
 
 // A pair that's too wide for the page breaks after its &.
+fn pair_lines(club: Club, title: Str, pair: Pair) -> Text {
+  // Even one row goes through `format_table`, so that it's measured as it will be printed.
+  whole = unicode.format_table([[title, "____", club.pair_name(pair)]], [])
+  if fits_page(whole) { return whole }
+
+  (first, second) = (club.name(pair[0]), club.name(pair[1]))
+  unicode.format_table([[title, "____", "{first} &"], ["", "", second]], [])
+}
+
 fn line_per_pair(club: Club, seated: [PlayerId]) -> Text {
-  title_width = "Table {seated.size / 4}".size
+  tables = seated.size / 4
+  title_width = "Table {tables}".size
   var text = ""
-  for pair in 0..seated.size / 2 {
-    title = (if pair % 2 == 0 { "Table {pair / 2 + 1}" } else { "" }).pad_end(title_width)
-    (first, second) = (club.name(seated[pair * 2]), club.name(seated[pair * 2 + 1]))
-    whole = unicode.format_table([[title, "____", "{first} & {second}"]], [])
-    if fits_page(whole) {
-      text.add(whole)
-    } else {
-      text.add(unicode.format_table([[title, "____", "{first} &"], ["", "", second]], []))
+  for table in 0..tables {
+    for side in 0..2 {
+      title = if side == 0 { "Table {table + 1}" } else { "" }
+      text.add(pair_lines(club, title.pad_end(title_width), lineups.pair_at(seated, table, side)))
     }
   }
 

@@ -63,8 +63,8 @@ fn pair_label(app: App, round: Round, table: Size, side: Side, align: ui.Align) 
 }
 
 fn pair_text(app: App, round: Round, table: Size, side: Side, width: Size) -> Text {
-  seats = lineups.table_at(round.lineup, table)
-  short_names.of_two(app.club, seats[side * 2], " & ", seats[side * 2 + 1], width)
+  [first, second] = lineups.pair_at(round.lineup, table, side)
+  short_names.of_two(app.club, first, " & ", second, width)
 }
 
 fn score_text(score: Score?) -> Text {
