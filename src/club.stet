@@ -30,8 +30,9 @@ pub type Club {
   claim every player in @next { player < @players.size }
   // allow(slow-guard): the file is the organizer's own, and a club has hundreds at most.
   claim every id, player in @players { @next.count(each => each == id) == Int(player.is_present) }
-  // Its rests go to those who have rested least.
-  claim rests.are_fair(@rounds, @next, @limit)
+  // Its rests go to those who have rested least. The message is for a file that's refused, and it
+  // leaves out "limit", which most files don't have.
+  claim rests.are_fair(@rounds, @next, @limit), "breaks a rule on \"rounds\" and \"next\""
   // So did those of every round that has been started, on any night.
   claim rests.were_fair(@rounds)
   claim every night in @earlier_nights { rests.were_fair(night.rounds) }

@@ -31,13 +31,7 @@ pub fn ClubFile.load(edit self) -> Club? {
   claim if succeeds and result is some(loaded) { names_differ(loaded.players) }
 
   saved = try @read()
-  club = json.decode_saved<Club>(saved) catch e {
-    // The reader names each field in the rule, but README.md explains this message without the
-    // limit, which most files don't have.
-    if "{e}" != `breaks a rule on "rounds", "next" and "limit"` { fail e }
-    fail json.Error { ..e, reason: "breaks a rule on \"rounds\" and \"next\"" }
-  }
-
+  club = json.decode_saved<Club>(saved)
   if club.find_namesake() is some(player) { fail SharedName { name: club.name(player) } }
   @known = [saved]
   club
