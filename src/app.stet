@@ -44,10 +44,6 @@ pub data App {
   screen: Screen = :players,
   dialog: Dialog = :closed,
   notice: Notice? = none,
-  // Why the last save failed, until one succeeds.
-  save_problem: Text? = none,
-  // Where a version of the club's file was kept, after something else had put it there.
-  kept_copy: Text? = none,
   // A table list that's waiting for main to write it.
   sheet_to_print: Text? = none,
   typed_name: Text = "",

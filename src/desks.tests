@@ -6,6 +6,7 @@ import ./app { App }
 import ./club { Club }
 import ./rounds { Score }
 import ./samples { at_tables, keys_to_add, left_over }
+import ./storage { SaveWarnings }
 import ./view
 
 pub const up = "\x1b[A"
@@ -18,7 +19,7 @@ pub const escape = "\x1b"
 // The widths of window that the screens are meant for.
 pub type Columns = Int where 60 <= it <= 140
 
-pub data Desk { app: App, session: ui.Session }
+pub data Desk { app: App, session: ui.Session, warnings: SaveWarnings = SaveWarnings {} }
 
 pub fn Desk.new(take club: Club, columns: Int = 80) -> Desk {
   Desk { app: App.new(club, 1), session: ui.Session.new((columns, 24)) }
@@ -41,7 +42,8 @@ pub fn desk_of_three_scores() -> Desk {
 pub fn Desk.frame_after(edit self, keys: Str) -> tui.Frame {
   @session.send_keys(keys)
   edit app = @app
-  @session.render((edit provider) => with ui.View = edit provider { view.show(edit app) })
+  warnings = @warnings
+  @session.render((edit provider) => with ui.View = edit provider { view.show(edit app, warnings) })
 }
 
 // Returns the text on the screen after these keys are typed, with single spaces between its words.

@@ -36,10 +36,7 @@ const other_signals = SignalKind.all.filter(signal => {
 
 type Failure { message: LogLine }
 
-// `saved` is the club as it was last loaded or saved, and `has_saved` is whether it was saved.
-type State { app: App, file: ClubFile, saved: Club, has_saved: Bool = false }
-
-fn State.has_unsaved_change(self) -> Bool { @app.save_problem is not none or @app.club != @saved }
+type State { app: App, file: ClubFile }
 
 fn report(failure: Failure) -> u8 { io.report(1, "dominoes: {failure.message}") }
 
@@ -47,20 +44,13 @@ fn load(edit file: ClubFile) -> Club? {
   file.load() catch e { fail Failure { message: "can't read the saved club: {e}" } }
 }
 
-// Saves a change before the screen shows it. The night goes on if that fails, under a warning.
-fn autosave(edit state: State) {
-  if not state.has_unsaved_change() { return }
-  if state.app.save_problem is not none and not ui.every("retry", retry_interval) { return }
+// Saves a change before the screen shows it.
+fn autosave(edit file: ClubFile, club: Club) {
+  if not file.needs_save(club) { return }
+  if file.warnings.problem is not none and not ui.every("retry", retry_interval) { return }
 
-  state.file.save(state.app.club) catch e {
-    state.app.save_problem = "{e}"
-    return
-  }
-
-  state.saved = state.app.club
-  state.has_saved = true
-  state.app.save_problem = none
-  state.app.kept_copy = state.file.kept_copy.map(file => "{file.display()}")
+  // If it fails, the night goes on under the warning that the file then has.
+  file.save(club) catch _ {}
 }
 
 fn write_sheet(folder: Path, edit app: App) {
@@ -74,8 +64,8 @@ fn write_sheet(folder: Path, edit app: App) {
 fn run_on_screen(folder: Path, edit state: State) -> (ui.Ending, SignalKind?) {
   terminal.full_screen(time_to_stop, screen => with ScreenIo = screen.io() {
     ui.run(edit state, (edit draft, edit provider) => with ui.View = edit provider {
-      view.show(edit draft.app)
-      autosave(edit draft)
+      view.show(edit draft.app, draft.file.warnings)
+      autosave(edit draft.file, draft.app.club)
       write_sheet(folder, edit draft.app)
     })
   })
@@ -94,22 +84,21 @@ fn run_until_stopped(folder: Path, edit state: State) -> (ui.Ending, SignalKind?
   })
 }
 
-// Saves once more if the last save failed, or its file has since been changed or removed. If that
-// fails, it prints the club so that it isn't lost.
-fn save_at_exit(edit state: State) {
-  if state.has_unsaved_change() or (state.has_saved and not state.file.is_as_left()) {
-    state.file.save(state.app.club) catch e {
-      report_kept_copy(state.file)
-      Console.print(json.encode(state.app.club))
+// If the last save fails, it prints the club so that it isn't lost.
+fn save_at_exit(edit file: ClubFile, club: Club) {
+  if file.needs_save_at_exit(club) {
+    file.save(club) catch e {
+      report_kept_copy(file)
+      Console.print(json.encode(club))
       fail Failure { message: "can't save, so copy the line above into club.json: {e}" }
     }
   }
 
-  report_kept_copy(state.file)
+  report_kept_copy(file)
 }
 
 fn report_kept_copy(file: ClubFile) {
-  kept = file.kept_copy else return
+  kept = file.latest_copy() else return
   Log.line("dominoes: something else changed club.json, and its version is kept in {kept}")
 }
 
@@ -123,14 +112,14 @@ fn run(folder: Path) -> ui.Ending {
   }
 
   var file = ClubFile(folder)
-  saved = load(edit file) else Club.new()
-  var state = State { app: App.new(saved, Random.below(1 << 62)), file, saved }
+  club = load(edit file) else Club.new()
+  var state = State { app: App.new(club, Random.below(1 << 62)), file }
   (ending, received) = run_until_stopped(folder, edit state) catch e {
-    save_at_exit(edit state)
+    save_at_exit(edit state.file, state.app.club)
     fail Failure { message: "can't use the terminal: {e}" }
   }
 
-  save_at_exit(edit state)
+  save_at_exit(edit state.file, state.app.club)
 
   // This comes after the save, since it would hide the exit code of one that fails.
   if received is some(signal) { Signals.exit_with_signal(signal) }

@@ -9,14 +9,27 @@ pub SharedName is Shown {
   fn text(self) -> LogLine { "two players have the name {@name}" }
 }
 
-// The file club.json. The lock doesn't stop a backup or an edit by hand from being put in its place
-// while the club is open, so this remembers which contents are safe to overwrite.
+// What the screen warns of.
+pub data SaveWarnings {
+  // Why the last save failed, until one succeeds.
+  problem: Text? = none,
+  // Where a version that something else wrote was kept, the last time that a save overwrote one.
+  kept_copy: Path? = none,
+}
+
+// The file club.json, and all that's known about what has been saved in it.
 pub type ClubFile {
   folder: Path,
-  // What was last read or written. After a save that failed, the file may have the old or the new.
+  // The club as it was last loaded or saved.
+  saved: Club = Club.new(),
+  // Whether there has been anything to save, even a change that was then undone.
+  has_changed_since_opening: Bool = false,
+  // The contents that are safe to overwrite, since the lock doesn't keep out a backup or an edit by
+  // hand. After a save that failed, the file may have the old ones or the new.
   known: List<List<u8>> = [],
-  // The latest copy of a version that something else had put there.
-  pub readonly kept_copy: Path? = none,
+  // A copy that was made for a save which hasn't succeeded yet.
+  pending_copy: Path? = none,
+  pub readonly warnings: SaveWarnings = SaveWarnings {},
 }
 
 pub fn ClubFile.new(folder: Path) -> ClubFile { ClubFile { folder } }
@@ -30,23 +43,48 @@ fn ClubFile.read(self) -> List<u8>? {
 pub fn ClubFile.load(edit self) -> Club? {
   claim if succeeds and result is some(loaded) { names_differ(loaded.players) }
 
-  saved = try @read()
-  club = json.decode_saved<Club>(saved)
+  contents = try @read()
+  club = json.decode_saved<Club>(contents)
   if club.find_namesake() is some(player) { fail SharedName { name: club.name(player) } }
-  @known = [saved]
+  @known = [contents]
+  @saved = club
   club
 }
 
 // It's false if the file is missing, can't be read or has been changed by something else.
-pub fn ClubFile.is_as_left(self) -> Bool {
+fn ClubFile.is_as_left(self) -> Bool {
   found = @read() catch _ { return false }
   found is some(contents) and @known.has(contents)
 }
 
-// If something else has changed the file, its version is first copied to a file beside it.
+pub fn ClubFile.needs_save(self, club: Club) -> Bool {
+  @warnings.problem is not none or club != @saved
+}
+
+// A club that has been changed is also saved again if its file has been replaced or removed.
+pub fn ClubFile.needs_save_at_exit(self, club: Club) -> Bool {
+  @needs_save(club) or (@has_changed_since_opening and not @is_as_left())
+}
+
+// The latest copy of a version that something else wrote, whether or not it was then overwritten.
+pub fn ClubFile.latest_copy(self) -> Path? { @pending_copy else @warnings.kept_copy }
+
 pub fn ClubFile.save(edit self, club: Club) {
+  @has_changed_since_opening = true
+  @write(club) catch e {
+    @warnings.problem = "{e}"
+    fail e
+  }
+
+  @saved = club
+  @warnings.problem = none
+  if @pending_copy.take() is some(kept) { @warnings.kept_copy = kept }
+}
+
+// If something else has changed the file, its version is first copied to a file beside it.
+fn ClubFile.write(edit self, club: Club) {
   if @read() is some(found) {
-    if not @known.has(found) { @kept_copy = keep_copy(@folder, found) }
+    if not @known.has(found) { @pending_copy = keep_copy(@folder, found) }
     @known = [found]
   }
 

@@ -8,19 +8,23 @@ import ./screens/seats
 import ./screens/standings
 import ./screens/styles
 import ./screens/widgets
+import ./storage { SaveWarnings }
 
 // This runs again after every key or timer, so change the state only inside a handler, such as
 // `if ui.is_pressed(…)`.
-pub fn show(edit app: App) {
+pub fn show(edit app: App, warnings: SaveWarnings) {
   ui.intercept_keys(_ => {
     app.notice = none
     false
   })
 
   screen_bar(edit app)
-  if app.save_problem is some(problem) { ui.label("NOT SAVED: {problem}", style: styles.bad) }
-  if app.kept_copy is some(file) {
-    ui.text("Something else changed club.json. Its version is kept in {file}", style: styles.bad)
+  if warnings.problem is some(problem) { ui.label("NOT SAVED: {problem}", style: styles.bad) }
+  if warnings.kept_copy is some(file) {
+    ui.text(
+      "Something else changed club.json. Its version is kept in {file.display()}",
+      style: styles.bad,
+    )
   }
 
   match app.screen {

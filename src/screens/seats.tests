@@ -94,8 +94,8 @@ test "the seats screen shows either the cursor's row or that the window is too s
 
   // Warnings and notices take rows too.
   var desk = Desk(club)
-  if rng.below(3) == 0 { desk.app.save_problem = "the disk is full" }
-  if rng.below(3) == 0 { desk.app.kept_copy = "club/replaced-1.json" }
+  if rng.below(3) == 0 { desk.warnings.problem = "the disk is full" }
+  if rng.below(3) == 0 { desk.warnings.kept_copy = "club/replaced-1.json" }
   desk.press("2")
 
   keys = [down, down.repeat(9), up, right, " ", "a", "u"]
