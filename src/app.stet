@@ -36,6 +36,28 @@ pub data Game { round: Size, table: Size }
 // The club as a change left it, what undo calls that change, and the game if it was to a score.
 pub data Version { club: Frozen<Club>, description: Text, game: Game? = none }
 
+pub data PlayersScreen { row: Size = 0, typed_name: Text = "" }
+
+pub data SeatsScreen {
+  // The cursor's place in the next round, and the place that has been picked to swap with it.
+  place: Size = 0,
+  picked: Size? = none,
+  typed_limit: Text = "",
+}
+
+pub data ScoresScreen {
+  // The game that's selected, and what has been typed for each of its pairs.
+  game: Game = Game { round: 0, table: 0 },
+  typed_points: [Text; 2] = ["", ""],
+  // The selected row, in the question of who is leaving or of who sits in.
+  choice_row: Size = 0,
+}
+
+pub data StandingsScreen { row: Size = 0, shows_all_nights: Bool = false }
+
+// `columns_back` is how far it has been scrolled from the latest rounds.
+pub data RoundsScreen { row: Size = 0, columns_back: Size = 0 }
+
 pub data App {
   club: Club,
   // Every version since the program started. The last is the same as `club`.
@@ -46,23 +68,13 @@ pub data App {
   notice: Notice? = none,
   // A table list that's waiting for main to write it.
   sheet_to_print: Text? = none,
-  typed_name: Text = "",
-  roster_row: Size = 0,
-  // The cursor's place in the next round, and the place that has been picked to swap with it.
-  place: Size = 0,
-  picked: Size? = none,
-  typed_limit: Text = "",
-  // The game that's selected among the scores, and what has been typed for each of its pairs.
-  shown_round: Size = 0,
-  table: Size = 0,
-  typed_points: [Text; 2] = ["", ""],
-  // The selected row, in the question of who is leaving or of who sits in.
-  choice_row: Size = 0,
-  standings_row: Size = 0,
-  shows_all_nights: Bool = false,
-  rounds_row: Size = 0,
-  // How far the rounds screen has been scrolled from the latest rounds.
-  rounds_back: Size = 0,
+
+  // Each screen's own state, with that of its dialogs.
+  players: PlayersScreen = PlayersScreen {},
+  seats: SeatsScreen = SeatsScreen {},
+  scores: ScoresScreen = ScoresScreen {},
+  standings: StandingsScreen = StandingsScreen {},
+  rounds: RoundsScreen = RoundsScreen {},
 }
 
 pub fn App.new(take club: Club, seed: Int) -> App {
@@ -77,17 +89,14 @@ pub fn App.report(edit self, text: Str) { @notice = Notice { text, is_problem: f
 
 pub fn App.refuse(edit self, text: Str) { @notice = Notice { text, is_problem: true } }
 
-// Every change to the club but a score's ends with this, which lets it be undone.
-fn App.commit(edit self, description: Str) {
-  @versions.push(Version { club: Frozen.of(@club), description })
-  @report(description)
+// Every change to the club is recorded, which lets it be undone.
+fn App.record(edit self, description: Str, game: Game? = none) {
+  @versions.push(Version { club: Frozen.of(@club), description, game })
 }
 
-// Changes the selected game's score, and lets undo come back to that game.
-fn App.commit_score(edit self, score: Score?, description: Str) {
-  @club.set_score(@shown_round, @table, score)
-  game = Game { round: @shown_round, table: @table }
-  @versions.push(Version { club: Frozen.of(@club), description, game })
+fn App.record_and_report(edit self, description: Str) {
+  @record(description)
+  @report(description)
 }
 
 pub fn App.undo(edit self) {
@@ -102,53 +111,52 @@ pub fn App.undo(edit self) {
 // The club may have changed while a screen was out of sight, so its cursor starts again.
 pub fn App.go_to(edit self, screen: Screen) {
   @screen = screen
-  @place = 0
-  @picked = none
-  @rounds_back = 0
+  @seats.place = 0
+  @seats.picked = none
+  @rounds.columns_back = 0
   @show_round(@club.rounds.size - 1)
 }
 
 fn App.go_to_game(edit self, game: Game) {
   @go_to(:scores)
-  @shown_round = game.round
-  @table = game.table
+  @scores.game = game
 }
 
 pub fn App.toggle_present(edit self, player: PlayerId) {
   is_present = not @club.players[player].is_present
   @club.set_present(player, is_present)
-  @commit("{@club.name(player)} is {if is_present { "here" } else { "away" }}.")
+  @record_and_report("{@club.name(player)} is {if is_present { "here" } else { "away" }}.")
 }
 
 pub fn App.ask_for_new_player(edit self) {
-  @typed_name.clear()
+  @players.typed_name.clear()
   @dialog = :add_player
 }
 
 // The dialog stays open for the next name, until an empty one is entered.
 pub fn App.add_player(edit self) {
-  if @typed_name.is_empty() {
+  if @players.typed_name.is_empty() {
     @dialog = :closed
     return
   }
 
-  player = @club.add_player(@typed_name) catch problem { return @refuse(problem.message) }
+  player = @club.add_player(@players.typed_name) catch problem { return @refuse(problem.message) }
   @club.set_present(player, true)
-  @typed_name.clear()
+  @players.typed_name.clear()
   @select_player(player)
-  @commit("Added {@club.name(player)}.")
+  @record_and_report("Added {@club.name(player)}.")
 }
 
 pub fn App.ask_to_rename(edit self, player: PlayerId) {
-  @typed_name = @club.name(player)
+  @players.typed_name = @club.name(player)
   @dialog = :rename(player)
 }
 
 pub fn App.rename(edit self, player: PlayerId) {
-  @club.rename(player, @typed_name) catch problem { return @refuse(problem.message) }
+  @club.rename(player, @players.typed_name) catch problem { return @refuse(problem.message) }
   @dialog = :closed
   @select_player(player)
-  @commit("Renamed to {@club.name(player)}.")
+  @record_and_report("Renamed to {@club.name(player)}.")
 }
 
 pub fn App.ask_for_new_night(edit self) {
@@ -159,27 +167,27 @@ pub fn App.ask_for_new_night(edit self) {
 pub fn App.start_night(edit self) {
   @club.start_night()
   @dialog = :closed
-  @commit("Night {@club.earlier_nights.size + 1} has begun.")
+  @record_and_report("Night {@club.earlier_nights.size + 1} has begun.")
 }
 
 fn App.select_player(edit self, player: PlayerId) {
-  @roster_row = @club.roster().find(player) else panic("the roster lists everyone")
+  @players.row = @club.roster().find(player) else panic("the roster lists everyone")
 }
 
 // The cursor stops at the edges, but it can go down into a row of rests that's too short for it.
 pub fn App.move_cursor(edit self, places: Int) {
-  target = @place + places
+  target = @seats.place + places
   last = @club.next.size - 1
-  if target >= 0 and target / 4 <= last / 4 { @place = min(target, last) }
+  if target >= 0 and target / 4 <= last / 4 { @seats.place = min(target, last) }
 }
 
 pub fn App.pick_or_swap(edit self) {
-  picked = @picked.take() else {
-    @picked = @place
+  picked = @seats.picked.take() else {
+    @seats.picked = @seats.place
     return
   }
 
-  if picked != @place { @swap_places(picked, @place) }
+  if picked != @seats.place { @swap_places(picked, @seats.place) }
 }
 
 fn App.swap_places(edit self, a: Size, b: Size) {
@@ -189,53 +197,53 @@ fn App.swap_places(edit self, a: Size, b: Size) {
     return @refuse("{seated} has rested more than {resting}, so {resting} rests first.")
   }
 
-  @commit("Swapped {@club.name(@club.next[b])} and {@club.name(@club.next[a])}.")
+  @record_and_report("Swapped {@club.name(@club.next[b])} and {@club.name(@club.next[a])}.")
 }
 
 pub fn App.take_suggestion(edit self, swap: Suggestion) {
-  @picked = none
+  @seats.picked = none
   @swap_places(swap.a, swap.b)
 }
 
 pub fn App.take_all_suggestions(edit self) {
-  @picked = none
+  @seats.picked = none
   @club.improve_seats()
   if swaps.is_any_held_back(@club.rounds, @club.next, @club.limit) {
-    @commit("Swapped until no suggestion was left.")
+    @record_and_report("Swapped until no suggestion was left.")
   } else {
-    @commit("Swapped until no swap would help.")
+    @record_and_report("Swapped until no swap would help.")
   }
 }
 
 pub fn App.draw_seats(edit self) {
-  @picked = none
+  @seats.picked = none
   @club.draw_seats(edit @rng)
-  @commit("Drew new seats.")
+  @record_and_report("Drew new seats.")
 }
 
 pub fn App.ask_for_limit(edit self) {
-  @typed_limit.clear()
+  @seats.typed_limit.clear()
   @dialog = :limit
 }
 
 // An empty answer removes the limit.
 pub fn App.enter_limit(edit self) {
-  typed = @typed_limit.trim()
+  typed = @seats.typed_limit.trim()
   if typed.is_empty() { return @set_limit(none, "Removed the limit on tables.") }
 
   if typed.parse_digits(10) is some(number) and Limit.of(number) is some(limit) {
     @set_limit(limit, "Set the limit to {limit.with_noun("table", "tables")}.")
   } else {
     @refuse("Type a whole number from 1 to 99.")
-    @typed_limit.clear()
+    @seats.typed_limit.clear()
   }
 }
 
 fn App.set_limit(edit self, limit: Limit?, description: Str) {
   @club.set_limit(limit)
-  @picked = none
+  @seats.picked = none
   @dialog = :closed
-  @commit(description)
+  @record_and_report(description)
 }
 
 pub fn App.print_next_round(edit self) {
@@ -243,14 +251,14 @@ pub fn App.print_next_round(edit self) {
 }
 
 pub fn App.print_shown_round(edit self) {
-  @sheet_to_print = sheet.of_started_round(@club, @shown_round)
+  @sheet_to_print = sheet.of_started_round(@club, @scores.game.round)
 }
 
 pub fn App.start_round(edit self) {
   @club.start_round() catch _ { return @refuse(too_few_players) }
   @club.draw_seats(edit @rng)
   @go_to(:scores)
-  @commit("Round {@club.rounds.size} has started, so its seats are fixed.")
+  @record_and_report("Round {@club.rounds.size} has started, so its seats are fixed.")
 }
 
 pub fn App.take_back_round(edit self) {
@@ -259,39 +267,42 @@ pub fn App.take_back_round(edit self) {
   }
 
   @go_to(:seats)
-  @commit("Round {@club.rounds.size + 1} is taken back, so its seats can be changed.")
+  @record_and_report("Round {@club.rounds.size + 1} is taken back, so its seats can be changed.")
 }
 
 // Selects the round's first table that has no score. It does nothing if there's no such round.
 pub fn App.show_round(edit self, index: Int) {
   if not 0 <= index < @club.rounds.size { return }
-  @shown_round = index
-  @table = @club.rounds[index].scores.find_where(score => score is none) else 0
+  table = @club.rounds[index].scores.find_where(score => score is none) else 0
+  @scores.game = Game { round: index, table }
 }
 
-pub fn App.shown_score(self) -> Score? { @club.rounds[@shown_round].scores[@table] }
+pub fn App.shown_score(self) -> Score? {
+  @club.rounds[@scores.game.round].scores[@scores.game.table]
+}
 
-fn App.shown_game_text(self) -> Text { "round {@shown_round + 1}, table {@table + 1}" }
+fn game_text(game: Game) -> Text { "round {game.round + 1}, table {game.table + 1}" }
 
 fn points_text(score: Score) -> Text { "{score[0]} - {score[1]}" }
 
 pub fn App.ask_for_score(edit self) {
-  @typed_points = ["", ""]
+  @scores.typed_points = ["", ""]
   @dialog = :score
 }
 
 // When a score is being corrected, a pair that has nothing typed for it keeps its points.
 fn App.points_for(self, side: Side) -> Points? {
-  typed = @typed_points[side].trim()
+  typed = @scores.typed_points[side].trim()
   if typed.is_empty() { return (try @shown_score())[side] }
   Points.of(try typed.parse_digits(10))
 }
 
 // The organizer types again from this pair on, so nothing may be left there to add to.
 fn App.refuse_points(edit self, side: Side) {
-  pair = @club.pair_name(lineups.pair_at(@club.rounds[@shown_round].lineup, @table, side))
+  game = @scores.game
+  pair = @club.pair_name(lineups.pair_at(@club.rounds[game.round].lineup, game.table, side))
   @refuse("Type the points as a whole number, such as 150, for {pair}.")
-  for again in side..2 { @typed_points[again].clear() }
+  for again in side..2 { @scores.typed_points[again].clear() }
 }
 
 // Checks the points as far as this pair's, and after the second pair's, enters the score. Returns
@@ -307,40 +318,44 @@ pub fn App.enter_points(edit self, entered: Side) -> Side? {
 
   if entered == 0 { return 1 }
 
+  game = @scores.game
   points = points_text(score)
-  @commit_score(score, "Scored {@shown_game_text()} as {points}.")
-  @report("Table {@table + 1} is scored {points}.")
+  @club.set_score(game.round, game.table, score)
+  @record("Scored {game_text(game)} as {points}.", game)
+  @report("Table {game.table + 1} is scored {points}.")
   @dialog = :closed
-  scores = @club.rounds[@shown_round].scores
-  @table = scores.find_where(each => each is none) else @table
+  scores = @club.rounds[game.round].scores
+  @scores.game.table = scores.find_where(each => each is none) else game.table
   none
 }
 
 pub fn App.erase_score(edit self) {
   erased = @shown_score() else return
-  @commit_score(none, "Erased {points_text(erased)} from {@shown_game_text()}.")
-  @report("Erased the score of table {@table + 1}.")
+  game = @scores.game
+  @club.set_score(game.round, game.table, none)
+  @record("Erased {points_text(erased)} from {game_text(game)}.", game)
+  @report("Erased the score of table {game.table + 1}.")
 }
 
 pub fn App.ask_who_leaves(edit self) {
-  if @shown_round != @club.rounds.size - 1 {
+  if @scores.game.round != @club.rounds.size - 1 {
     return @refuse("Someone can sit in only in the last round started.")
   }
 
   if @shown_score() is not none {
-    return @refuse("Table {@table + 1} has a score, so nobody can sit in there.")
+    return @refuse("Table {@scores.game.table + 1} has a score, so nobody can sit in there.")
   }
 
   if @club.substitutes().is_empty() {
     return @refuse("Nobody can sit in, since nobody who is here rests in this round.")
   }
 
-  @choice_row = 0
+  @scores.choice_row = 0
   @dialog = :leaver
 }
 
 pub fn App.ask_who_sits_in(edit self, seat: Size) {
-  @choice_row = 0
+  @scores.choice_row = 0
   @dialog = :substitute(seat)
 }
 
@@ -360,5 +375,5 @@ pub fn App.sit_in(edit self, seat: Size, substitute: PlayerId) {
   }
 
   @dialog = :closed
-  @commit("{name} sits in for {@club.name(leaver)} at table {seat / 4 + 1}.")
+  @record_and_report("{name} sits in for {@club.name(leaver)} at table {seat / 4 + 1}.")
 }

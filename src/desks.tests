@@ -97,7 +97,7 @@ pub fn Desk.scores(self) -> List<List<Score?>> { @app.club.rounds.map(round => c
 // The keys that take the cursor from wherever it is to this player, on the seats screen.
 pub fn Desk.way_to(self, name: Str) -> Text {
   place = @app.club.next.find_where(player => @app.club.name(player) == name) else panic("away")
-  "{left.repeat(@app.place)}{right.repeat(place)}"
+  "{left.repeat(@app.seats.place)}{right.repeat(place)}"
 }
 
 pub fn Desk.swap(edit self, a: Str, b: Str) -> ignorable Text {

@@ -18,7 +18,7 @@ pub fn show(edit app: App) {
       return ui.text("Nobody is on the list yet. Press a to add players.")
     }
 
-    app.roster_row = ui.list("roster", roster.size, app.roster_row, row => {
+    app.players.row = ui.list("roster", roster.size, app.players.row, row => {
       player = app.club.players[roster[row]]
       ui.row(gap: 2, style: if player.is_present { styles.plain } else { styles.muted }, () => {
         name = short_names.of(app.club, roster[row], name_width)
@@ -33,7 +33,7 @@ pub fn show(edit app: App) {
 
   if ui.is_pressed(:char('a'), help: "add") { app.ask_for_new_player() }
 
-  selected = roster.get(app.roster_row) else return
+  selected = roster.get(app.players.row) else return
   if ui.is_pressed(:char(' '), help: "here/away") { app.toggle_present(selected) }
   if ui.is_pressed(:char('r'), help: "rename") { app.ask_to_rename(selected) }
   if ui.is_pressed(:char('n'), help: "new night") { app.ask_for_new_night() }
@@ -41,7 +41,7 @@ pub fn show(edit app: App) {
 
 pub fn add_dialog(edit app: App) {
   ui.dialog("add", "Add players", () => {
-    if ui.text_input("name", edit app.typed_name, placeholder: "Name") { app.add_player() }
+    if ui.text_input("name", edit app.players.typed_name, placeholder: "Name") { app.add_player() }
     widgets.dialog_footer(edit app, "Enter adds each one. Esc when you're done.")
   })
 }
@@ -49,7 +49,7 @@ pub fn add_dialog(edit app: App) {
 pub fn rename_dialog(edit app: App, player: PlayerId) {
   title = short_names.between(app.club, "Rename ", player, "", widgets.dialog_title_width)
   ui.dialog("rename", title, () => {
-    if ui.text_input("name", edit app.typed_name) { app.rename(player) }
+    if ui.text_input("name", edit app.players.typed_name) { app.rename(player) }
     widgets.dialog_footer(edit app, "Enter renames. Esc cancels.")
   })
 }

@@ -32,7 +32,7 @@ pub fn show(edit app: App) {
 fn grid(edit app: App, room: Size) {
   column_count = app.club.rounds.size + 1
   shown = min(room, column_count)
-  first = max(column_count - shown - app.rounds_back, 0)
+  first = max(column_count - shown - app.rounds.columns_back, 0)
   columns = List.filled_by(shown, offset => Column(app.club, first + offset))
   roster = app.club.attendees()
 
@@ -41,7 +41,7 @@ fn grid(edit app: App, room: Size) {
     for column in columns { ui.label(column.title, width: :fixed(round_width)) }
   })
 
-  app.rounds_row = ui.list("rounds", roster.size, app.rounds_row, row => {
+  app.rounds.row = ui.list("rounds", roster.size, app.rounds.row, row => {
     player = roster[row]
     ui.row(gap: 1, () => {
       ui.label(short_names.of(app.club, player, name_width), width: :fixed(name_width))
@@ -52,8 +52,10 @@ fn grid(edit app: App, room: Size) {
     })
   })
 
-  if first > 0 and ui.is_pressed(:left, help: "earlier") { app.rounds_back += 1 }
-  if app.rounds_back > 0 and ui.is_pressed(:right, help: "later") { app.rounds_back -= 1 }
+  if first > 0 and ui.is_pressed(:left, help: "earlier") { app.rounds.columns_back += 1 }
+  if app.rounds.columns_back > 0 and ui.is_pressed(:right, help: "later") {
+    app.rounds.columns_back -= 1
+  }
 }
 
 fn cell(club: Club, column: Column, player: PlayerId) -> (Text, Style) {

@@ -9,18 +9,23 @@ import ./styles
 import ./widgets
 
 pub fn show(edit app: App) {
-  round = app.club.rounds.get(app.shown_round)
+  shown = app.scores.game.round
+  round = app.club.rounds.get(shown)
     else return ui.panel("Scores", height: :fill, padding: (1, 0), () => {
       ui.text("No round has started. Press 2 for the seats, and then g.")
     })
 
-  is_last = app.shown_round == app.club.rounds.size - 1
-  title = "Round {app.shown_round + 1} of {app.club.rounds.size}: "
+  is_last = shown == app.club.rounds.size - 1
+  title = "Round {shown + 1} of {app.club.rounds.size}: "
     + "{round.scored_count()} of {round.scores.size} scored"
     + if app.club.rounds.size > 1 { " (← → for the others)" } else { "" }
   ui.panel(title, height: :fill, padding: (1, 0), () => ui.with_size((width, height) => {
-    app.table =
-      ui.list("tables", round.scores.size, app.table, table => game_row(app, round, table))
+    app.scores.game.table = ui.list(
+      "tables",
+      round.scores.size,
+      app.scores.game.table,
+      table => game_row(app, round, table),
+    )
     rested_text(app, round, width, max(height - round.scores.size, 1))
   }))
 
@@ -28,8 +33,8 @@ pub fn show(edit app: App) {
   if ui.is_pressed(:char('x'), help: "erase") { app.erase_score() }
   if ui.is_pressed(:char('s'), help: "sit in") { app.ask_who_leaves() }
   if ui.is_pressed(:char('p'), help: "print") { app.print_shown_round() }
-  if ui.is_pressed(:left) { app.show_round(app.shown_round - 1) }
-  if ui.is_pressed(:right) { app.show_round(app.shown_round + 1) }
+  if ui.is_pressed(:left) { app.show_round(shown - 1) }
+  if ui.is_pressed(:right) { app.show_round(shown + 1) }
   if is_last and ui.is_pressed(:char('b'), help: "take back") { app.take_back_round() }
 }
 
@@ -73,7 +78,8 @@ fn score_text(score: Score?) -> Text {
 }
 
 pub fn score_dialog(edit app: App) {
-  ui.dialog("score", "Round {app.shown_round + 1}, table {app.table + 1}", () => {
+  game = app.scores.game
+  ui.dialog("score", "Round {game.round + 1}, table {game.table + 1}", () => {
     for side in 0..2 {
       if points_input(edit app, side) and app.enter_points(side) is some(next) {
         ui.focus("points {next}")
@@ -88,11 +94,11 @@ pub fn score_dialog(edit app: App) {
 fn points_input(edit app: App, side: Side) -> Bool {
   var is_entered = false
   ui.row(gap: 2, () => {
-    round = app.club.rounds[app.shown_round]
-    widgets.fitted_label(width => pair_text(app, round, app.table, side, width))
+    round = app.club.rounds[app.scores.game.round]
+    widgets.fitted_label(width => pair_text(app, round, app.scores.game.table, side, width))
     is_entered = ui.text_input(
       "points {side}",
-      edit app.typed_points[side],
+      edit app.scores.typed_points[side],
       placeholder: if app.shown_score() is some(points) { "{points[side]}" } else { "points" },
       width: :fixed(11),
     )
@@ -102,9 +108,10 @@ fn points_input(edit app: App, side: Side) -> Bool {
 }
 
 pub fn leaver_dialog(edit app: App) {
-  ui.dialog("leaver", "Who is leaving table {app.table + 1}?", () => {
-    seated = lineups.table_at(app.club.last_round().lineup, app.table)
-    if player_choice(edit app, seated) is some(row) { app.ask_who_sits_in(app.table * 4 + row) }
+  table = app.scores.game.table
+  ui.dialog("leaver", "Who is leaving table {table + 1}?", () => {
+    seated = lineups.table_at(app.club.last_round().lineup, app.scores.game.table)
+    if player_choice(edit app, seated) is some(row) { app.ask_who_sits_in(table * 4 + row) }
   })
 }
 
@@ -119,10 +126,16 @@ pub fn substitute_dialog(edit app: App, seat: Size) {
 
 // Returns the selected row when Enter is pressed.
 fn player_choice(edit app: App, players: [PlayerId]) -> Size? {
-  app.choice_row = ui.list("players", players.size, app.choice_row, height: :at_most(10), row => {
-    widgets.fitted_label(width => short_names.of(app.club, players[row], width))
-  })
+  app.scores.choice_row = ui.list(
+    "players",
+    players.size,
+    app.scores.choice_row,
+    height: :at_most(10),
+    row => {
+      widgets.fitted_label(width => short_names.of(app.club, players[row], width))
+    },
+  )
 
   widgets.dialog_footer(edit app, "Choose with the arrows and Enter. Esc cancels.")
-  if ui.is_pressed(:enter) { app.choice_row } else { none }
+  if ui.is_pressed(:enter) { app.scores.choice_row } else { none }
 }

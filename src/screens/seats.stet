@@ -45,9 +45,9 @@ pub fn show(edit app: App) {
   if ui.is_pressed(:up) { app.move_cursor(-4) }
   if ui.is_pressed(:down) { app.move_cursor(4) }
 
-  pick_help = if app.picked is none { "pick" } else { "swap" }
+  pick_help = if app.seats.picked is none { "pick" } else { "swap" }
   if ui.is_pressed(:char(' '), help: pick_help) { app.pick_or_swap() }
-  if app.picked is not none and ui.is_pressed(:escape) { app.picked = none }
+  if app.seats.picked is not none and ui.is_pressed(:escape) { app.seats.picked = none }
   for rank, swap in suggestions {
     if ui.is_pressed(:char(suggestion_keys[rank])) { app.take_suggestion(swap) }
   }
@@ -63,7 +63,10 @@ pub fn show(edit app: App) {
 
 pub fn limit_dialog(edit app: App) {
   ui.dialog("limit", "How many tables does the club have?", () => {
-    if ui.text_input("tables", edit app.typed_limit, placeholder: "1 to 99") { app.enter_limit() }
+    if ui.text_input("tables", edit app.seats.typed_limit, placeholder: "1 to 99") {
+      app.enter_limit()
+    }
+
     widgets.dialog_footer(edit app, "Leave it empty for no limit. Esc cancels.")
   })
 }
@@ -71,11 +74,13 @@ pub fn limit_dialog(edit app: App) {
 // Shows the page of rows that has the cursor, if there's room to tell which row that is.
 fn lineup_rows(app: App, history: History) {
   ui.with_size((width, height) => {
-    if height == 0 or width <= row_title(app, app.place / 4).size { return too_small_warning() }
+    if height == 0 or width <= row_title(app, app.seats.place / 4).size {
+      return too_small_warning()
+    }
 
     row_count = app.club.next.size.ceil_div(4)
     page_size = max(if row_count <= height { height } else { height - 1 }, 1)
-    page = app.place / 4 / page_size
+    page = app.seats.place / 4 / page_size
     for row in page * page_size..min((page + 1) * page_size, row_count) {
       if row < app.club.table_count() { table_row(app, history, row) } else { rest_row(app, row) }
     }
@@ -129,24 +134,28 @@ fn joiner(text: Str, style: Style) { ui.label(text.pad_end(3), style: style) }
 
 fn place_cell(app: App, place: Size, base: Style) {
   player = app.club.next.get(place) else return ui.label("", width: :fill)
-  is_picked = app.picked == some(place)
-  style = Style { ..if is_picked { styles.picked } else { base }, reverse: place == app.place }
+  is_picked = app.seats.picked == some(place)
+  style = Style {
+    ..if is_picked { styles.picked } else { base },
+    reverse: place == app.seats.place,
+  }
+
   mark = if is_picked { "»" } else { " " }
   widgets.fitted_label(style, width => "{mark}{short_names.of(app.club, player, width - 1)}")
 }
 
 // What the player at the cursor has done so far.
 fn describe_place(app: App, history: History, width: Size) -> Text {
-  player = app.club.next[app.place]
+  player = app.club.next[app.seats.place]
   var rested = ": {rests.taken(app.club.rounds, player).with_noun("rest", "rests")}"
   wait = rests.wait(app.club.rounds, player)
   if wait >= 2 { rested.add(", waiting {wait} rounds") }
   text = short_names.between(app.club, "", player, rested, width)
-  if app.place >= app.club.seated().size { return text }
+  if app.seats.place >= app.club.seated().size { return text }
 
   var meetings = List<(Text, PlayerId)>()
-  for seat, other in lineups.table_at(app.club.next, app.place / 4) {
-    is_partner = seat / 2 == app.place % 4 / 2
+  for seat, other in lineups.table_at(app.club.next, app.seats.place / 4) {
+    is_partner = seat / 2 == app.seats.place % 4 / 2
     times = if is_partner {
       history.times_partnered(player, other)
     } else {

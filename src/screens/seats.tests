@@ -102,7 +102,7 @@ test "the seats screen shows either the cursor's row or that the window is too s
   for rows in (if columns < too_small.size { 3 } else { 1 })..=24 {
     desk.session.resize((columns, rows))
     screen = desk.press(keys[rng.below(keys.size)])
-    row = desk.app.place / 4
+    row = desk.app.seats.place / 4
     title = if row * 4 < desk.seated().size { "Table {row + 1}" } else { "Resting" }
     shows_row = screen.contains("│ {title} ") or screen.contains("│ {title}…")
     says_so = too_small.words().all(word => screen.contains(word))

@@ -18,18 +18,18 @@ const columns = [
 ]
 
 pub fn show(edit app: App) {
-  (title, table) = if app.shows_all_nights {
+  (title, table) = if app.standings.shows_all_nights {
     ("Standings for all nights", standings.of(app.club.roster(), app.club.rounds_of_all_nights()))
   } else {
     ("Tonight's standings", standings.of(app.club.attendees(), app.club.rounds))
   }
 
   ui.panel(title, height: :fill, padding: (1, 0), () => {
-    app.standings_row = ui.table_list(
+    app.standings.row = ui.table_list(
       "standings",
       columns,
       table.size,
-      app.standings_row,
+      app.standings.row,
       (row, column) => {
         standing = table[row]
         style = if app.club.players[standing.player].is_present {
@@ -51,8 +51,9 @@ pub fn show(edit app: App) {
     )
   })
 
-  if ui.is_pressed(:char('t'), help: if app.shows_all_nights { "tonight" } else { "all nights" }) {
-    app.shows_all_nights = not app.shows_all_nights
+  switch_help = if app.standings.shows_all_nights { "tonight" } else { "all nights" }
+  if ui.is_pressed(:char('t'), help: switch_help) {
+    app.standings.shows_all_nights = not app.standings.shows_all_nights
   }
 }
 
