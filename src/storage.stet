@@ -1,7 +1,8 @@
 // The club's folder on the disk.
 import io
 import json
-import ./club { Club, names_differ }
+import ./club { Club }
+import ./names { find_namesake, names_differ }
 
 pub data SharedName { name: Text }
 
@@ -45,7 +46,7 @@ pub fn ClubFile.load(edit self) -> Club? {
 
   contents = try @read()
   club = json.decode_saved<Club>(contents)
-  if club.find_namesake() is some(player) { fail SharedName { name: club.name(player) } }
+  if find_namesake(club.players) is some(player) { fail SharedName { name: club.name(player) } }
   @known = [contents]
   @saved = club
   club

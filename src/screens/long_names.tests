@@ -1,7 +1,8 @@
 // Names that are too long for their places, on every screen.
 import random { Rng }
-import ../club { Club, NameProblem }
+import ../club { Club }
 import ../desks { Columns, Desk, escape, right }
+import ../names { NameProblem }
 import ../samples { are_all_different, club_named }
 import ../short_names
 
