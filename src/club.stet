@@ -6,6 +6,7 @@ import ./draw
 import ./lineups { Limit, Pair, PlayerId }
 import ./names { alphabetical_key, checked_name, names_differ, tidy }
 import ./repeats { History }
+import ./reseating
 import ./rests
 import ./rounds { Round, Score }
 import ./swaps { repeated_partnerships }
@@ -150,11 +151,11 @@ pub fn Club.set_present(edit self, player: PlayerId, is_present: Bool) {
   claim if (old @next).has(player) == is_present { @next == old @next }
 
   // No more players lose their seats than the order of rests requires.
-  claim rests.unseats_only_if_forced(@rounds, (old self).seated(), @next, @limit)
+  claim reseating.unseats_only_if_forced(@rounds, (old self).seated(), @next, @limit)
 
   // Someone who arrives takes the last place. Anyone else moves only to keep the rests in turn.
   claim if is_present and not (old @next).has(player) {
-    rests.moved_only_for_turns(@rounds, old @next + [player], @next, @limit)
+    reseating.moved_only_for_turns(@rounds, old @next + [player], @next, @limit)
   }
 
   // If anyone is resting, the seat of someone who leaves is the only one that changes hands.
@@ -164,14 +165,14 @@ pub fn Club.set_present(edit self, player: PlayerId, is_present: Bool) {
     if place < seats < old @next.size {
       every seat in 0..seats { seat == place or @next[seat] == (old @next)[seat] }
     } else {
-      others = rests.without(@rounds, old @next, @limit, place)
-      rests.moved_only_for_turns(@rounds, others, @next, @limit)
+      others = reseating.without(@rounds, old @next, @limit, place)
+      reseating.moved_only_for_turns(@rounds, others, @next, @limit)
     }
   }
 
   // If their table remains, their seat goes to the first in turn, even when the last one breaks up.
   claim if not is_present and (old @next).find(player) is some(place) {
-    if place < @seated().size { rests.is_first_in_turn(@rounds, @next, @limit, place) }
+    if place < @seated().size { reseating.is_first_in_turn(@rounds, @next, @limit, place) }
   }
 
   if @players[player].is_present == is_present { return }
@@ -181,7 +182,7 @@ pub fn Club.set_present(edit self, player: PlayerId, is_present: Bool) {
     @next.push(player)
   } else {
     left = @next.find(player) else panic("everyone who is here has a place")
-    @next = rests.without(@rounds, @next, @limit, left)
+    @next = reseating.without(@rounds, @next, @limit, left)
 
     // If someone was resting, filling the seat that came free has kept the rests in turn.
     spec was_freed = left < seats < old @next.size
@@ -190,15 +191,15 @@ pub fn Club.set_present(edit self, player: PlayerId, is_present: Bool) {
     }
 
     prove if left < lineups.seat_count(@next, @limit) {
-      rests.is_first_in_turn(@rounds, @next, @limit, left)
+      reseating.is_first_in_turn(@rounds, @next, @limit, left)
     }
 
     prove if was_freed { rests.are_fair(@rounds, @next, @limit) }
   }
 
   spec filled = @next
-  rests.make_fair(@rounds, edit @next, @limit)
-  proof rests.filling_first_spares_seats(@rounds, (old self).seated(), filled, @next, @limit)
+  reseating.make_fair(@rounds, edit @next, @limit)
+  proof reseating.filling_first_spares_seats(@rounds, (old self).seated(), filled, @next, @limit)
 }
 
 // Closes the last tables, or opens more after them, and moves as few players as it can.
@@ -209,19 +210,22 @@ pub fn Club.set_limit(edit self, limit: Limit?) {
   // closes. If any opens, the old tables stay as they were, and its seats go to the first in turn.
   spec before = lineups.seat_count(old @next, old @limit)
   spec after = lineups.seat_count(old @next, limit)
-  claim if after < before { rests.moved_only_for_turns(@rounds, old @next, @next, limit) }
+  claim if after < before {
+    reseating.moved_only_for_turns(@rounds, old @next, @next, limit)
+  }
+
   claim if after == before { @next == old @next }
   claim if after > before {
     (every seat in 0..before { @next[seat] == (old @next)[seat] })
-      and every seat in before..after { rests.is_first_in_turn(@rounds, @next, limit, seat) }
+      and every seat in before..after { reseating.is_first_in_turn(@rounds, @next, limit, seat) }
   }
 
-  @next = rests.with_free_seats_filled(@rounds, @next, limit, @seated())
+  @next = reseating.with_free_seats_filled(@rounds, @next, limit, @seated())
 
   // Opening a table keeps the rests in turn, so only closing one can move anyone else.
   prove if after >= before { rests.are_fair(@rounds, @next, limit) }
   @limit = limit
-  rests.make_fair(@rounds, edit @next, @limit)
+  reseating.make_fair(@rounds, edit @next, @limit)
 }
 
 pub data RestOutOfTurn {}
@@ -267,7 +271,7 @@ pub fn Club.start_round(edit self) {
       and @rounds[@rounds.size - 1].scores.all(score => score is none)
   }
 
-  claim rests.moved_only_for_turns(@rounds, old @next, @next, @limit)
+  claim reseating.moved_only_for_turns(@rounds, old @next, @next, @limit)
 
   if @next.size < 4 { fail TooFewPlayers {} }
   prove every player in @next {
@@ -275,7 +279,7 @@ pub fn Club.start_round(edit self) {
   }
 
   @rounds.push(Round.new(@next, @limit))
-  rests.make_fair(@rounds, edit @next, @limit)
+  reseating.make_fair(@rounds, edit @next, @limit)
 }
 
 // Enters, corrects or erases the score of one table.
@@ -353,14 +357,14 @@ pub fn Club.sit_in(edit self, seat: Size, substitute: PlayerId) {
   // Once the leaver is out of the next round, anyone else moves only to keep the rests in turn.
   claim if succeeds {
     if (old @next).find(was.lineup[seat]) is some(place) {
-      others = rests.without(@rounds, old @next, @limit, place)
-      rests.moved_only_for_turns(@rounds, others, @next, @limit)
+      others = reseating.without(@rounds, old @next, @limit, place)
+      reseating.moved_only_for_turns(@rounds, others, @next, @limit)
     } else {
-      rests.moved_only_for_turns(@rounds, old @next, @next, @limit)
+      reseating.moved_only_for_turns(@rounds, old @next, @next, @limit)
     }
   }
 
-  claim rests.unseats_only_if_forced(@rounds, (old self).seated(), @next, @limit)
+  claim reseating.unseats_only_if_forced(@rounds, (old self).seated(), @next, @limit)
 
   first = @last_round()
       .resting()
@@ -393,14 +397,14 @@ fn send_home(
   claim every player in next { player < players.size }
   claim every id, player in players { next.count(each => each == id) == Int(player.is_present) }
   claim rests.are_fair(rounds, next, limit)
-  claim rests.unseats_only_if_forced(rounds, lineups.seated(old next, limit), next, limit)
+  claim reseating.unseats_only_if_forced(rounds, lineups.seated(old next, limit), next, limit)
 
   players[leaver].is_present = false
-  if next.find(leaver) is some(place) { next = rests.without(rounds, next, limit, place) }
+  if next.find(leaver) is some(place) { next = reseating.without(rounds, next, limit, place) }
   prove every id, player in players { next.count_of(id) == Int(player.is_present) }
   spec filled = next
-  rests.make_fair(rounds, edit next, limit)
-  proof rests.filling_first_spares_seats(
+  reseating.make_fair(rounds, edit next, limit)
+  proof reseating.filling_first_spares_seats(
     rounds,
     lineups.seated(old next, limit),
     filled,
@@ -431,18 +435,18 @@ pub fn Club.take_back_round(edit self) {
   // only to keep the rests in turn.
   claim if succeeds {
     restored = lineups.restored(old @next, last.lineup)
-    filled = rests.with_free_seats_filled(@rounds, restored, @limit, last.seated())
-    rests.moved_only_for_turns(@rounds, filled, @next, @limit)
+    filled = reseating.with_free_seats_filled(@rounds, restored, @limit, last.seated())
+    reseating.moved_only_for_turns(@rounds, filled, @next, @limit)
   }
 
   claim if succeeds {
-    rests.unseats_only_if_forced(@rounds, last.seated(), @next, @limit)
+    reseating.unseats_only_if_forced(@rounds, last.seated(), @next, @limit)
   }
 
   if @rounds[@rounds.size - 1].scored_count() > 0 { fail AlreadyScored {} }
   round = @rounds.remove(@rounds.size - 1)
   @next = lineups.restored(@next, round.lineup)
-  @next = rests.with_free_seats_filled(@rounds, @next, @limit, round.seated())
+  @next = reseating.with_free_seats_filled(@rounds, @next, @limit, round.seated())
 
   // The round was fair when it started, so its own seats need no change.
   prove rests.are_fair(@rounds, round.lineup, round.limit)
@@ -451,8 +455,8 @@ pub fn Club.take_back_round(edit self) {
   }
 
   spec filled = @next
-  rests.make_fair(@rounds, edit @next, @limit)
-  proof rests.filling_first_spares_seats(@rounds, round.seated(), filled, @next, @limit)
+  reseating.make_fair(@rounds, edit @next, @limit)
+  proof reseating.filling_first_spares_seats(@rounds, round.seated(), filled, @next, @limit)
 }
 
 // Puts tonight's rounds away, and marks everyone as away.

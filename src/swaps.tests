@@ -1,4 +1,5 @@
 import random
+import ./reseating
 import ./samples { plain_repeats }
 
 fn after_swap(lineup: [PlayerId], a: Size, b: Size) -> List<PlayerId> {
@@ -23,7 +24,7 @@ fn random_night(
     var lineup = List.filled_by(size, id => PlayerId(id))
     rng.shuffle(edit lineup)
     lineup.truncate(max(4, size - rng.below(4)))
-    rests.make_fair(rounds, edit lineup, limit)
+    reseating.make_fair(rounds, edit lineup, limit)
     if rounds.size == round_count { return (rounds, lineup) }
     rounds.push(Round.new(lineup, limit))
   }
