@@ -160,7 +160,7 @@ pub fn Club.set_present(edit self, player: PlayerId, is_present: Bool) {
 
   // If anyone is resting, the seat of someone who leaves is the only one that changes hands.
   // Otherwise, once their place is filled, anyone else moves only to keep the rests in turn.
-  spec seats = lineups.seat_count(old @next, old @limit)
+  spec seats = lineups.seats_for(old @next.size, old @limit)
   claim if not is_present and (old @next).find(player) is some(place) {
     if place < seats < old @next.size {
       every seat in 0..seats { seat == place or @next[seat] == (old @next)[seat] }
@@ -190,7 +190,7 @@ pub fn Club.set_present(edit self, player: PlayerId, is_present: Bool) {
       every seat in 0..seats { seat == left or @next[seat] == (old @next)[seat] }
     }
 
-    prove if left < lineups.seat_count(@next, @limit) {
+    prove if left < lineups.seats_for(@next.size, @limit) {
       reseating.is_first_in_turn(@rounds, @next, @limit, left)
     }
 
@@ -208,8 +208,8 @@ pub fn Club.set_limit(edit self, limit: Limit?) {
 
   // If no table opens, a player moves only to keep the rests in turn, and so nobody does unless one
   // closes. If any opens, the old tables stay as they were, and its seats go to the first in turn.
-  spec before = lineups.seat_count(old @next, old @limit)
-  spec after = lineups.seat_count(old @next, limit)
+  spec before = lineups.seats_for(old @next.size, old @limit)
+  spec after = lineups.seats_for(old @next.size, limit)
   claim if after < before {
     reseating.moved_only_for_turns(@rounds, old @next, @next, limit)
   }
@@ -251,7 +251,7 @@ pub fn Club.improve_seats(edit self) {
 
 pub fn Club.draw_seats(edit self, edit rng: Rng) {
   claim rests.longest_waits_sit(@rounds, @next, @limit)
-  claim rests.repeat_only_if_forced(@rounds, @next, @limit)
+  claim rests.second_rest_only_if_forced(@rounds, @next, @limit)
 
   @next = draw.best_lineup(@rounds, @next, @limit, edit rng)
 }

@@ -107,19 +107,19 @@ test "a new limit closes or opens the last tables, and moves as few as it can" (
     club.set_limit(random_limit(edit rng))
     expect club.rounds == before.rounds and club.next.sorted() == before.next.sorted()
 
-    had_seat = at_tables(before.next, before.limit)
+    seated_before = at_tables(before.next, before.limit)
     seated = at_tables(club.next, club.limit)
     expect club.seated() == seated
-    if seated.size <= had_seat.size {
+    if seated.size <= seated_before.size {
       expect moves_between(before.next, club.next) == fewest_moves(club, before.next)
     } else {
-      expect seated[..had_seat.size] == had_seat
+      expect seated[..seated_before.size] == seated_before
     }
 
     // Whoever has gained a seat, or kept one from a table that closed, was first in turn for it.
     turn = turns(club)
     for seat, player in seated {
-      if had_seat.get(seat) == player { continue }
+      if seated_before.get(seat) == player { continue }
       expect left_over(club.next, club.limit).all(resting => turn[resting] <= turn[player])
     }
   }
@@ -195,12 +195,12 @@ test "those who are still here get their places back, unless the rests move them
     club.start_round() catch _ { continue }
     mix_seats(edit club, edit rng)
     for _ in 0..rng.below(3) { club.set_present(rng.below(crowd), rng.below(2) == 0) }
-    had_seat = copy at_tables(lineup, club.limit)
+    seated_before = copy at_tables(lineup, club.limit)
     if rng.below(3) == 0 { club.set_limit(random_limit(edit rng)) }
     club.take_back_round()
 
     seats = at_tables(club.next, club.limit).size
-    if club.next.sorted() == lineup.sorted() and seats == had_seat.size {
+    if club.next.sorted() == lineup.sorted() and seats == seated_before.size {
       expect club.next == lineup
     }
 
@@ -213,7 +213,7 @@ test "those who are still here get their places back, unless the rests move them
       if now == place { continue }
       (seat, rest) = (min(now, place), max(now, place))
       expect (now < seats) != (place < seats)
-      if had_seat.get(seat) is some(owner) and club.next.has(owner) {
+      if seated_before.get(seat) is some(owner) and club.next.has(owner) {
         expect counts[club.next[seat]] > counts[club.next[rest]]
       } else {
         expect turn[club.next[seat]] > turn[club.next[rest]]
@@ -221,7 +221,7 @@ test "those who are still here get their places back, unless the rests move them
     }
 
     for seat, player in at_tables(club.next, club.limit) {
-      if had_seat.get(seat) is some(owner) and club.next.has(owner) { continue }
+      if seated_before.get(seat) is some(owner) and club.next.has(owner) { continue }
       expect left_over(club.next, club.limit).all(resting => turn[resting] <= turn[player])
     }
   }
@@ -311,9 +311,9 @@ test "sitting in changes one seat of one round, and moves as few as it can in th
   }
 }
 
-// As many are in the seats that they `had` as in any fair lineup, and a seat whose player has gone
+// As many are in the seats that they had as in any fair lineup, and a seat whose player has gone
 // is given in turn.
-fn expect_fewest_unseated(club: Club, had: [PlayerId]) {
+fn expect_fewest_unseated(club: Club, seated_before: [PlayerId]) {
   seated = at_tables(club.next, club.limit)
   if seated.is_empty() { return }
 
@@ -321,14 +321,14 @@ fn expect_fewest_unseated(club: Club, had: [PlayerId]) {
   counts = rest_counts(club)
   cutoff = club.next.map(player => counts[player]).sorted().reversed()[seated.size - 1]
   shared = seated.size - club.next.count(player => counts[player] > cutoff)
-  owners = had.first_items(seated.size).filter(player => club.next.has(player))
+  owners = seated_before.first_items(seated.size).filter(player => club.next.has(player))
   most = owners.count(player => counts[player] > cutoff)
     + min(shared, owners.count(player => counts[player] == cutoff))
-  expect owners.count(player => seated.find(player) == had.find(player)) == most
+  expect owners.count(player => seated.find(player) == seated_before.find(player)) == most
 
   turn = turns(club)
   for seat, player in seated {
-    if had.get(seat) is some(owner) and not club.next.has(owner) {
+    if seated_before.get(seat) is some(owner) and not club.next.has(owner) {
       expect left_over(club.next, club.limit).all(resting => turn[resting] <= turn[player])
     }
   }
@@ -345,14 +345,14 @@ test "however someone leaves, no more lose their seats than the order of rests r
     club.start_round() catch _ { continue }
     for _ in 0..3 {
       mix_seats(edit club, edit rng)
-      had = copy at_tables(club.next, club.limit)
+      seated_before = copy at_tables(club.next, club.limit)
       if rng.below(2) == 0 and rng.choice(club.substitutes()) is some(substitute) {
         club.sit_in(rng.below(club.last_round().seated().size), substitute) catch _ {}
       } else {
         club.set_present(rng.below(crowd), false)
       }
 
-      expect_fewest_unseated(club, had)
+      expect_fewest_unseated(club, seated_before)
     }
 
     started = copy club.last_round().seated()

@@ -19,7 +19,7 @@ pub fn best_lineup(
 ) -> List<PlayerId> {
   claim is_permutation(result, players) and rests.are_fair(rounds, result, limit)
   claim rests.longest_waits_sit(rounds, result, limit)
-  claim rests.repeat_only_if_forced(rounds, result, limit)
+  claim rests.second_rest_only_if_forced(rounds, result, limit)
 
   history = History.of(rounds)
   var best = improved_shuffle(rounds, history, players, limit, edit rng)
@@ -43,7 +43,7 @@ fn improved_shuffle(
   proved require history.is_of(rounds)
   claim is_permutation(result, players) and rests.are_fair(rounds, result, limit)
   claim rests.longest_waits_sit(rounds, result, limit)
-  claim rests.repeat_only_if_forced(rounds, result, limit)
+  claim rests.second_rest_only_if_forced(rounds, result, limit)
 
   var lineup = copy players
   rng.shuffle(edit lineup)

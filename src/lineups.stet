@@ -15,10 +15,12 @@ pub type Side = Int where 0 <= it <= 1
 // The most tables that a round may have. Where it's none, there's a table for every four.
 pub type Limit = Int where 1 <= it <= 99
 
-// The claims count tables by this, and the code by `table_count`.
+// The claims count by `tables_for` and `seats_for`, and the code by `table_count` and `seat_count`.
 pub spec fn tables_for(crowd: Int, limit: Limit?) -> Int {
   if limit is some(most) and crowd >= most * 4 { most } else { crowd / 4 }
 }
+
+pub spec fn seats_for(crowd: Int, limit: Limit?) -> Int { tables_for(crowd, limit) * 4 }
 
 pub fn table_count(lineup: [PlayerId], limit: Limit?) -> Size {
   claim result == tables_for(lineup.size, limit)
@@ -27,7 +29,11 @@ pub fn table_count(lineup: [PlayerId], limit: Limit?) -> Size {
 }
 
 // The places below this are seats, and the others are rests.
-pub fn seat_count(lineup: [PlayerId], limit: Limit?) -> Size { table_count(lineup, limit) * 4 }
+pub fn seat_count(lineup: [PlayerId], limit: Limit?) -> Size {
+  claim result == seats_for(lineup.size, limit)
+
+  table_count(lineup, limit) * 4
+}
 
 pub fn table_at(lineup: [PlayerId], index: Size) -> Table {
   require index < lineup.size / 4
@@ -48,7 +54,7 @@ pub fn seated(lineup: [PlayerId], limit: Limit?) -> [PlayerId] {
 
 pub fn resting(lineup: [PlayerId], limit: Limit?) -> [PlayerId] {
   // Everyone is at a table or resting. There are never more tables than the limit, and four rest
-  // only if it allows no other.
+  // only if it allows no other. These name `table_count` because they are what checks it.
   claim lineup[..table_count(lineup, limit) * 4] + result == lineup
   claim if limit is some(most) { table_count(lineup, limit) <= most }
   claim result.size < 4 or (limit is some(most) and table_count(lineup, limit) == most)

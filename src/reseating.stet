@@ -2,7 +2,7 @@
 // rules that a user relies on, and the steps of their proofs are in proofs/reseating.stet.
 part proofs/reseating
 
-import ./lineups { Limit, PlayerId, seat_count, tables_for }
+import ./lineups { Limit, PlayerId, seat_count, seats_for }
 import ./rests { are_fair, taken, wait }
 import ./rounds { Round }
 
@@ -13,7 +13,7 @@ pub spec fn is_first_in_turn(
   limit: Limit?,
   seat: Int,
 ) -> Bool {
-  0 <= seat < lineup.size and every rest in seat_count(lineup, limit)..lineup.size {
+  0 <= seat < lineup.size and every rest in seats_for(lineup.size, limit)..lineup.size {
     if taken(rounds, lineup[rest]) == taken(rounds, lineup[seat]) {
       wait(rounds, lineup[rest]) <= wait(rounds, lineup[seat])
     } else {
@@ -30,7 +30,7 @@ pub spec fn moved_only_for_turns(
   after: [PlayerId],
   limit: Limit?,
 ) -> Bool {
-  seats = tables_for(before.size, limit) * 4
+  seats = seats_for(before.size, limit)
   after.size == before.size
     and is_permutation(after, before)
     and (every seat in 0..seats {
@@ -48,22 +48,22 @@ pub spec fn moved_only_for_turns(
     }
 }
 
-// `had` is who had each seat. Whoever has lost theirs, though they and their table are still here,
-// has rested less than everyone who has been given one. So they could sit only if all of those did
-// too, and no fair lineup leaves more players in their seats.
+// Whoever has lost their seat, though they and their table are still here, has rested less than
+// everyone who has been given one. So they could sit only if all of those did too, and no fair
+// lineup leaves more players in their seats.
 pub spec fn unseats_only_if_forced(
   rounds: [Round],
-  had: [PlayerId],
+  seated_before: [PlayerId],
   lineup: [PlayerId],
   limit: Limit?,
 ) -> Bool {
-  seats = tables_for(lineup.size, limit) * 4
-  every lost in 0..min(seats, had.size) {
+  seats = seats_for(lineup.size, limit)
+  every lost in 0..min(seats, seated_before.size) {
     every given in 0..seats {
-      lineup[lost] == had[lost]
-        or not lineup.has(had[lost])
-        or had.get(given) == some(lineup[given])
-        or taken(rounds, had[lost]) < taken(rounds, lineup[given])
+      lineup[lost] == seated_before[lost]
+        or not lineup.has(seated_before[lost])
+        or seated_before.get(given) == some(lineup[given])
+        or taken(rounds, seated_before[lost]) < taken(rounds, lineup[given])
     }
   }
 }
@@ -73,44 +73,46 @@ fn turn_of(rounds: [Round], player: PlayerId) -> (Size, Size) {
   (taken(rounds, player), wait(rounds, player))
 }
 
-// A seat is free if it's new, or if the one who had it in `seated` isn't there now. Each goes to
-// the resting player who is first in turn. Those from a table that has broken up are resting.
+// A seat is free if it's new, or if the one who had it before isn't there now. Each goes to the
+// resting player who is first in turn. Those from a table that has broken up are resting.
 pub fn with_free_seats_filled(
   rounds: [Round],
   lineup: [PlayerId],
   limit: Limit?,
-  seated: [PlayerId],
+  seated_before: [PlayerId],
 ) -> List<PlayerId> {
   claim is_permutation(result, lineup)
-  claim every seat in 0..seat_count(lineup, limit) {
-    if seated.get(seat) == some(lineup[seat]) {
+  claim every seat in 0..seats_for(lineup.size, limit) {
+    if seated_before.get(seat) == some(lineup[seat]) {
       result[seat] == lineup[seat]
     } else {
       is_first_in_turn(rounds, result, limit, seat)
     }
   }
 
-  claim if every seat in 0..min(seated.size, lineup.size) {
-    lineup[seat] == seated[seat] or not lineup.has(seated[seat])
+  claim if every seat in 0..min(seated_before.size, lineup.size) {
+    lineup[seat] == seated_before[seat] or not lineup.has(seated_before[seat])
   } {
-    only_free_seats_changed(rounds, seated, result, limit)
+    only_free_seats_changed(rounds, seated_before, result, limit)
   }
 
   // Nobody moves unless a free seat is held out of turn, and no rest passes to someone who has
   // rested more.
-  claim if every seat in 0..seat_count(lineup, limit) {
-    seated.get(seat) == some(lineup[seat]) or is_first_in_turn(rounds, lineup, limit, seat)
+  claim if every seat in 0..seats_for(lineup.size, limit) {
+    seated_before.get(seat) == some(lineup[seat]) or is_first_in_turn(rounds, lineup, limit, seat)
   } {
     result == lineup
   }
 
-  claim every rest in seat_count(lineup, limit)..lineup.size {
+  claim every rest in seats_for(lineup.size, limit)..lineup.size {
     taken(rounds, result[rest]) <= taken(rounds, lineup[rest])
   }
 
   var places = copy lineup
   seats = seat_count(lineup, limit)
-  free = List.filled_by(seats, seat => seat).filter(seat => seated.get(seat) != some(lineup[seat]))
+  free = List
+    .filled_by(seats, seat => seat)
+    .filter(seat => seated_before.get(seat) != some(lineup[seat]))
 
   // Taking the last in turn first means that nobody is moved out of one seat and into another.
   loop {
@@ -134,7 +136,7 @@ pub fn without(rounds: [Round], lineup: [PlayerId], limit: Limit?, place: Size) 
 
   // No other seat changes hands at the tables that remain. Any other place goes to whoever has the
   // last.
-  spec seats = tables_for(lineup.size - 1, limit) * 4
+  spec seats = seats_for(lineup.size - 1, limit)
   claim if place < seats {
     is_first_in_turn(rounds, result, limit, place)
       and every seat in 0..seats { seat == place or result[seat] == lineup[seat] }
@@ -145,7 +147,7 @@ pub fn without(rounds: [Round], lineup: [PlayerId], limit: Limit?, place: Size) 
   claim only_free_seats_changed(rounds, lineups.seated(lineup, limit), result, limit)
 
   // The rests stay in turn, unless a table breaks up.
-  claim if seats == seat_count(lineup, limit) and are_fair(rounds, lineup, limit) {
+  claim if seats == seats_for(lineup.size, limit) and are_fair(rounds, lineup, limit) {
     are_fair(rounds, result, limit)
   }
 
@@ -161,7 +163,7 @@ pub fn make_fair(rounds: [Round], edit lineup: List<PlayerId>, limit: Limit?) {
   claim is_permutation(lineup, old lineup)
   claim moved_only_for_turns(rounds, old lineup, lineup, limit)
   claim unseated_rested_less(rounds, old lineup, lineup, limit)
-  claim every seat in 0..seat_count(lineup, limit) {
+  claim every seat in 0..seats_for(lineup.size, limit) {
     if is_first_in_turn(rounds, old lineup, limit, seat) {
       is_first_in_turn(rounds, lineup, limit, seat)
     }

@@ -1,7 +1,7 @@
 // Rests go first to those who have rested least, and among equals, seats to the longest waits.
 part proofs/rests
 
-import ./lineups { Limit, PlayerId, seat_count, tables_for }
+import ./lineups { Limit, PlayerId, seat_count, seats_for }
 import ./rounds { Round }
 
 spec fn is_left_over(round: Round, player: PlayerId) -> Bool {
@@ -33,7 +33,8 @@ pub fn wait(rounds: [Round], player: PlayerId) -> Size {
   rounds.size - 1 - ended
 }
 
-// Nobody rests while someone who has rested less has a seat.
+// Nobody rests while someone who has rested less has a seat. This is code and not a spec, since it
+// runs when a saved club is read.
 pub fn are_fair(rounds: [Round], lineup: [PlayerId], limit: Limit?) -> Bool {
   every rest in seat_count(lineup, limit)..lineup.size {
     every seat in 0..seat_count(lineup, limit) {
@@ -49,8 +50,8 @@ pub fn were_fair(rounds: [Round]) -> Bool {
 
 // Nobody rests while someone who has rested as often, and waited less, has a seat.
 pub spec fn longest_waits_sit(rounds: [Round], lineup: [PlayerId], limit: Limit?) -> Bool {
-  every rest in seat_count(lineup, limit)..lineup.size {
-    every seat in 0..seat_count(lineup, limit) {
+  every rest in seats_for(lineup.size, limit)..lineup.size {
+    every seat in 0..seats_for(lineup.size, limit) {
       if taken(rounds, lineup[rest]) == taken(rounds, lineup[seat]) {
         wait(rounds, lineup[rest]) <= wait(rounds, lineup[seat])
       }
@@ -60,9 +61,9 @@ pub spec fn longest_waits_sit(rounds: [Round], lineup: [PlayerId], limit: Limit?
 
 // Whoever rests a second round running has rested less than every seated player who wouldn't be
 // doing so, and so none of those could take the rest instead.
-pub spec fn repeat_only_if_forced(rounds: [Round], lineup: [PlayerId], limit: Limit?) -> Bool {
-  every rest in seat_count(lineup, limit)..lineup.size {
-    every seat in 0..seat_count(lineup, limit) {
+pub spec fn second_rest_only_if_forced(rounds: [Round], lineup: [PlayerId], limit: Limit?) -> Bool {
+  every rest in seats_for(lineup.size, limit)..lineup.size {
+    every seat in 0..seats_for(lineup.size, limit) {
       if has_just_rested(rounds, lineup[rest]) and not has_just_rested(rounds, lineup[seat]) {
         taken(rounds, lineup[rest]) < taken(rounds, lineup[seat])
       }
@@ -77,7 +78,7 @@ pub spec fn adds_no_second_rest(
   after: [PlayerId],
   limit: Limit?,
 ) -> Bool {
-  after.size == before.size and every rest in tables_for(before.size, limit) * 4..before.size {
+  after.size == before.size and every rest in seats_for(before.size, limit)..before.size {
     after[rest] == before[rest] or not has_just_rested(rounds, after[rest])
   }
 }

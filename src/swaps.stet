@@ -183,8 +183,8 @@ pub fn improve(rounds: [Round], history: History, edit lineup: List<PlayerId>, l
   claim repeated_partnerships(rounds, lineup, limit)
     <= repeated_partnerships(rounds, old lineup, limit)
   claim rests.adds_no_second_rest(rounds, old lineup, lineup, limit)
-  claim if rests.repeat_only_if_forced(rounds, old lineup, limit) {
-    rests.repeat_only_if_forced(rounds, lineup, limit)
+  claim if rests.second_rest_only_if_forced(rounds, old lineup, limit) {
+    rests.second_rest_only_if_forced(rounds, lineup, limit)
   }
 
   claim if rests.longest_waits_sit(rounds, old lineup, limit) {
@@ -219,7 +219,7 @@ spec fn is_no_worse(rounds: [Round], lineup: [PlayerId], start: [PlayerId], limi
     and (if rests.longest_waits_sit(rounds, start, limit) {
       rests.longest_waits_sit(rounds, lineup, limit)
     })
-    and if rests.repeat_only_if_forced(rounds, start, limit) {
-      rests.repeat_only_if_forced(rounds, lineup, limit)
+    and if rests.second_rest_only_if_forced(rounds, start, limit) {
+      rests.second_rest_only_if_forced(rounds, lineup, limit)
     }
 }

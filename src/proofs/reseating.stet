@@ -1,16 +1,16 @@
 // Steps toward `unseats_only_if_forced`. They aren't rules that a user relies on.
 part of reseating
 
-// Each seat has the player who `had` it, or else was free and has the first in turn.
+// Each seat has the player who had it, or else was free and has the first in turn.
 pub spec fn only_free_seats_changed(
   rounds: [Round],
-  had: [PlayerId],
+  seated_before: [PlayerId],
   lineup: [PlayerId],
   limit: Limit?,
 ) -> Bool {
-  every seat in 0..tables_for(lineup.size, limit) * 4 {
-    if seat < had.size and lineup.has(had[seat]) {
-      lineup[seat] == had[seat]
+  every seat in 0..seats_for(lineup.size, limit) {
+    if seat < seated_before.size and lineup.has(seated_before[seat]) {
+      lineup[seat] == seated_before[seat]
     } else {
       is_first_in_turn(rounds, lineup, limit, seat)
     }
@@ -24,7 +24,7 @@ pub spec fn unseated_rested_less(
   after: [PlayerId],
   limit: Limit?,
 ) -> Bool {
-  seats = tables_for(before.size, limit) * 4
+  seats = seats_for(before.size, limit)
   after.size == before.size and every lost in 0..seats {
     every given in 0..seats {
       after[lost] == before[lost]
@@ -38,13 +38,13 @@ pub spec fn unseated_rested_less(
 // stayed.
 pub proof fn filling_first_spares_seats(
   rounds: [Round],
-  had: [PlayerId],
+  seated_before: [PlayerId],
   filled: [PlayerId],
   after: [PlayerId],
   limit: Limit?,
 ) {
-  require only_free_seats_changed(rounds, had, filled, limit)
+  require only_free_seats_changed(rounds, seated_before, filled, limit)
   require moved_only_for_turns(rounds, filled, after, limit)
   require unseated_rested_less(rounds, filled, after, limit)
-  claim unseats_only_if_forced(rounds, had, after, limit)
+  claim unseats_only_if_forced(rounds, seated_before, after, limit)
 }
