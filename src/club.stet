@@ -165,8 +165,9 @@ pub fn Club.set_present(edit self, player: PlayerId, is_present: Bool) {
     if place < seats < old @next.size {
       every seat in 0..seats { seat == place or @next[seat] == (old @next)[seat] }
     } else {
-      others = reseating.without(@rounds, old @next, @limit, place)
-      reseating.moved_only_for_turns(@rounds, others, @next, @limit)
+      others = (old @next).swap_removed(place)
+      filled = reseating.with_free_seats_filled(@rounds, others, @limit, (old self).seated())
+      reseating.moved_only_for_turns(@rounds, filled, @next, @limit)
     }
   }
 
@@ -177,29 +178,43 @@ pub fn Club.set_present(edit self, player: PlayerId, is_present: Bool) {
 
   if @players[player].is_present == is_present { return }
 
-  @players[player].is_present = is_present
-  if is_present {
-    @next.push(player)
-  } else {
-    left = @next.find(player) else panic("everyone who is here has a place")
-    @next = reseating.without(@rounds, @next, @limit, left)
+  change_attendance(edit @players, @rounds, edit @next, @limit, player, is_present)
+}
 
-    // If someone was resting, filling the seat that came free has kept the rests in turn.
-    spec was_freed = left < seats < old @next.size
-    prove if was_freed {
-      every seat in 0..seats { seat == left or @next[seat] == (old @next)[seat] }
-    }
-
-    prove if left < lineups.seats_for(@next.size, @limit) {
-      reseating.is_first_in_turn(@rounds, @next, @limit, left)
-    }
-
-    prove if was_freed { rests.are_fair(@rounds, @next, @limit) }
+// Marks a player here or away, and fits the next round to that. It takes fields and not a Club,
+// because after sitting in, the next round's rests may be out of turn until it returns.
+fn change_attendance(
+  edit players: List<Player>,
+  rounds: [Round],
+  edit next: List<PlayerId>,
+  limit: Limit?,
+  player: PlayerId,
+  is_present: Bool,
+) {
+  require player < players.size
+  proved require every id in next { id < players.size }
+  proved require every id, member in players {
+    next.count(each => each == id) == Int(member.is_present)
   }
 
-  spec filled = @next
-  reseating.make_fair(@rounds, edit @next, @limit)
-  proof reseating.filling_first_spares_seats(@rounds, (old self).seated(), filled, @next, @limit)
+  claim every id in next { id < players.size }
+  claim every id, member in players { next.count(each => each == id) == Int(member.is_present) }
+  claim rests.are_fair(rounds, next, limit)
+  claim reseating.unseats_only_if_forced(rounds, lineups.seated(old next, limit), next, limit)
+
+  seated_before = copy lineups.seated(next, limit)
+  players[player].is_present = is_present
+  match next.find(player) {
+    none => if is_present { next.push(player) }
+    some(place) => if not is_present {
+      // Whoever is last takes the place. If it's a seat, `reseat` then gives it out in turn.
+      proof reseating.leaving_frees_one_seat(rounds, next, limit, place)
+      next.swap_remove(place)
+    }
+  }
+
+  prove every id, member in players { next.count_of(id) == Int(member.is_present) }
+  reseating.reseat(rounds, edit next, limit, seated_before)
 }
 
 // Closes the last tables, or opens more after them, and moves as few players as it can.
@@ -220,12 +235,9 @@ pub fn Club.set_limit(edit self, limit: Limit?) {
       and every seat in before..after { reseating.is_first_in_turn(@rounds, @next, limit, seat) }
   }
 
-  @next = reseating.with_free_seats_filled(@rounds, @next, limit, @seated())
-
-  // Opening a table keeps the rests in turn, so only closing one can move anyone else.
-  prove if after >= before { rests.are_fair(@rounds, @next, limit) }
+  seated_before = copy @seated()
   @limit = limit
-  reseating.make_fair(@rounds, edit @next, @limit)
+  reseating.reseat(@rounds, edit @next, @limit, seated_before)
 }
 
 pub data RestOutOfTurn {}
@@ -357,8 +369,9 @@ pub fn Club.sit_in(edit self, seat: Size, substitute: PlayerId) {
   // Once the leaver is out of the next round, anyone else moves only to keep the rests in turn.
   claim if succeeds {
     if (old @next).find(was.lineup[seat]) is some(place) {
-      others = reseating.without(@rounds, old @next, @limit, place)
-      reseating.moved_only_for_turns(@rounds, others, @next, @limit)
+      others = (old @next).swap_removed(place)
+      filled = reseating.with_free_seats_filled(@rounds, others, @limit, (old self).seated())
+      reseating.moved_only_for_turns(@rounds, filled, @next, @limit)
     } else {
       reseating.moved_only_for_turns(@rounds, old @next, @next, @limit)
     }
@@ -376,41 +389,9 @@ pub fn Club.sit_in(edit self, seat: Size, substitute: PlayerId) {
   prove @next.count(each => each == leaver) == Int(@players[leaver].is_present)
   @rounds[@rounds.size - 1].sit_in(seat, substitute)
   proof rests.sitting_in_keeps_turns(old @rounds, @rounds, seat, substitute)
-  send_home(edit @players, @rounds, edit @next, @limit, leaver)
-}
 
-// Marks the leaver away, and fits the next round to that. The substitute has one rest fewer in
-// `rounds` than when it was drawn, and so may have to rest in it.
-fn send_home(
-  edit players: List<Player>,
-  rounds: [Round],
-  edit next: List<PlayerId>,
-  limit: Limit?,
-  leaver: PlayerId,
-) {
-  require leaver < players.size
-  proved require every player in next { player < players.size }
-  proved require every id, player in players {
-    next.count(each => each == id) == Int(player.is_present)
-  }
-
-  claim every player in next { player < players.size }
-  claim every id, player in players { next.count(each => each == id) == Int(player.is_present) }
-  claim rests.are_fair(rounds, next, limit)
-  claim reseating.unseats_only_if_forced(rounds, lineups.seated(old next, limit), next, limit)
-
-  players[leaver].is_present = false
-  if next.find(leaver) is some(place) { next = reseating.without(rounds, next, limit, place) }
-  prove every id, player in players { next.count_of(id) == Int(player.is_present) }
-  spec filled = next
-  reseating.make_fair(rounds, edit next, limit)
-  proof reseating.filling_first_spares_seats(
-    rounds,
-    lineups.seated(old next, limit),
-    filled,
-    next,
-    limit,
-  )
+  // The substitute now has one rest fewer, and so may have to rest in the next round.
+  change_attendance(edit @players, @rounds, edit @next, @limit, leaver, false)
 }
 
 pub data AlreadyScored {}
@@ -446,17 +427,11 @@ pub fn Club.take_back_round(edit self) {
   if @rounds[@rounds.size - 1].scored_count() > 0 { fail AlreadyScored {} }
   round = @rounds.remove(@rounds.size - 1)
   @next = lineups.restored(@next, round.lineup)
-  @next = reseating.with_free_seats_filled(@rounds, @next, @limit, round.seated())
 
   // The round was fair when it started, so its own seats need no change.
   prove rests.are_fair(@rounds, round.lineup, round.limit)
-  prove if is_permutation(old @next, round.lineup) {
-    if lineups.table_count(@next, @limit) == round.scores.size { @next == round.lineup }
-  }
-
-  spec filled = @next
-  reseating.make_fair(@rounds, edit @next, @limit)
-  proof reseating.filling_first_spares_seats(@rounds, round.seated(), filled, @next, @limit)
+  prove if is_permutation(old @next, round.lineup) { @next == round.lineup }
+  reseating.reseat(@rounds, edit @next, @limit, round.seated())
 }
 
 // Puts tonight's rounds away, and marks everyone as away.

@@ -68,6 +68,33 @@ pub spec fn unseats_only_if_forced(
   }
 }
 
+// Fits a lineup to a change in who is here, in the tables or in the rests that they've had. The
+// free seats are filled first, and then the rests are put in turn.
+pub fn reseat(
+  rounds: [Round],
+  edit lineup: List<PlayerId>,
+  limit: Limit?,
+  seated_before: [PlayerId],
+) {
+  proved require are_in_their_seats(seated_before, lineup, limit)
+
+  spec filled = with_free_seats_filled(rounds, old lineup, limit, seated_before)
+  claim are_fair(rounds, lineup, limit)
+  claim is_permutation(lineup, old lineup)
+  claim moved_only_for_turns(rounds, filled, lineup, limit)
+  claim if are_fair(rounds, filled, limit) { lineup == filled }
+  claim every seat in 0..seats_for(lineup.size, limit) {
+    seated_before.get(seat) == some((old lineup)[seat])
+      or is_first_in_turn(rounds, lineup, limit, seat)
+  }
+
+  claim unseats_only_if_forced(rounds, seated_before, lineup, limit)
+
+  lineup = with_free_seats_filled(rounds, lineup, limit, seated_before)
+  make_fair(rounds, edit lineup, limit)
+  proof filling_first_spares_seats(rounds, seated_before, filled, lineup, limit)
+}
+
 // The lowest is the first to rest, and the highest is the first to get a seat.
 fn turn_of(rounds: [Round], player: PlayerId) -> (Size, Size) {
   (taken(rounds, player), wait(rounds, player))
@@ -90,9 +117,7 @@ pub fn with_free_seats_filled(
     }
   }
 
-  claim if every seat in 0..min(seated_before.size, lineup.size) {
-    lineup[seat] == seated_before[seat] or not lineup.has(seated_before[seat])
-  } {
+  claim if are_in_their_seats(seated_before, lineup, limit) {
     only_free_seats_changed(rounds, seated_before, result, limit)
   }
 
@@ -123,37 +148,6 @@ pub fn with_free_seats_filled(
   }
 
   places
-}
-
-// The lineup without the player in this place. If that frees a seat, it goes to the first in turn.
-pub fn without(rounds: [Round], lineup: [PlayerId], limit: Limit?, place: Size) -> List<PlayerId> {
-  require place < lineup.size
-  proved require lineup.count(each => each == lineup[place]) == 1
-  claim every player in result { lineup.has(player) }
-  claim every player: PlayerId {
-    result.count_of(player) == lineup.count_of(player) - Int(player == lineup[place])
-  }
-
-  // No other seat changes hands at the tables that remain. Any other place goes to whoever has the
-  // last.
-  spec seats = seats_for(lineup.size - 1, limit)
-  claim if place < seats {
-    is_first_in_turn(rounds, result, limit, place)
-      and every seat in 0..seats { seat == place or result[seat] == lineup[seat] }
-  } else {
-    result == lineup.swap_removed(place)
-  }
-
-  claim only_free_seats_changed(rounds, lineups.seated(lineup, limit), result, limit)
-
-  // The rests stay in turn, unless a table breaks up.
-  claim if seats == seats_for(lineup.size, limit) and are_fair(rounds, lineup, limit) {
-    are_fair(rounds, result, limit)
-  }
-
-  var others = copy lineup
-  others.swap_remove(place)
-  with_free_seats_filled(rounds, others, limit, lineups.seated(lineup, limit))
 }
 
 // Gives the seat of whoever has rested least to the resting player who has rested most, until the
