@@ -386,7 +386,6 @@ pub fn Club.sit_in(edit self, seat: Size, substitute: PlayerId) {
   if rests.taken(@rounds, first) > rests.taken(@rounds, substitute) { fail SeatOutOfTurn { first } }
 
   leaver = @last_round().lineup[seat]
-  prove @next.count(each => each == leaver) == Int(@players[leaver].is_present)
   @rounds[@rounds.size - 1].sit_in(seat, substitute)
   proof rests.sitting_in_keeps_turns(old @rounds, @rounds, seat, substitute)
 

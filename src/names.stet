@@ -41,6 +41,7 @@ pub fn find_namesake(players: [Player]) -> PlayerId? {
 
   var keys = Set<Text>()
   for id, player in players {
+    // The names so far all differ, and `keys` has just their keys.
     invariant names_differ(players[..id])
     invariant every earlier in 0..id {
       has_key(players[earlier].name) and keys.has(name_key(players[earlier].name))
