@@ -37,6 +37,36 @@ test "q quits, and the terminal is put back" with scenarios {
   })
 }
 
+test "README.md's example runs as it's shown" with scenarios {
+  scenarios.run(main, autostart: false, () => {
+    app = open("tuesdays")
+    press(app, keys_to_add(5), "5 of 5 here")
+    press(app, "2p", "tuesdays/tables.txt")
+    expect read_file("tuesdays/tables.txt") == """
+      Domino night 1, round 1
+
+      Table 1  Ana & Beto  ____ - ____  Caridad & Dani
+
+      Resting: Elena
+
+      """
+
+    press(app, "g\r150\r87\r", "Table 1                   Ana & Beto  150 - 87   Caridad & Dani")
+    press(app, "4", "Tonight's standings")
+    rows = """
+      # Player                       Games  Won Tied Lost  Rating  Margin/game
+      1 Ana                              1    1    0    0   66.7%        +63.0
+      1 Beto                             1    1    0    0   66.7%        +63.0
+      3 Caridad                          1    0    0    1   33.3%        -63.0
+      3 Dani                             1    0    0    1   33.3%        -63.0
+      - Elena                            0    0    0    0       -            -
+      """
+    for row in rows.lines() { expect screen(app).contains(row) }
+    quit(app)
+    expect read_file("tuesdays/club.json") is some(saved) and saved.contains("[150,87]")
+  })
+}
+
 test "Ctrl-C isn't a success" with scenarios {
   scenarios.run(main, autostart: false, () => {
     app = open()
