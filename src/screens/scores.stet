@@ -110,7 +110,7 @@ fn points_input(edit app: App, side: Side) -> Bool {
 pub fn leaver_dialog(edit app: App) {
   table = app.scores.game.table
   ui.dialog("leaver", "Who is leaving table {table + 1}?", () => {
-    seated = lineups.table_at(app.club.last_round().lineup, app.scores.game.table)
+    seated = lineups.table_at(app.club.last_round().lineup, table)
     if player_choice(edit app, seated) is some(row) { app.ask_who_sits_in(table * 4 + row) }
   })
 }
