@@ -13,7 +13,7 @@ None.
 5. Nothing that's done to the next round or to the limit changes a round that has started, or the
    standings.
 6. If I've won more than I've lost, I'm above everyone who hasn't, however much they've played.
-7. The scores aren't lost when the program stops, but for README.md's limit on a removed folder.
+7. The scores aren't lost when the program stops. They're saved, or else printed.
 8. If I undo a score and then press Enter, I'm typing the score of the game that I undid.
 9. The screen never says that no swap would help when one is held back only because it would rest
    someone twice running.
